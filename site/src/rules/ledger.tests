@@ -1,0 +1,30 @@
+const pinch = Portion { bulk: 10, sour: 30, sweet: 40, bitter: 50 }
+
+test "flavor goes from wet grounds, through the water, to the cup" {
+  var ledger = Ledger([pinch, Portion {}], 100)
+  ledger.pour(0, 60)
+  ledger.dissolve(0, Portion { sour: 99, sweet: 12, bitter: 6 })
+  ledger.flow(0, 1, 30)
+  ledger.drip(1, 10)
+  expect ledger.kettle == 40
+  expect ledger.spots[0].grounds == Portion { bulk: 10, sweet: 28, bitter: 44 }
+  expect ledger.cup.contents == Portion { bulk: 10, sour: 5, sweet: 2, bitter: 1 }
+}
+
+test "grounds that have drained dry give up nothing, and can't be washed away" {
+  var ledger = Ledger([pinch, Portion {}], 100)
+  ledger.pour(0, 500)
+  ledger.flow(0, 1, 500)
+  ledger.dissolve(0, pinch)
+  ledger.wash_grounds(0, 1, 5)
+  ledger.drip(0, 5)
+  expect ledger.spots[0].grounds == pinch
+  expect ledger.cup.layers.is_empty()
+}
+
+test "grounds take their flavors along when they're washed away" {
+  var ledger = Ledger([pinch, Portion {}], 100)
+  ledger.pour(0, 10)
+  ledger.wash_grounds(0, 1, 5)
+  expect ledger.spots[1].grounds == Portion { bulk: 5, sour: 15, sweet: 20, bitter: 25 }
+}
