@@ -1,0 +1,47 @@
+// The water that stands on the bed. It's a row of columns, and runs from the high ones to the low
+// ones with some momentum, so it makes waves.
+import ./cone { columns }
+import ./spots
+import ../rules/ledger { Ledger }
+
+// Speeds here and in the rest of the physics are in cells a step.
+const gravity: F32 = 0.016
+const top_speed: F32 = 0.35
+
+// A speed is to the right, from a column to the next.
+pub type Pool { speeds: List<F32> }
+
+pub fn Pool.new() -> Pool { Pool { speeds: List.filled(columns - 1, F32(0)) } }
+
+pub fn depth(ledger: Ledger, column: Int) -> F32 { spots.water_in(ledger, spots.pool(column)) }
+
+// `tops` has the row that each column of water stands on.
+pub fn Pool.step(edit self, edit ledger: Ledger, tops: [Int]) {
+  levels = List.filled_by(columns, column => F32(tops[column]) - depth(ledger, column))
+  for left in 0..columns - 1 {
+    right = left + 1
+    fall = levels[right] - levels[left]
+
+    // Only the water above the higher of the two floors can cross.
+    opening = F32(min(tops[left], tops[right])) - min(levels[left], levels[right])
+
+    // The grounds drag on a thin sheet of water, so a puddle spreads slowly.
+    slip = 0.985 * opening / (opening + 0.3 / (1 + opening * opening))
+    @speeds[left] = ((@speeds[left] + fall * gravity) * slip).clamp(-top_speed, top_speed)
+    leveling = fall.clamp(-opening, opening) * 0.12 * slip
+    spots.exchange(
+      edit ledger,
+      spots.pool(left),
+      spots.pool(right),
+      @speeds[left] * opening + leveling,
+    )
+    mingle(edit ledger, left, right)
+  }
+}
+
+// Neighbors trade equal amounts, which spreads their flavors.
+fn mingle(edit ledger: Ledger, left: Int, right: Int) {
+  traded = min(depth(ledger, left), depth(ledger, right)) * 0.05
+  spots.exchange(edit ledger, spots.pool(left), spots.pool(right), traded)
+  spots.exchange(edit ledger, spots.pool(right), spots.pool(left), traded)
+}

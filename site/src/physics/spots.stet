@@ -1,0 +1,19 @@
+// Which of the ledger's spots is which. The cone's cells come first, so a cell's number is its
+// spot.
+import ./cone { cell_count, columns }
+import ../rules/ledger { Ledger }
+
+// The water that stands on top of a column.
+pub fn pool(column: Int) -> Size { cell_count + column }
+
+pub const count = cell_count + columns
+
+// How much water is in a spot, in cells.
+pub fn water_in(ledger: Ledger, spot: Int) -> F32 { cone.to_cells(ledger.spots[spot].water.bulk) }
+
+// Moves that many cells of water from the first spot to the second, or back if it's negative.
+pub fn exchange(edit ledger: Ledger, first: Int, second: Int, cells: F32) {
+  bulk = cone.to_bulk(cells.abs())
+  if bulk == 0 { return }
+  if cells > 0 { ledger.flow(first, second, bulk) } else { ledger.flow(second, first, bulk) }
+}
