@@ -6,7 +6,15 @@ import ../rules/ledger { Ledger }
 // The water that stands on top of a column.
 pub fn pool(column: Int) -> Size { cell_count + column }
 
-pub const count = cell_count + columns
+// The water that runs down the glass, outside the paper under a column.
+pub fn film(column: Int) -> Size { cell_count + columns + column }
+
+// A drip falls one stage in each step. At stage 0 it's still hanging from the cone.
+pub const drip_stages = 22
+
+pub fn drip(stage: Int) -> Size { cell_count + 2 * columns + stage }
+
+pub const count = cell_count + 2 * columns + drip_stages
 
 // How much water is in a spot, in cells.
 pub fn water_in(ledger: Ledger, spot: Int) -> F32 { cone.to_cells(ledger.spots[spot].water.bulk) }

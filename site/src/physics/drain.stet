@@ -1,0 +1,48 @@
+// The way out. What gets through the paper runs down the glass in a film, gathers at the cone's tip
+// and falls into the cup.
+import ./cone { columns }
+import ./pool
+import ./spots
+import ../rules/ledger { Ledger }
+
+// A drop hangs from the tip until it has grown to this many cells.
+const drop_size: F32 = 1.6
+
+// The ease of clean paper under a column. Higher up it clings to the glass, and lets less through.
+pub fn paper_ease(column: Int) -> F32 {
+  lowness = F32(cone.depths[column]) / cone.rows
+  0.0012 + 0.004 * lowness * lowness
+}
+
+pub fn step(edit ledger: Ledger, tops: [Int], paper: [F32]) {
+  fall(edit ledger)
+  for out in 0..columns / 2 {
+    (left, right) = (columns / 2 - 1 - out, columns / 2 + out)
+    run_down(edit ledger, left, if out == 0 { spots.drip(0) } else { spots.film(left + 1) })
+    run_down(edit ledger, right, if out == 0 { spots.drip(0) } else { spots.film(right - 1) })
+  }
+
+  // Where the pool lies on bare paper, some of it gets past without going through the bed.
+  for column, top in tops {
+    if top < cone.depths[column] { continue }
+    leak = paper[column] * (pool.depth(ledger, column) + 1)
+    spots.exchange(edit ledger, spots.pool(column), spots.film(column), leak)
+  }
+}
+
+fn run_down(edit ledger: Ledger, column: Int, to: Size) {
+  from = spots.film(column)
+  ledger.flow(from, to, ledger.spots[from].water.bulk.ceil_div(2))
+}
+
+fn fall(edit ledger: Ledger) {
+  last = spots.drip(spots.drip_stages - 1)
+  ledger.drip(last, ledger.spots[last].water.bulk)
+  for stage in reverse 0..spots.drip_stages - 1 {
+    from = spots.drip(stage)
+    is_hanging = stage == 0 and spots.water_in(ledger, from) < drop_size
+    if not is_hanging {
+      ledger.flow(from, spots.drip(stage + 1), ledger.spots[from].water.bulk)
+    }
+  }
+}
