@@ -6,6 +6,7 @@ import ./grind { Grind }
 import ./pool { Pool }
 import ./seepage { Seepage }
 import ./spots
+import ./steeping
 import ../rules/cup { gram }
 import ../rules/ledger { Ledger }
 
@@ -32,5 +33,6 @@ pub fn Brew.step(edit self) {
   paper = List.filled_by(cone.columns, column => drain.paper_ease(column))
   @pool.step(edit @ledger, tops)
   @seepage.step(edit @ledger, tops, paper)
+  steeping.step(edit @ledger, @seepage.pores, @grind)
   drain.step(edit @ledger, tops, paper)
 }

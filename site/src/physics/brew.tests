@@ -1,4 +1,5 @@
 import shading { vec2 }
+import ../rules/verdict { share, strength }
 
 fn pour_at(edit brew: Brew, x: F32, seconds: Int) {
   for _ in 0..seconds * steps_per_second {
@@ -33,4 +34,15 @@ test "pressure keeps the cells at the bottom from overfilling" {
   pour_at(edit brew, 0, 15)
   expect brew.seepage.pores[cone.cell_near(vec2(0, 50))].pressure > 5
   expect brew.seepage.pores.all(pore => pore.excess < 0.1)
+}
+
+test "the first drips are strong and sour, and later ones are weaker and more bitter" {
+  var brew = Brew(:medium, 1)
+  pour_at(edit brew, 0, 40)
+  layers = brew.ledger.cup.layers
+  (first, late) = (layers[0], layers[layers.size - 2])
+  expect first.sour > first.sweet > first.bitter
+  expect late.sweet > late.sour
+  expect share(late, :bitter) > 2 * share(first, :bitter)
+  expect strength(first) > 2 * strength(late)
 }
