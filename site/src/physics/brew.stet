@@ -3,36 +3,66 @@ import ./bed
 import ./cone
 import ./drain
 import ./grind { Grind }
+import ./kettle { Hand, Kettle }
 import ./pool { Pool }
 import ./seepage { Seepage }
 import ./spots
 import ./steeping
+import ./stream { Stream }
 import ../rules/cup { gram }
 import ../rules/ledger { Ledger }
 
 pub const steps_per_second = 60
 pub const kettle_grams = 250
 
+// A brew is over once the kettle is empty and nothing has dripped for this many steps.
+const last_drip_gap = 20
+
 pub type Brew {
   pub readonly grind: Grind,
   pub readonly ledger: Ledger,
+  pub readonly kettle: Kettle = Kettle(),
+  pub readonly stream: Stream = Stream(),
+  pub readonly pool: Pool = Pool(),
   pub readonly seepage: Seepage,
-  pool: Pool,
+  pub readonly is_finished: Bool = false,
+  steps: Size = 0,
+  steps_since_drip: Size = 0,
 }
 
 pub fn Brew.new(grind: Grind, seed: Int) -> Brew {
-  Brew { grind, ledger: bed.lay(kettle_grams * gram), seepage: Seepage(grind, seed), pool: Pool() }
+  Brew { grind, ledger: bed.lay(kettle_grams * gram), seepage: Seepage(grind, seed) }
 }
 
-pub fn Brew.pour(edit self, x: F32, bulk: Size) {
-  @ledger.pour(spots.pool(cone.column_near(x)), bulk)
-}
+pub fn Brew.has_begun(self) -> Bool { @ledger.kettle < @ledger.full_kettle }
 
-pub fn Brew.step(edit self) {
+// The time from the first water to the end of the brew, or to now.
+pub fn Brew.seconds(self) -> F32 { F32(@steps) / steps_per_second }
+
+pub fn Brew.step(edit self, hand: Hand) {
   tops = bed.top_rows(@ledger)
   paper = List.filled_by(cone.columns, column => drain.paper_ease(column))
+  in_cup = @ledger.cup.contents.bulk
+
+  @pour(hand)
+  _ = @stream.fall(edit @ledger, tops)
   @pool.step(edit @ledger, tops)
   @seepage.step(edit @ledger, tops, paper)
   steeping.step(edit @ledger, @seepage.pores, @grind)
   drain.step(edit @ledger, tops, paper)
+  @keep_time(@ledger.cup.contents.bulk > in_cup)
+}
+
+fn Brew.pour(edit self, hand: Hand) {
+  can_pour = @ledger.kettle > 0 and not pool.is_brimming(@ledger)
+  @kettle.follow(Hand { ..hand, is_pouring: hand.is_pouring and can_pour })
+  bulk = (@kettle.grams_a_second() * gram / steps_per_second).to_int_clamped(0, gram)
+  @stream.add(edit @ledger, @kettle, bulk)
+}
+
+fn Brew.keep_time(edit self, has_dripped: Bool) {
+  if not @has_begun() or @is_finished { return }
+  @steps += 1
+  @steps_since_drip = if has_dripped or @ledger.kettle > 0 { 0 } else { @steps_since_drip + 1 }
+  @is_finished = @steps_since_drip > last_drip_gap
 }

@@ -1,10 +1,10 @@
 import shading { vec2 }
+import ./recipe { Recipe }
 import ../rules/verdict { share, strength }
 
 fn pour_at(edit brew: Brew, x: F32, seconds: Int) {
   for _ in 0..seconds * steps_per_second {
-    brew.pour(x, 5 * gram / steps_per_second)
-    brew.step()
+    brew.step(Hand { at: vec2(x, kettle.lowest), is_pouring: true })
   }
 }
 
@@ -45,4 +45,27 @@ test "the first drips are strong and sour, and later ones are weaker and more bi
   expect late.sweet > late.sour
   expect share(late, :bitter) > 2 * share(first, :bitter)
   expect strength(first) > 2 * strength(late)
+}
+
+fn finished_brew(size: Grind, way: Recipe, seed: Int = 1) -> Brew {
+  var brew = Brew(size, seed)
+  while not brew.is_finished and brew.seconds() < 300 { brew.step(way.hand(brew.seconds())) }
+  brew
+}
+
+test "every recipe ends, with most of the water in the cup and none standing on the bed" {
+  brew = finished_brew(each(Grind.all), each(Recipe.all))
+  expect brew.is_finished
+  expect brew.ledger.cup.contents.bulk > 200 * gram
+  expect brew.ledger.spots[spots.stream].water.bulk == 0
+  for column in 0..cone.columns { expect pool.depth(brew.ledger, column) < 0.1 }
+}
+
+test "a kettle that's only carried about pours nothing" {
+  var brew = Brew(:medium, 1)
+  for step in 0..120 {
+    brew.step(Hand { at: vec2(F32(step - 60), -10), is_pouring: false })
+  }
+
+  expect not brew.has_begun() and brew.seconds() == 0
 }

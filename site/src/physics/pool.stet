@@ -15,9 +15,18 @@ pub fn Pool.new() -> Pool { Pool { speeds: List.filled(columns - 1, F32(0)) } }
 
 pub fn depth(ledger: Ledger, column: Int) -> F32 { spots.water_in(ledger, spots.pool(column)) }
 
-// `tops` has the row that each column of water stands on.
+// The y of the water's surface. `tops` has the row that each column of water stands on.
+pub fn level(ledger: Ledger, tops: [Int], column: Int) -> F32 {
+  F32(tops[column]) - depth(ledger, column)
+}
+
+// Whether the water has climbed the paper nearly to the rim on both sides.
+pub fn is_brimming(ledger: Ledger) -> Bool {
+  min(depth(ledger, 4), depth(ledger, columns - 5)) > 1.5
+}
+
 pub fn Pool.step(edit self, edit ledger: Ledger, tops: [Int]) {
-  levels = List.filled_by(columns, column => F32(tops[column]) - depth(ledger, column))
+  levels = List.filled_by(columns, column => level(ledger, tops, column))
   for left in 0..columns - 1 {
     right = left + 1
     fall = levels[right] - levels[left]

@@ -14,7 +14,10 @@ pub const drip_stages = 22
 
 pub fn drip(stage: Int) -> Size { cell_count + 2 * columns + stage }
 
-pub const count = cell_count + 2 * columns + drip_stages
+// The water that has left the kettle, and hasn't landed yet.
+pub const stream = cell_count + 2 * columns + drip_stages
+
+pub const count = stream + 1
 
 // How much water is in a spot, in cells.
 pub fn water_in(ledger: Ledger, spot: Int) -> F32 { cone.to_cells(ledger.spots[spot].water.bulk) }
