@@ -1,0 +1,19 @@
+import test_tabs { open_tab, wait }
+import ./looking { color_at, open_world }
+
+with test_tabs
+
+test "a browser with no GPU is told why there's nothing to see" {
+  tab = open_tab("/")
+  wait(100ms)
+  expect tab.is_visible("This page needs WebGPU.")
+}
+
+test "the first screen has a paper cone in front of green tiles, over a wooden counter" {
+  set_time_limit(120s)
+  tab = open_world()
+  (wall, counter, paper) = (color_at(tab, -45, 40), color_at(tab, 40, 91), color_at(tab, 25, 5))
+  expect wall.g > wall.r + 10 and wall.g < 110
+  expect counter.r > counter.b + 30
+  expect paper.r > 190 and paper.r > paper.b
+}

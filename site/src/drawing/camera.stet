@@ -1,0 +1,13 @@
+// What part of the world the window shows.
+import shading { Camera2d, vec2 }
+
+// Everything that matters is in this rectangle, from the raised kettle down to the counter.
+const center = vec2(0, 29)
+const size = vec2(110, 130)
+
+// `aspect` is the picture's width over its height.
+pub fn framing(aspect: F32) -> Camera2d {
+  height = max(size.y, size.x / aspect)
+  shown = vec2(height * aspect, height)
+  Camera2d { top_left: center - shown / 2, size: shown }
+}

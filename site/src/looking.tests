@@ -1,0 +1,24 @@
+// Helpers for the tests that look at the picture.
+import test_tabs { BrowserTab, css, open_blank_tab, wait }
+
+pub data Color { r: Int, g: Int, b: Int }
+
+// The window has four pixels to each of the world's units, and the middle of the cone's rim is
+// here.
+const rim_x = 520.0
+const rim_y = 144.0
+
+pub fn open_world() -> BrowserTab {
+  tab = open_blank_tab()
+  tab.add_gpu()
+  tab.resize(1040, 520)
+  tab.visit("/")
+  wait(50ms)
+  tab
+}
+
+// The color at a place in the world.
+pub fn color_at(tab: BrowserTab, x: F64, y: F64) -> Color {
+  color = tab.color_at(css("canvas"), rim_x + x * 4, rim_y + y * 4)
+  Color { r: color.r, g: color.g, b: color.b }
+}
