@@ -3,7 +3,11 @@ import browser
 import gpu
 import graphics
 import ./drawing/camera
-import ./drawing/scene
+import ./drawing/scene { Scene }
+import ./physics/brew
+import ./world { World }
+
+const step_seconds = 1.0 / F64(brew.steps_per_second)
 
 var screen: HTMLCanvasElement? = none
 var has_gpu: Bool? = none
@@ -24,14 +28,21 @@ task find_gpu {
 task play {
   run while @has_gpu == true and @screen is some(canvas)
 
+  var world = World(), picture = Scene(world.brew.grind)
+  var last_frame = await Window.next_frame(), unspent = step_seconds / 4.0
   loop {
     now = await Window.next_frame()
+
+    // Steps are all the same length. A hidden tab gets no frames, so the gap is limited.
+    unspent = min(unspent + (now - last_frame) / 1000.0, 6.25 * step_seconds)
+    last_frame = now
+    while unspent >= step_seconds {
+      world.step()
+      unspent -= step_seconds
+    }
+
     graphics.resize_to_display(canvas)
-    scene.draw(
-      canvas,
-      camera.framing(F32(canvas.width) / F32(max(canvas.height, 1))),
-      F32(now / 1000.0),
-    )
+    picture.draw(canvas, camera.framing(F32(canvas.width) / F32(max(canvas.height, 1))), world)
   }
 }
 

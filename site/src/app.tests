@@ -1,5 +1,5 @@
 import test_tabs { open_tab, wait }
-import ./looking { color_at, open_world }
+import ./looking { color_around, color_at, open_world, skip_ahead }
 
 with test_tabs
 
@@ -16,4 +16,15 @@ test "the first screen has a paper cone in front of green tiles, over a wooden c
   expect wall.g > wall.r + 10 and wall.g < 110
   expect counter.r > counter.b + 30
   expect paper.r > 190 and paper.r > paper.b
+}
+
+test "dry grounds are light brown, and the first water between them is a sour yellow" {
+  set_time_limit(120s)
+  tab = open_world()
+  dry = color_around(tab, 20, 22)
+  expect dry.r > 100 and dry.r > dry.g + 35 and dry.g > dry.b + 20
+
+  skip_ahead(tab, 3s)
+  gaps = List.filled_by(30, k => color_at(tab, 19 + F64(k) * 0.25, 23))
+  expect gaps.any(gap => gap.g > 130 and gap.g > gap.b + 60 and gap.r < gap.g + 25)
 }

@@ -22,3 +22,22 @@ pub fn color_at(tab: BrowserTab, x: F64, y: F64) -> Color {
   color = tab.color_at(css("canvas"), rim_x + x * 4, rim_y + y * 4)
   Color { r: color.r, g: color.g, b: color.b }
 }
+
+// Lets the brew run without drawing it, which is slow in software, and then draws it again.
+pub fn skip_ahead(tab: BrowserTab, time: Duration) {
+  tab.set_gpu_drawing(false)
+  tab.set_frame_rate(10)
+  wait(time)
+  tab.set_gpu_drawing(true)
+  wait(200ms)
+}
+
+// The average color around a place, which evens out the grains and the gaps between them.
+pub fn color_around(tab: BrowserTab, x: F64, y: F64) -> Color {
+  colors = List.filled_by(9, k => color_at(tab, x + F64(k % 3 - 1) * 0.8, y + F64(k / 3 - 1) * 0.8))
+  Color {
+    r: colors.sum(it => it.r) / 9,
+    g: colors.sum(it => it.g) / 9,
+    b: colors.sum(it => it.b) / 9,
+  }
+}

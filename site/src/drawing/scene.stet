@@ -1,16 +1,33 @@
 // Draws the whole picture, from back to front.
 import browser
+import gpu
 import graphics { Frame }
 import shading { Camera2d, black }
 import ./dripper
+import ./field { Field }
+import ./grains { Grain }
 import ./kitchen
+import ./liquid
+import ../physics/grind { Grind }
+import ../world { World }
 
-pub fn draw(canvas: HTMLCanvasElement, camera: Camera2d, time: F32) {
+// This is all that's kept on the GPU. None of it is part of the brew, so it can be made again.
+pub type Scene { grind: Grind, grains: gpu.Buffer<Grain> }
+
+pub fn Scene.new(grind: Grind) -> Scene { Scene { grind, grains: grains.scatter(grind) } }
+
+pub fn Scene.draw(edit self, canvas: HTMLCanvasElement, camera: Camera2d, world: World) {
+  if @grind != world.brew.grind { self = Scene(world.brew.grind) }
+  field = Field(world.brew)
+  grains.update(edit @grains, field)
+
   frame = Frame.new(canvas)
-  blur = camera.size.y / F32(frame.height)
+  (time, blur) = (world.time(), camera.size.y / F32(frame.height))
   frame.render_to_screen(black, (edit pass) => {
     pass.camera = camera
     pass.fill(pixel => kitchen.color_at(pixel.position_2d(), time, blur))
     dripper.draw(edit pass, blur)
+    liquid.draw(edit pass, field, time, blur)
+    grains.draw(edit pass, @grains, blur)
   })
 }
