@@ -1,5 +1,7 @@
 import test_tabs { open_tab, wait }
-import ./looking { color_around, color_at, open_world, skip_ahead }
+import ./looking {
+  color_around, color_at, colors_across, is_clear_water, open_world, pour_at, skip_ahead,
+}
 
 with test_tabs
 
@@ -27,4 +29,20 @@ test "dry grounds are light brown, and the first water between them is a sour ye
   skip_ahead(tab, 3s)
   gaps = List.filled_by(30, k => color_at(tab, 19 + F64(k) * 0.25, 23))
   expect gaps.any(gap => gap.g > 130 and gap.g > gap.b + 60 and gap.r < gap.g + 25)
+}
+
+test "the kettle follows the pointer, and its stream wets the grounds below it alone" {
+  set_time_limit(120s)
+  tab = open_world()
+  pour_at(tab, -20, 20)
+  skip_ahead(tab, 3s)
+  body = color_at(tab, 4, -11)
+  expect body.r > 150 and body.r > body.b + 50
+  expect colors_across(tab, -23, -17, 6).any(is_clear_water)
+  expect colors_across(tab, -23, -17, 20).any(grain => grain.r < 90)
+  expect color_around(tab, 25, 20).r > 100
+
+  tab.pointer_up()
+  skip_ahead(tab, 1s)
+  expect not colors_across(tab, -23, -17, 6).any(is_clear_water)
 }

@@ -41,3 +41,15 @@ pub fn color_around(tab: BrowserTab, x: F64, y: F64) -> Color {
     b: colors.sum(it => it.b) / 9,
   }
 }
+
+pub fn pour_at(tab: BrowserTab, x: F64, y: F64) {
+  tab.point_at(css("canvas"), rim_x + x * 4, rim_y + y * 4)
+  tab.pointer_down()
+}
+
+// The color of every other pixel along a level line.
+pub fn colors_across(tab: BrowserTab, from: Int, to: Int, y: F64) -> List<Color> {
+  List.filled_by((to - from) * 2, k => color_at(tab, F64(from) + F64(k) / 2, y))
+}
+
+pub fn is_clear_water(color: Color) -> Bool { color.b > 150 and color.b > color.r + 20 }

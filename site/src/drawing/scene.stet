@@ -5,6 +5,7 @@ import graphics { Frame }
 import shading { Camera2d, black }
 import ./dripper
 import ./field { Field }
+import ./gooseneck
 import ./grains { Grain }
 import ./kitchen
 import ./liquid
@@ -27,6 +28,7 @@ pub fn Scene.draw(edit self, canvas: HTMLCanvasElement, camera: Camera2d, world:
     pass.camera = camera
     pass.fill(pixel => kitchen.color_at(pixel.position_2d(), time, blur))
     dripper.draw(edit pass, blur)
+    gooseneck.draw(edit pass, world.brew, blur)
     liquid.draw(edit pass, field, time, blur)
     grains.draw(edit pass, @grains, blur)
   })

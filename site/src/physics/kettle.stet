@@ -3,8 +3,8 @@ import shading { Vec2, mix, saturate, smoothstep, vec2 }
 
 // The spout stays over the cone, wherever the hand goes.
 pub const reach: F32 = 40
-pub const lowest: F32 = -4
-pub const highest: F32 = -24
+pub const lowest: F32 = -6
+pub const highest: F32 = -21
 
 // The water leaves to the left, so the spout is held this far to the right of where it's aimed.
 const throw: F32 = 3
@@ -33,7 +33,7 @@ test "the kettle stays over the cone, and pours harder from higher up" {
     kettle.follow(Hand { at: vec2(-500, 500), is_pouring: false })
   }
 
-  expect (kettle.spout - vec2(-37, -4)).length() < 0.01
+  expect (kettle.spout - vec2(-37, -6)).length() < 0.01
   expect kettle.force() == 0 and kettle.grams_a_second() == 0
 
   for _ in 0..99 { kettle.follow(Hand { at: vec2(0, -500), is_pouring: true }) }
