@@ -46,3 +46,16 @@ test "the kettle follows the pointer, and its stream wets the grounds below it a
   skip_ahead(tab, 1s)
   expect not colors_across(tab, -23, -17, 6).any(is_clear_water)
 }
+
+test "drips fill the cup, with sour yellow at the bottom and sweeter colors above it" {
+  set_time_limit(120s)
+  tab = open_world()
+  expect color_at(tab, -6, 80).r < 90
+
+  skip_ahead(tab, 32s)
+  (first, later, unfilled) = (color_at(tab, -6, 85), color_at(tab, -6, 77), color_at(tab, -6, 64))
+  expect first.g > 180 and first.g > first.b + 70
+  expect later.r > 200 and later.g < first.g - 30
+  expect unfilled.r < 90
+  expect List.filled_by(16, k => color_at(tab, 0, 61 + F64(k) / 2)).any(drip => drip.r > 180)
+}

@@ -1,15 +1,18 @@
 // Draws the whole picture, from back to front.
 import browser
 import gpu
-import graphics { Frame }
-import shading { Camera2d, black }
+import graphics { Frame, RenderPass }
+import shading { Camera2d, black, saturate }
 import ./dripper
+import ./drips
 import ./field { Field }
 import ./gooseneck
 import ./grains { Grain }
 import ./kitchen
 import ./liquid
+import ./mug { Mug }
 import ../physics/grind { Grind }
+import ../rules/ledger { Ledger }
 import ../world { World }
 
 // This is all that's kept on the GPU. None of it is part of the brew, so it can be made again.
@@ -27,9 +30,16 @@ pub fn Scene.draw(edit self, canvas: HTMLCanvasElement, camera: Camera2d, world:
   frame.render_to_screen(black, (edit pass) => {
     pass.camera = camera
     pass.fill(pixel => kitchen.color_at(pixel.position_2d(), time, blur))
+    draw_cup(edit pass, world.brew.ledger, time, blur)
     dripper.draw(edit pass, blur)
     gooseneck.draw(edit pass, world.brew, blur)
     liquid.draw(edit pass, field, time, blur)
     grains.draw(edit pass, @grains, blur)
   })
+}
+
+fn draw_cup(edit pass: RenderPass, ledger: Ledger, time: F32, blur: F32) {
+  falling = drips.falling(ledger)
+  drips.draw(edit pass, falling, blur)
+  Mug { ripple: saturate(F32(falling.size) / 8) }.draw(edit pass, ledger.cup, time, blur)
 }
