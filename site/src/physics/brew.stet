@@ -1,6 +1,7 @@
 // One brew, from a dry bed to the last drip.
 import ./bed
 import ./cone
+import ./digging
 import ./drain
 import ./grind { Grind }
 import ./kettle { Hand, Kettle }
@@ -8,7 +9,7 @@ import ./pool { Pool }
 import ./seepage { Seepage }
 import ./spots
 import ./steeping
-import ./stream { Stream }
+import ./stream { Drop, Stream }
 import ../rules/cup { gram }
 import ../rules/ledger { Ledger }
 
@@ -45,11 +46,12 @@ pub fn Brew.step(edit self, hand: Hand) {
   in_cup = @ledger.cup.contents.bulk
 
   @pour(hand)
-  _ = @stream.fall(edit @ledger, tops)
+  landed = @stream.fall(edit @ledger, tops)
   @pool.step(edit @ledger, tops)
   @seepage.step(edit @ledger, tops, paper)
   steeping.step(edit @ledger, @seepage.pores, @grind)
   drain.step(edit @ledger, tops, paper)
+  for drop in landed { @strike(drop) }
   @keep_time(@ledger.cup.contents.bulk > in_cup)
 }
 
@@ -58,6 +60,11 @@ fn Brew.pour(edit self, hand: Hand) {
   @kettle.follow(Hand { ..hand, is_pouring: hand.is_pouring and can_pour })
   bulk = (@kettle.grams_a_second() * gram / steps_per_second).to_int_clamped(0, gram)
   @stream.add(edit @ledger, @kettle, bulk)
+}
+
+fn Brew.strike(edit self, drop: Drop) {
+  blow = digging.blow_from(drop, @ledger, @steps) else return
+  blow.dig(edit @ledger, @seepage.pores)
 }
 
 fn Brew.keep_time(edit self, has_dripped: Bool) {

@@ -2,9 +2,9 @@ import shading { vec2 }
 import ./recipe { Recipe }
 import ../rules/verdict { share, strength }
 
-fn pour_at(edit brew: Brew, x: F32, seconds: Int) {
+fn pour_at(edit brew: Brew, x: F32, seconds: Int, height: F32 = kettle.lowest) {
   for _ in 0..seconds * steps_per_second {
-    brew.step(Hand { at: vec2(x, kettle.lowest), is_pouring: true })
+    brew.step(Hand { at: vec2(x, height), is_pouring: true })
   }
 }
 
@@ -68,4 +68,21 @@ test "a kettle that's only carried about pours nothing" {
   }
 
   expect not brew.has_begun() and brew.seconds() == 0
+}
+
+test "a gentle pour moves no grounds" {
+  brew = finished_brew(:medium, :circles)
+  expect brew.ledger.spots.all(spot => spot.grounds.bulk == spot.fresh.bulk)
+}
+
+test "a hard pour digs a crater with a rim, and a channel that takes more than its share of water" {
+  var brew = Brew(:medium, each(1..4))
+  pour_at(edit brew, 0, 15, height: kettle.highest)
+  tops = bed.top_rows(brew.ledger)
+  expect tops[48] > bed.fresh_top + 1 and tops[41] < bed.fresh_top and tops[54] < bed.fresh_top
+
+  across = List.filled_by(40, k => spot_at(brew, F32(k - 20), 28))
+  channel = across.min_by(spot => spot.grounds.bulk) else panic("there are 40")
+  expect channel.grounds.bulk < bed.packed.bulk / 3
+  expect channel.water_seen > 3 * across.sum(spot => spot.water_seen) / 40
 }
