@@ -8,9 +8,11 @@ import ./kettle { Hand, Kettle }
 import ./pool { Pool }
 import ./seepage { Seepage }
 import ./spots
+import ./silting
 import ./steeping
 import ./stream { Drop, Stream }
 import ../rules/cup { gram }
+import ../rules/dust { Dust }
 import ../rules/ledger { Ledger }
 
 pub const steps_per_second = 60
@@ -22,6 +24,7 @@ const last_drip_gap = 20
 pub type Brew {
   pub readonly grind: Grind,
   pub readonly ledger: Ledger,
+  pub readonly dust: Dust,
   pub readonly kettle: Kettle = Kettle(),
   pub readonly stream: Stream = Stream(),
   pub readonly pool: Pool = Pool(),
@@ -32,7 +35,8 @@ pub type Brew {
 }
 
 pub fn Brew.new(grind: Grind, seed: Int) -> Brew {
-  Brew { grind, ledger: bed.lay(kettle_grams * gram), seepage: Seepage(grind, seed) }
+  ledger = bed.lay(kettle_grams * gram)
+  Brew { grind, ledger, dust: silting.fresh_dust(ledger, grind), seepage: Seepage(grind, seed) }
 }
 
 pub fn Brew.has_begun(self) -> Bool { @ledger.kettle < @ledger.full_kettle }
@@ -40,9 +44,19 @@ pub fn Brew.has_begun(self) -> Bool { @ledger.kettle < @ledger.full_kettle }
 // The time from the first water to the end of the brew, or to now.
 pub fn Brew.seconds(self) -> F32 { F32(@steps) / steps_per_second }
 
+// The ease of the filter under each column.
+fn Brew.paper(self) -> List<F32> {
+  List.filled_by(cone.columns, column => drain.paper_ease(column) * silting.openness(@dust, column))
+}
+
+// How much of the filter's ease has been lost to dust, from 0 to 1.
+pub fn Brew.clogging(self) -> F32 {
+  1 - @paper().sum() / List.filled_by(cone.columns, column => drain.paper_ease(column)).sum()
+}
+
 pub fn Brew.step(edit self, hand: Hand) {
   tops = bed.top_rows(@ledger)
-  paper = List.filled_by(cone.columns, column => drain.paper_ease(column))
+  paper = @paper()
   in_cup = @ledger.cup.contents.bulk
 
   @pour(hand)
@@ -50,6 +64,7 @@ pub fn Brew.step(edit self, hand: Hand) {
   @pool.step(edit @ledger, tops)
   @seepage.step(edit @ledger, tops, paper)
   steeping.step(edit @ledger, @seepage.pores, @grind)
+  silting.step(edit @dust, @seepage.pores, tops)
   drain.step(edit @ledger, tops, paper)
   for drop in landed { @strike(drop) }
   @keep_time(@ledger.cup.contents.bulk > in_cup)
@@ -65,6 +80,7 @@ fn Brew.pour(edit self, hand: Hand) {
 fn Brew.strike(edit self, drop: Drop) {
   blow = digging.blow_from(drop, @ledger, @steps) else return
   blow.dig(edit @ledger, @seepage.pores)
+  silting.shake(edit @dust, @seepage.pores, blow)
 }
 
 fn Brew.keep_time(edit self, has_dripped: Bool) {

@@ -86,3 +86,20 @@ test "a hard pour digs a crater with a rim, and a channel that takes more than i
   expect channel.grounds.bulk < bed.packed.bulk / 3
   expect channel.water_seen > 3 * across.sum(spot => spot.water_seen) / 40
 }
+
+test "a hard pour clogs the filter, and a gentle one hardly does" {
+  expect finished_brew(:medium, :circles).clogging() < 0.1
+  expect finished_brew(:medium, :high).clogging() > 0.6
+}
+
+test "a clogged filter slows the drips, and the water backs up over the bed" {
+  var brew = Brew(:medium, 1), in_cup = List<Int>()
+  for _ in 0..6 {
+    pour_at(edit brew, 0, 5, height: kettle.highest)
+    in_cup.push(brew.ledger.cup.contents.bulk)
+  }
+
+  // The kettle is pouring 40 grams in each five seconds.
+  expect in_cup[5] - in_cup[4] < 30 * gram
+  expect pool.depth(brew.ledger, 12) > 2
+}

@@ -19,7 +19,8 @@ const rubble = bed.packed.bulk / 8
 // A heap that has risen to this row takes no more.
 const highest_heap = bed.fresh_top - 5
 
-// `strength` goes from 0 to 1. `luck` seeds the choices, so that each blow digs a little differently.
+// `strength` goes from 0 to 1. `luck` seeds the choices, so that each blow digs a little
+// differently.
 pub data Blow { column: Int, strength: F32, luck: Int }
 
 // A gentle drop strikes no blow, and standing water cushions a hard one.
