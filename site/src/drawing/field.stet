@@ -7,7 +7,6 @@ import ../physics/brew { Brew }
 import ../physics/cone { columns, rows }
 import ../physics/pool
 import ../physics/spots
-import ../rules/portion { Flavor, Portion }
 
 // A place in the bed. `sour`, `sweet` and `bitter` are the parts of each that its grounds still
 // have.
@@ -62,16 +61,11 @@ fn patch_of(brew: Brew, cell: Int) -> Patch {
   Patch {
     packing: bed.packing(brew.ledger, cell),
     wetness: brew.seepage.pores[cell].wetness,
-    sour: part_left(spot.grounds, :sour),
-    sweet: part_left(spot.grounds, :sweet),
-    bitter: part_left(spot.grounds, :bitter),
+    sour: bed.part_left(spot.grounds, :sour),
+    sweet: bed.part_left(spot.grounds, :sweet),
+    bitter: bed.part_left(spot.grounds, :bitter),
     tint: palette.tint(spot.water),
   }
-}
-
-fn part_left(grounds: Portion, flavor: Flavor) -> F32 {
-  F32(grounds.amount(flavor) * bed.packed.bulk)
-    / F32(max(bed.packed.amount(flavor) * grounds.bulk, 1))
 }
 
 fn column_of(brew: Brew, column: Int, top: Int) -> Column {

@@ -2,7 +2,7 @@
 import ./cone { columns }
 import ./spots
 import ../rules/ledger { Ledger }
-import ../rules/portion { Portion }
+import ../rules/portion { Flavor, Portion }
 
 // The row that a fresh bed comes up to.
 pub const fresh_top = 14
@@ -23,6 +23,11 @@ pub fn lay(kettle: Size) -> Ledger {
 // How tightly a cell is packed, from 0 if it's empty to 1 if it's as it was laid.
 pub fn packing(ledger: Ledger, cell: Int) -> F32 {
   F32(ledger.spots[cell].grounds.bulk) / F32(packed.bulk)
+}
+
+// How much of a flavor some grounds still have, from 1 when they're fresh down to 0.
+pub fn part_left(grounds: Portion, flavor: Flavor) -> F32 {
+  F32(grounds.amount(flavor) * packed.bulk) / F32(max(packed.amount(flavor) * grounds.bulk, 1))
 }
 
 // The first row of a column that has grounds, or the row of the paper if none has.

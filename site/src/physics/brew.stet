@@ -63,7 +63,7 @@ pub fn Brew.step(edit self, hand: Hand) {
   landed = @stream.fall(edit @ledger, tops)
   @pool.step(edit @ledger, tops)
   @seepage.step(edit @ledger, tops, paper)
-  steeping.step(edit @ledger, @seepage.pores, @grind)
+  steeping.step(edit @ledger, @seepage.pores, @dust, @grind)
   silting.step(edit @dust, @seepage.pores, tops)
   drain.step(edit @ledger, tops, paper)
   for drop in landed { @strike(drop) }

@@ -1,6 +1,6 @@
 import shading { vec2 }
 import ./recipe { Recipe }
-import ../rules/verdict { share, strength }
+import ../rules/verdict { Verdict, judge, share, strength }
 
 fn pour_at(edit brew: Brew, x: F32, seconds: Int, height: F32 = kettle.lowest) {
   for _ in 0..seconds * steps_per_second {
@@ -102,4 +102,26 @@ test "a clogged filter slows the drips, and the water backs up over the bed" {
   // The kettle is pouring 40 grams in each five seconds.
   expect in_cup[5] - in_cup[4] < 30 * gram
   expect pool.depth(brew.ledger, 12) > 2
+}
+
+fn verdict_on(size: Grind, way: Recipe, seed: Int = 1) -> Verdict {
+  judge(finished_brew(size, way, seed).ledger.cup)
+}
+
+test "slow circles over a medium grind make a good cup, wherever the clumps are" {
+  expect verdict_on(:medium, :circles, each(1..=4)) == :balanced
+}
+
+test "the same pour is bitter from a fine grind, and sour from a coarse one" {
+  expect verdict_on(:fine, :circles) == :bitter
+  expect verdict_on(:coarse, :circles) == :sour
+}
+
+test "a pour from a height is bitter" { expect verdict_on(:medium, :high) == :bitter }
+
+test "a pour in one spot washes that side bare, leaves the other dry, and tastes hollow" {
+  brew = finished_brew(:medium, :one_spot)
+  expect spot_at(brew, -22, 17).grounds.all_flavor() < bed.packed.all_flavor() / 10
+  expect spot_at(brew, 25, 18).grounds == bed.packed
+  expect judge(brew.ledger.cup) == :hollow
 }

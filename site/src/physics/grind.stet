@@ -5,5 +5,5 @@
 pub table Grind | label: Str | seepage: F32 | surface: F32 | dust: Size {
   fine          | "Fine"     | 0.016        | 1.5          | 24_000
   medium        | "Medium"   | 0.034        | 1.0          | 14_000
-  coarse        | "Coarse"   | 0.06         | 0.5          | 5000
+  coarse        | "Coarse"   | 0.06         | 0.4          | 5000
 }

@@ -1,4 +1,5 @@
-// A hard pour or a fast current shakes dust loose. The water carries it down to the paper, which it clogs.
+// A hard pour or a fast current shakes dust loose. The water carries it down to the paper, which it
+// clogs.
 import shading { saturate }
 import ./cone { columns }
 import ./digging { Blow }

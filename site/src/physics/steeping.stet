@@ -1,7 +1,9 @@
 // Flavors dissolving. Sour comes out first, then sweet, and bitter last of all.
 import shading { saturate }
+import ./bed
 import ./grind { Grind }
 import ./seepage { Pore }
+import ../rules/dust { Dust }
 import ../rules/ledger { Ledger, Spot }
 import ../rules/portion { Flavor, Portion }
 
@@ -9,28 +11,37 @@ import ../rules/portion { Flavor, Portion }
 table rate(flavor: Flavor) -> F32 {
   :sour   => 0.0022
   :sweet  => 0.0006
-  :bitter => 0.00013
+  :bitter => 0.0001
 }
 
 // Water with this many units of flavor in each of its own dissolves more at half the speed.
-const rich_water: F32 = 14
+const rich_water: F32 = 12
 
-pub fn step(edit ledger: Ledger, pores: [Pore], grind: Grind) {
+// This much dust in a cell's water makes it as gritty as it gets.
+const gritty_dust: F32 = 5000
+
+pub fn step(edit ledger: Ledger, pores: [Pore], dust: Dust, grind: Grind) {
   for cell, pore in pores {
     if pore.wetness == 0 or ledger.spots[cell].water.bulk == 0 { continue }
-    ledger.dissolve(cell, dissolving(ledger.spots[cell], pore, grind))
+    ledger.dissolve(cell, dissolving(ledger.spots[cell], pore, dust.adrift[cell], grind))
   }
 }
 
-fn dissolving(spot: Spot, pore: Pore, grind: Grind) -> Portion {
+fn dissolving(spot: Spot, pore: Pore, dust_adrift: Size, grind: Grind) -> Portion {
   richness = F32(spot.water.all_flavor()) / F32(spot.water.bulk) / rich_water
-  scouring = 0.55 + 5 * saturate(pore.flow.length() * 5)
+  scouring = 0.35 + 5 * saturate(pore.flow.length() * 8)
   pace = grind.surface * pore.wetness * scouring / (1 + richness)
   Portion {
     sour: part(spot.grounds, :sour, pace),
     sweet: part(spot.grounds, :sweet, pace),
-    bitter: part(spot.grounds, :bitter, pace),
+    bitter: part(spot.grounds, :bitter, pace * harshness(spot.grounds, dust_adrift)),
   }
+}
+
+// Grounds give up their bitterness much faster once their sweetness has gone, or in gritty water.
+fn harshness(grounds: Portion, dust_adrift: Size) -> F32 {
+  wear = 1 - bed.part_left(grounds, :sweet)
+  1 + 14 * wear.powi(6) + 4.5 * saturate(F32(dust_adrift) / gritty_dust)
 }
 
 fn part(grounds: Portion, flavor: Flavor, pace: F32) -> Size {

@@ -1,4 +1,4 @@
-// The fine dust among the grounds. It has no flavor of its own, and only matters for what it clogs.
+// The fine dust among the grounds. It holds no flavor of its own, so it's counted apart.
 
 // `lodged` and `adrift` have an amount for each cell, and `caught` has one for each part of the
 // paper.

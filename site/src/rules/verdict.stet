@@ -47,11 +47,11 @@ fn taste(drink: Portion) -> Verdict {
 
 table describe(hundredths: Int, is_bitter: Bool, is_sour: Bool) -> Verdict {
   0..=14    | _    | _    => :water
-  15..=114  | true | _    => :hollow
+  15..=129  | true | _    => :hollow
   _         | true | _    => :bitter
   _         | _    | true => :sour
-  15..=114  | _    | _    => :thin
-  115..=180 | _    | _    => :balanced
+  15..=129  | _    | _    => :thin
+  130..=180 | _    | _    => :balanced
   _         | _    | _    => :heavy
 }
 

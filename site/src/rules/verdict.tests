@@ -21,9 +21,9 @@ test "a tie between sour and sweet is sour" {
   expect verdict_on(170, 171, 60) == :balanced
 }
 
-test "a cup is bitter from 24 percent, and thin below a strength of 1.15" {
+test "a cup is bitter from 24 percent, and thin below a strength of 1.3" {
   expect verdict_on(130, 175, 95) == :balanced
   expect verdict_on(130, 174, 96) == :bitter
-  expect verdict_on(120, 165, 60) == :balanced
-  expect verdict_on(120, 164, 60) == :thin
+  expect verdict_on(140, 180, 70) == :balanced
+  expect verdict_on(140, 179, 70) == :thin
 }
