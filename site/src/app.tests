@@ -1,4 +1,4 @@
-import test_tabs { open_tab, wait }
+import test_tabs { css, open_tab, wait }
 import ./looking {
   color_around, color_at, colors_across, is_clear_water, open_world, pour_at, skip_ahead,
 }
@@ -58,4 +58,35 @@ test "drips fill the cup, with sour yellow at the bottom and sweeter colors abov
   expect later.r > 200 and later.g < first.g - 30
   expect unfilled.r < 90
   expect List.filled_by(16, k => color_at(tab, 0, 61 + F64(k) / 2)).any(drip => drip.r > 180)
+}
+
+test "choosing a grind lays a dry bed, and the keys can pour on it" {
+  set_time_limit(120s)
+  tab = open_world()
+  skip_ahead(tab, 2s)
+  tab.click("Coarse")
+  skip_ahead(tab, 200ms)
+  expect tab.attribute("Coarse", "aria-pressed") == "true"
+  expect tab.has_text(css("#hint"), "Press and hold to pour.")
+  expect color_around(tab, 22, 18).r > 100
+
+  tab.focus(css("canvas"))
+  for _ in 0..5 { tab.press("left") }
+  tab.key_down("space")
+  skip_ahead(tab, 1s)
+  expect colors_across(tab, -17, -13, 6).any(is_clear_water)
+  expect tab.has_text(css("#hint"), "A gentle pour.")
+
+  for _ in 0..5 { tab.press("up") }
+  skip_ahead(tab, 500ms)
+  expect tab.has_text(css("#hint"), "A hard pour!")
+}
+
+test "a brew outlasts the loss of the GPU" {
+  set_time_limit(120s)
+  tab = open_world()
+  skip_ahead(tab, 16s)
+  tab.lose_gpu(missing_for: 1s)
+  skip_ahead(tab, 3s)
+  expect color_at(tab, -6, 85).g > 180
 }

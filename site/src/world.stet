@@ -1,18 +1,64 @@
-// Everything that changes with time.
+// Everything that changes with time: the brew, and who is pouring it.
 import ./physics/brew { Brew, steps_per_second }
+import ./physics/grind { Grind }
 import ./physics/kettle { Hand }
 import ./physics/recipe { Recipe }
 
-// The kettle follows `recipe`, until a person pours.
-pub type World { pub readonly brew: Brew, pub readonly recipe: Recipe?, steps: Size = 0 }
+// What a person can ask for, apart from pouring.
+pub type Request = fresh_bed | grind(Grind) | watch(Recipe)
+
+// On the tour, a finished brew stays up for this many steps.
+const admiring_steps = 10 * steps_per_second
+
+// The kettle follows `recipe` if there is one, and otherwise the person's hand. Until they do
+// something, it tours the recipes.
+pub type World {
+  pub readonly brew: Brew,
+  pub readonly recipe: Recipe?,
+  is_touring: Bool = true,
+  beds_laid: Size = 1,
+  steps: Size = 0,
+  steps_since_finish: Size = 0,
+}
 
 pub fn World.new() -> World { World { brew: Brew(:medium, 1), recipe: :circles } }
 
 // The seconds that shaders animate by. They start again each hour, to stay precise as an F32.
 pub fn World.time(self) -> F32 { F32(@steps % (3600 * steps_per_second)) / steps_per_second }
 
+pub fn World.obey(edit self, request: Request) {
+  @is_touring = false
+  match request {
+    :fresh_bed => @start_over(@brew.grind, none)
+    :grind(size) => @start_over(size, none)
+    :watch(way) => @start_over(@brew.grind, way)
+  }
+}
+
+fn World.start_over(edit self, size: Grind, way: Recipe?) {
+  @beds_laid += 1
+  @brew = Brew(size, @beds_laid)
+  @recipe = way
+  @steps_since_finish = 0
+}
+
 pub fn World.step(edit self, hand: Hand) {
   @steps += 1
-  if hand.is_pouring { @recipe = none }
+  if hand.is_pouring { @hand_over() }
   @brew.step(@recipe?.hand(@brew.seconds()) else hand)
+  if @brew.is_finished { @linger() }
+}
+
+// A newcomer is never handed an empty kettle.
+fn World.hand_over(edit self) {
+  if @is_touring and @brew.ledger.kettle == 0 { @start_over(@brew.grind, none) }
+  @is_touring = false
+  @recipe = none
+}
+
+fn World.linger(edit self) {
+  @steps_since_finish += 1
+  if @is_touring and @steps_since_finish > admiring_steps {
+    @start_over(@brew.grind, Recipe.all[@beds_laid % Recipe.all.size])
+  }
 }

@@ -5,9 +5,10 @@ import shading { Camera2d, vec2 }
 const center = vec2(0, 29)
 const size = vec2(110, 130)
 
-// `aspect` is the picture's width over its height.
-pub fn framing(aspect: F32) -> Camera2d {
-  height = max(size.y, size.x / aspect)
+// `aspect` is the picture's width over its height, and `stage_aspect` is the same for the part in
+// its middle that nothing covers.
+pub fn framing(aspect: F32, stage_aspect: F32) -> Camera2d {
+  height = max(size.y, size.x / stage_aspect)
   shown = vec2(height * aspect, height)
   Camera2d { top_left: center - shown / 2, size: shown }
 }

@@ -2,7 +2,7 @@
 import shading { Vec2, mix, saturate, smoothstep, vec2 }
 
 // The spout stays over the cone, wherever the hand goes.
-pub const reach: F32 = 40
+const reach: F32 = 40
 pub const lowest: F32 = -6
 pub const highest: F32 = -21
 
@@ -11,13 +11,17 @@ const throw: F32 = 3
 
 pub data Hand { at: Vec2, is_pouring: Bool }
 
+pub fn within_reach(at: Vec2) -> Vec2 {
+  vec2(at.x.clamp(-reach, reach), at.y.clamp(highest, lowest))
+}
+
 // `tilt` goes from 0, when it's upright, to 1.
 pub type Kettle { pub readonly spout: Vec2, pub readonly tilt: F32 = 0 }
 
 pub fn Kettle.new() -> Kettle { Kettle { spout: vec2(throw, lowest) } }
 
 pub fn Kettle.follow(edit self, hand: Hand) {
-  goal = vec2(hand.at.x.clamp(-reach, reach) + throw, hand.at.y.clamp(highest, lowest))
+  goal = within_reach(hand.at) + vec2(throw, 0)
   @spout = @spout.mix(goal, 0.16)
   @tilt = saturate(@tilt + (if hand.is_pouring { 0.06 } else { -0.06 }))
 }

@@ -1,0 +1,23 @@
+// The figures that the page shows beside the picture.
+import ./physics/grind { Grind }
+import ./physics/pool
+import ./physics/recipe { Recipe }
+import ./world { World }
+
+pub type Stage = watching | waiting | gentle | hard | brimming | draining | finished
+
+pub data Reading { stage: Stage = :watching, grind: Grind = :medium, recipe: Recipe? = none }
+
+pub fn Reading.new(world: World) -> Reading {
+  Reading { stage: stage_of(world), grind: world.brew.grind, recipe: world.recipe }
+}
+
+fn stage_of(world: World) -> Stage {
+  brew = world.brew
+  if brew.is_finished { return :finished }
+  if brew.ledger.kettle == 0 { return :draining }
+  if pool.is_brimming(brew.ledger) { return :brimming }
+  if world.recipe is not none { return :watching }
+  if brew.kettle.tilt == 0 { return :waiting }
+  if brew.kettle.force() > 0.3 { :hard } else { :gentle }
+}
