@@ -33,6 +33,7 @@ canvas {
 #stage { grid-area: stage; display: grid; place-items: center; pointer-events: none; }
 hgroup { grid-area: heading; padding: 1rem 1.25rem 0.5rem; }
 .controls { grid-area: controls; padding: 0.5rem 1.25rem 1rem; --gap: 1rem; }
+.tasting { grid-area: tasting; padding: 1rem 1.25rem; --gap: 1rem; }
 
 h1 { font-size: 1.6rem; font-weight: 500; line-height: 1.1; }
 #hint { min-height: 3em; margin-top: 0.5rem; color: var(--faint-ink); }
@@ -47,6 +48,7 @@ h2 {
 
 .segmented { display: flex; width: 100%; background: var(--shade); }
 .segmented button { flex: 1; }
+.controls .primary { width: 100%; }
 .recipes { display: grid; }
 .recipes button { justify-content: start; }
 .controls [aria-pressed="true"] { color: var(--ink); background: rgb(190 230 230 / 0.16); }
@@ -63,5 +65,6 @@ h2 {
   hgroup { padding-top: 3.5vh; pointer-events: none; }
   h1 { font-size: clamp(1.4rem, 4.6vh, 2.6rem); }
   #hint { min-height: 4.5em; }
+  .tasting { align-self: center; max-height: 100%; overflow-y: auto; }
   .controls { align-self: start; max-height: 100%; overflow-y: auto; }
 }

@@ -3,6 +3,7 @@ import browser
 import ./page/controls { Controls, Heading }
 import ./page/session
 import ./page/steering
+import ./page/tasting { Tasting }
 
 view Page() {
   <main class="dark">
@@ -12,6 +13,7 @@ view Page() {
     </div>
     <Heading/>
     <Controls/>
+    <Tasting/>
   </main>
 }
 

@@ -90,3 +90,27 @@ test "a brew outlasts the loss of the GPU" {
   skip_ahead(tab, 3s)
   expect color_at(tab, -6, 85).g > 180
 }
+
+test "the panel tells of an untouched bed, and then of the cup that's brewed from it" {
+  set_time_limit(240s)
+  tab = open_world()
+  tab.click("Fresh bed")
+  skip_ahead(tab, 200ms)
+  expect tab.texts(css("#verdict")) == ["Nothing yet"]
+  expect tab.texts(css(".figures dd")) == ["0:00", "0 g", "0.00%", "100%", "0%", "0%"]
+  expect tab.texts(css(".flavor small")) == List.filled(3, "100% grounds · 0% water · 0% cup")
+
+  tab.click("One spot")
+  skip_ahead(tab, 63s)
+  expect tab.is_visible("The verdict")
+  expect tab.texts(css("#verdict")) == ["Hollow and harsh"]
+
+  // The bed has 1.13, 2.03 and 2.26 grams of the three flavors. So these shares of them come to 2.8
+  // grams, which is 1.23% of the cup.
+  expect tab.texts(css(".figures dd")) == ["1:00", "227 g", "1.23%", "19%", "22%", "0%"]
+  expect tab.texts(css(".flavor small")) == [
+    "23% grounds · 3% water · 74% cup",
+    "37% grounds · 4% water · 59% cup",
+    "60% grounds · 6% water · 34% cup",
+  ]
+}

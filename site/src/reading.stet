@@ -2,14 +2,33 @@
 import ./physics/grind { Grind }
 import ./physics/pool
 import ./physics/recipe { Recipe }
+import ./rules/verdict { Verdict }
+import ./tally { Tally }
 import ./world { World }
 
 pub type Stage = watching | waiting | gentle | hard | brimming | draining | finished
 
-pub data Reading { stage: Stage = :watching, grind: Grind = :medium, recipe: Recipe? = none }
+pub data Reading {
+  stage: Stage = :watching,
+  grind: Grind = :medium,
+  recipe: Recipe? = none,
+  verdict: Verdict = :empty,
+  tally: Tally = Tally {},
+  seconds: Int = 0,
+  clogged: Int = 0,
+}
 
 pub fn Reading.new(world: World) -> Reading {
-  Reading { stage: stage_of(world), grind: world.brew.grind, recipe: world.recipe }
+  brew = world.brew
+  Reading {
+    stage: stage_of(world),
+    grind: brew.grind,
+    recipe: world.recipe,
+    verdict: verdict.judge(brew.ledger.cup),
+    tally: Tally(brew.ledger),
+    seconds: brew.seconds().to_int_clamped(),
+    clogged: (brew.clogging() * 100).round().to_int_clamped(0, 100),
+  }
 }
 
 fn stage_of(world: World) -> Stage {

@@ -12,11 +12,14 @@ const light_glaze = srgb(0x17393e)
 const grout = srgb(0x0b1d21)
 const dark_wood = srgb(0x4a2c1a)
 const light_wood = srgb(0x8a5a34)
-const sunlight = rgb(2.4, 1.5, 0.8)
+const gloom = srgb(0x0c2126)
+const sunlight = rgb(5.5, 2.0, 0.9)
 
 pub fn color_at(at: Vec2, time: F32, blur: F32) -> Rgb {
   surface = if at.y < wall_foot { wall(at, time, blur) } else { counter(at) }
-  surface * mix(1, 0.45, smoothstep(45, 150, (at - vec2(-8, 30)).length()))
+
+  // The sides fall into shadow, which gives the panels' text a quiet ground.
+  surface.mix(gloom, smoothstep(30, 76, abs(at.x)) * (if at.y < wall_foot { 0.86 } else { 0.55 }))
 }
 
 fn wall(at: Vec2, time: F32, blur: F32) -> Rgb {
@@ -35,7 +38,7 @@ fn wall(at: Vec2, time: F32, blur: F32) -> Rgb {
 
 // The window's four panes fall across the wall, dappled by a tree outside.
 fn sunbeam(at: Vec2, time: F32) -> F32 {
-  place = vec2(at.x + 26, at.y - at.x * 0.36 - 22)
+  place = vec2(at.x + 8, at.y - at.x * 0.36 - 22)
   panes = smoothstep(2.5, -2.5, box(place.map(abs), vec2(24, 24), vec2(22, 22), 1))
   breeze = vec2(sin(time * 0.6), sin(time * 0.43)) * 0.18
   leaves = noise(at * 0.07 + breeze) * 0.6 + noise(at * 0.19 - breeze * 2) * 0.4
@@ -44,7 +47,7 @@ fn sunbeam(at: Vec2, time: F32) -> F32 {
 
 fn counter(at: Vec2) -> Rgb {
   nearness = smoothstep(wall_foot - 2, wall_foot + 7, at.y)
-  wood(at) * (0.3 + 0.7 * nearness) * (sunlight * bump(at.x - at.y * 2, -190, 55) * 0.35 + 0.8)
+  wood(at) * (0.3 + 0.7 * nearness) * (sunlight * bump(at.x - at.y * 2, -190, 55) * 0.13 + 0.8)
 }
 
 pub fn wood(at: Vec2) -> Rgb {

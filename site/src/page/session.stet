@@ -12,6 +12,9 @@ import ../world { Request, World }
 
 const step_seconds = 1.0 / F64(brew.steps_per_second)
 
+// Figures that changed on every frame would be hard to read.
+const reading_milliseconds = 90.0
+
 pub var has_gpu: Bool? = none
 pub var latest = Reading {}
 pub var shown = camera.framing(1, 1)
@@ -49,6 +52,7 @@ fn play_on_this_gpu(edit world: World, canvas: HTMLCanvasElement) {
   lost_before = @gpus_lost
   var picture = Scene(world.brew.grind)
   var last_frame = await Window.next_frame(), unspent = step_seconds / 4.0
+  var last_reading = last_frame - reading_milliseconds
   loop {
     now = await Window.next_frame()
     if @gpus_lost > lost_before { return }
@@ -64,7 +68,9 @@ fn play_on_this_gpu(edit world: World, canvas: HTMLCanvasElement) {
 
     aim_camera(canvas)
     picture.draw(canvas, @shown, world)
-    @latest = Reading(world)
+    if now - last_reading >= reading_milliseconds {
+      (@latest, last_reading) = (Reading(world), now)
+    }
   }
 }
 

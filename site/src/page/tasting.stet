@@ -1,0 +1,83 @@
+// The panel that tells how the cup tastes, and where the flavors are.
+import ./session
+import ../rules/cup { gram }
+import ../rules/portion { Flavor }
+import ../rules/verdict { Verdict }
+import ../tally { Split }
+
+table headline(taste: Verdict) -> Str {
+  :empty    => "Nothing yet"
+  :water    => "Hot water"
+  :hollow   => "Hollow and harsh"
+  :thin     => "Thin"
+  :sour     => "Sharp and sour"
+  :bitter   => "Bitter"
+  :heavy    => "Rich and syrupy"
+  :balanced => "Sweet and balanced"
+}
+
+table remark(taste: Verdict) -> Str {
+  :empty    => "Not a drop has reached the cup."
+  :water    => "This has hardly met the coffee."
+  :hollow   => "Weak, yet bitter. That comes of a few grounds doing all the work."
+  :thin     => "Pleasant, but faint. It wants more time in more of the bed."
+  :sour     => "Sourness comes out first, and sweetness hasn't caught up."
+  :bitter   => "The sweetness is buried. Pour lower and wider, or grind coarser."
+  :heavy    => "Sweet, but very strong. More water would open it up."
+  :balanced => "Sweetness leads, with a bright edge and a clean finish."
+}
+
+table flavor_label(flavor: Flavor) -> Str {
+  :sour   => "Sour"
+  :sweet  => "Sweet"
+  :bitter => "Bitter"
+}
+
+pub view Tasting() {
+  <section class="tasting stack" aria-label="Tasting">
+    <div role="status">
+      <h2>
+        if session.latest.stage == :finished { "The verdict" } else { "The cup so far" }
+      </h2>
+      <p id="verdict">{headline(session.latest.verdict)}</p>
+      <p class="remark">{remark(session.latest.verdict)}</p>
+    </div>
+    <div>
+      <h2>"Where each flavor is"</h2>
+      for flavor in Flavor.all {
+        <FlavorBar flavor={flavor} split={session.latest.tally.split(flavor)}/>
+      }
+    </div>
+    <Figures/>
+  </section>
+}
+
+view FlavorBar(flavor: Flavor, split: Split) {
+  <div class="flavor flavor-{flavor.name}">
+    <strong>{flavor_label(flavor)}</strong>
+    <small>"{split.grounds}% grounds · {split.water}% water · {split.cup}% cup"</small>
+    <div class="flavor-bar">
+      <span class="in-grounds" style.width="{split.grounds}%"></span>
+      <span class="in-water" style.width="{split.water}%"></span>
+      <span class="in-cup" style.width="{split.cup}%"></span>
+    </div>
+  </div>
+}
+
+view Figures() {
+  live now = session.latest
+  live strength = verdict.strength(@now.tally.in_cup)
+
+  <dl class="figures">
+    <Figure label="Time" value="{@now.seconds / 60}:{(@now.seconds % 60).zero_pad(2)}"/>
+    <Figure label="In the cup" value="{@now.tally.in_cup.bulk / gram} g"/>
+    <Figure label="Strength" value="{@strength / 100}.{(@strength % 100).zero_pad(2)}%"/>
+    <Figure label="Still dry" value="{@now.tally.dry}%"/>
+    <Figure label="Washed bare" value="{@now.tally.bare}%"/>
+    <Figure label="Clogged" value="{@now.clogged}%"/>
+  </dl>
+}
+
+view Figure(label: Str, value: Str) {
+  <div><dt>{label}</dt><dd>{value}</dd></div>
+}
