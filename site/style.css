@@ -53,6 +53,21 @@ h2 {
 .recipes button { justify-content: start; }
 .controls [aria-pressed="true"] { color: var(--ink); background: rgb(190 230 230 / 0.16); }
 
+[role="tab"] { flex: 1; justify-content: center; }
+
+.legend {
+  display: flex;
+  justify-content: space-between;
+  margin-top: 0.7rem;
+  padding: 0.7rem 0 0;
+  background: linear-gradient(to right, var(--ramp)) top / 100% 0.45rem no-repeat;
+}
+
+.legend small { margin: 0; font-size: 0.72rem; color: var(--faint-ink); }
+.legend-water { --ramp: #9a5f34 15%, #3c1f12 45%, #6a4c40 70%, #e4dcd2; }
+.legend-flavor { --ramp: #e8ee3c, #ff7438 28%, #7c44e8 55% 65%, #e4dcd2; }
+.legend-map { --ramp: #d9a05e 15%, #d5e6a8 22%, #38b5a6 48%, #1f62b8 75%, #1a1a66; }
+
 /* In a wide window, the picture fills it and the panels lie over its sides. */
 @media (min-width: 800px) and (min-height: 480px) and (min-aspect-ratio: 6/5) {
   main {

@@ -91,7 +91,7 @@ test "a brew outlasts the loss of the GPU" {
   expect color_at(tab, -6, 85).g > 180
 }
 
-test "the panel tells of an untouched bed, and then of the cup that's brewed from it" {
+test "the panel tells of an untouched bed, and then of the cup and the bed that a brew leaves" {
   set_time_limit(240s)
   tab = open_world()
   tab.click("Fresh bed")
@@ -113,4 +113,18 @@ test "the panel tells of an untouched bed, and then of the cup that's brewed fro
     "37% grounds · 4% water · 59% cup",
     "60% grounds · 6% water · 34% cup",
   ]
+
+  // The spent bed has become a map, with rivers over deep blue on the left and dry land on the
+  // right.
+  expect tab.texts(css(".legend small")) == ["Stayed dry", "Fair share", "Flooded"]
+  (flooded, dry) = (colors_across(tab, -22, -14, 20), color_around(tab, 27, 18))
+  expect flooded.any(deep => deep.b > deep.r + 60) and flooded.any(river => river.r > 150)
+  expect dry.r > 180 and dry.g > 130 and dry.b < 110
+
+  // The dry side has even its sourness left, and the flooded side has nothing.
+  tab.click("Flavor")
+  skip_ahead(tab, 1s)
+  (full, bare) = (color_around(tab, 27, 18), colors_across(tab, -27, -21, 24))
+  expect full.g > full.r and full.g > full.b + 80
+  expect bare.any(grain => min(grain.r, min(grain.g, grain.b)) > 170)
 }

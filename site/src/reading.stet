@@ -1,4 +1,5 @@
 // The figures that the page shows beside the picture.
+import ./lens { Lens }
 import ./physics/grind { Grind }
 import ./physics/pool
 import ./physics/recipe { Recipe }
@@ -12,6 +13,7 @@ pub data Reading {
   stage: Stage = :watching,
   grind: Grind = :medium,
   recipe: Recipe? = none,
+  lens: Lens = :water,
   verdict: Verdict = :empty,
   tally: Tally = Tally {},
   seconds: Int = 0,
@@ -24,6 +26,7 @@ pub fn Reading.new(world: World) -> Reading {
     stage: stage_of(world),
     grind: brew.grind,
     recipe: world.recipe,
+    lens: world.lens,
     verdict: verdict.judge(brew.ledger.cup),
     tally: Tally(brew.ledger),
     seconds: brew.seconds().to_int_clamped(),

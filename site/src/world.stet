@@ -1,11 +1,12 @@
-// Everything that changes with time: the brew, and who is pouring it.
+// Everything that changes with time: the brew, who is pouring it, and how it's seen.
+import ./lens { Fades, Lens }
 import ./physics/brew { Brew, steps_per_second }
 import ./physics/grind { Grind }
 import ./physics/kettle { Hand }
 import ./physics/recipe { Recipe }
 
 // What a person can ask for, apart from pouring.
-pub type Request = fresh_bed | grind(Grind) | watch(Recipe)
+pub type Request = fresh_bed | grind(Grind) | watch(Recipe) | look(Lens)
 
 // On the tour, a finished brew stays up for this many steps.
 const admiring_steps = 10 * steps_per_second
@@ -15,6 +16,8 @@ const admiring_steps = 10 * steps_per_second
 pub type World {
   pub readonly brew: Brew,
   pub readonly recipe: Recipe?,
+  pub readonly lens: Lens = :water,
+  pub readonly fades: Fades = Fades {},
   is_touring: Bool = true,
   beds_laid: Size = 1,
   steps: Size = 0,
@@ -27,11 +30,12 @@ pub fn World.new() -> World { World { brew: Brew(:medium, 1), recipe: :circles }
 pub fn World.time(self) -> F32 { F32(@steps % (3600 * steps_per_second)) / steps_per_second }
 
 pub fn World.obey(edit self, request: Request) {
-  @is_touring = false
+  if request is not :look(_) { @is_touring = false }
   match request {
     :fresh_bed => @start_over(@brew.grind, none)
     :grind(size) => @start_over(size, none)
     :watch(way) => @start_over(@brew.grind, way)
+    :look(chosen) => @lens = chosen
   }
 }
 
@@ -40,10 +44,12 @@ fn World.start_over(edit self, size: Grind, way: Recipe?) {
   @brew = Brew(size, @beds_laid)
   @recipe = way
   @steps_since_finish = 0
+  @lens = :water
 }
 
 pub fn World.step(edit self, hand: Hand) {
   @steps += 1
+  @fades.approach(@lens)
   if hand.is_pouring { @hand_over() }
   @brew.step(@recipe?.hand(@brew.seconds()) else hand)
   if @brew.is_finished { @linger() }
@@ -57,6 +63,7 @@ fn World.hand_over(edit self) {
 }
 
 fn World.linger(edit self) {
+  if @steps_since_finish == 0 { @lens = :map }
   @steps_since_finish += 1
   if @is_touring and @steps_since_finish > admiring_steps {
     @start_over(@brew.grind, Recipe.all[@beds_laid % Recipe.all.size])

@@ -13,6 +13,7 @@ import ../physics/spots
 pub data Patch {
   packing: F32 = 0,
   wetness: F32 = 0,
+  water_seen: F32 = 0,
   sour: F32 = 1,
   sweet: F32 = 1,
   bitter: F32 = 1,
@@ -61,6 +62,7 @@ fn patch_of(brew: Brew, cell: Int) -> Patch {
   Patch {
     packing: bed.packing(brew.ledger, cell),
     wetness: brew.seepage.pores[cell].wetness,
+    water_seen: cone.to_cells(spot.water_seen),
     sour: bed.part_left(spot.grounds, :sour),
     sweet: bed.part_left(spot.grounds, :sweet),
     bitter: bed.part_left(spot.grounds, :bitter),

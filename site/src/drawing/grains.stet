@@ -7,6 +7,9 @@ import shading {
 import ./dripper
 import ./field { Field, Patch }
 import ./shapes { coverage }
+import ./palette
+import ./water_map
+import ../lens { Fades }
 import ../physics/cone
 import ../physics/grind { Grind }
 
@@ -17,13 +20,13 @@ const bare = srgb(0xe4dcd2)
 
 // `luck` is a random number from 0 to 1. The fields after it change with the brew.
 pub data Grain {
-  home: Vec2,
+  at: Vec2,
   full_radius: F32,
   luck: F32,
-  at: Vec2 = Vec2.zero(),
   radius: F32 = 0,
   color: Rgb = black,
   gloss: F32 = 0,
+  relief: F32 = 0,
 }
 
 table spacing(grind: Grind) -> F32 {
@@ -40,10 +43,10 @@ pub fn scatter(grind: Grind) -> gpu.Buffer<Grain> {
   for k in 0..across * across {
     (column, row) = (k % across, k / across)
     jitter = vec2(random(4 * k), random(4 * k + 1)) * 0.56 - 0.28
-    home = (vec2(F32(column - across / 2) + F32(row % 2) / 2, F32(row) * 0.87) + jitter) * gap
+    at = (vec2(F32(column - across / 2) + F32(row % 2) / 2, F32(row) * 0.87) + jitter) * gap
     full_radius = gap * mix(0.36, 0.6, random(4 * k + 2).powi(2))
-    if dripper.outside_paper(home) < -full_radius * 0.4 {
-      grains.push(Grain { home, full_radius, luck: random(4 * k + 3) })
+    if dripper.outside_paper(at) < -full_radius * 0.4 {
+      grains.push(Grain { at, full_radius, luck: random(4 * k + 3) })
     }
   }
 
@@ -51,16 +54,18 @@ pub fn scatter(grind: Grind) -> gpu.Buffer<Grain> {
   gpu.Buffer.of(grains)
 }
 
-pub fn update(edit grains: gpu.Buffer<Grain>, field: Field) {
+pub fn update(edit grains: gpu.Buffer<Grain>, field: Field, fades: Fades) {
   grains.each((_, edit grain) => {
-    patch = field.patch_at(grain.home)
+    patch = field.patch_at(grain.at)
 
     // As the bed loosens, its grains go one by one.
     presence = smoothstep(0, 0.2, patch.packing - grain.luck * 0.7 - 0.08)
-    grain.at = grain.home
     grain.radius = grain.full_radius * presence * mix(1.18, 1.06, smoothstep(0.5, 1, patch.wetness))
-    grain.color = natural_color(patch) * mix(0.7, 1.3, grain.luck)
+    grain.color =
+      natural_color(patch).mix(flavor_color(patch), fades.flavor) * mix(0.7, 1.3, grain.luck)
+    grain.color = grain.color.mix(water_map.color(patch.water_seen), fades.map)
     grain.gloss = patch.wetness
+    grain.relief = mix(0.62, 0.2, fades.map)
   })
 }
 
@@ -71,6 +76,15 @@ fn natural_color(patch: Patch) -> Rgb {
     .mix(tired, smoothstep(0.15, 0.55, spent))
     .mix(bare, smoothstep(0.5, 0.92, spent).powi(2))
   dry.mix(wet, smoothstep(0, 0.35, patch.wetness + spent))
+}
+
+// Shows the quickest flavor that the grounds still have much of, as if each were a coat of paint.
+fn flavor_color(patch: Patch) -> Rgb {
+  bare
+      .mix(palette.bitter, smoothstep(0, 0.5, patch.bitter))
+      .mix(palette.sweet, smoothstep(0.2, 0.6, patch.sweet))
+      .mix(palette.sour, smoothstep(0.25, 0.9, patch.sour))
+    * 0.75
 }
 
 pub fn draw(edit pass: RenderPass, grains: gpu.Buffer<Grain>, blur: F32) {
@@ -93,6 +107,6 @@ fn Grain.color_at(self, at: Vec2, blur: F32) -> Rgba {
 
   rounded = mix(reach, offset.length(), 0.25)
   light = facing.dot(vec2(-0.6, -0.8)) * smoothstep(0.3, 0.65, rounded)
-  shine = white * (smoothstep(0.75, 1, light) * @gloss * 0.06)
-  (@color * (1 + light * 0.62) + shine).with_alpha(coverage((rounded - 0.95) * @radius, blur))
+  shine = white * (smoothstep(0.75, 1, light) * @gloss * @relief * 0.1)
+  (@color * (1 + light * @relief) + shine).with_alpha(coverage((rounded - 0.95) * @radius, blur))
 }

@@ -6,28 +6,34 @@ import shading {
 import ./dripper { outside_paper }
 import ./field { Column, Field, Patch }
 import ./shapes { bump, coverage, paint }
+import ./water_map
+import ../lens { Fades }
 
 const dry_gap = srgb(0x2a160c)
 
-pub fn draw(edit pass: RenderPass, field: Field, time: F32, blur: F32) {
+pub fn draw(edit pass: RenderPass, field: Field, fades: Fades, time: F32, blur: F32) {
   shapes.shade(edit pass, vec2(-52, -2), vec2(52, 59), at => {
     (patch, column) = (field.patch_at(at), field.column_at(at.x))
     var picture = transparent
     paint_pool(edit picture, at, column, time, blur)
-    in_bed = max(
-      smoothstep(0.5, 0.9, patch.packing),
-      saturate(at.y - column.floor - 0.5) * smoothstep(0, 0.1, patch.packing),
-    )
-    paint(edit picture, gap_color(at, patch, time), in_bed)
+    paint_gaps(edit picture, at, patch, column, fades, time)
     picture *= coverage(outside_paper(at), blur)
     paint_film(edit picture, at, column, time, blur)
     picture
   })
 }
 
-fn gap_color(at: Vec2, patch: Patch, time: F32) -> Rgb {
+fn paint_gaps(edit picture: Rgba, at: Vec2, patch: Patch, column: Column, fades: Fades, time: F32) {
   shimmer = 0.6 + 0.4 * noise(at * 0.6 - vec2(0, time * 1.4))
-  dry_gap.mix(patch.tint * shimmer, smoothstep(0.4, 1, patch.wetness))
+  under_surface = saturate(at.y - column.floor + 0.2) * smoothstep(0, 0.1, patch.packing)
+
+  // The paper shows through a channel that has drained.
+  shade = mix(0.7, 1, smoothstep(0.2, 0.7, patch.packing))
+    * smoothstep(0, 0.5, patch.packing + (at.y - column.floor) * 0.1)
+  paint(edit picture, dry_gap, under_surface * shade)
+  filled = smoothstep(0.4 * patch.packing, 1, patch.wetness) * (1 - fades.flavor * 0.92)
+  paint(edit picture, patch.tint * shimmer, under_surface * filled)
+  paint(edit picture, water_map.color(patch.water_seen) * 0.7, under_surface * fades.map)
 }
 
 fn paint_pool(edit picture: Rgba, at: Vec2, column: Column, time: F32, blur: F32) {

@@ -11,6 +11,7 @@ import ./grains { Grain }
 import ./kitchen
 import ./liquid
 import ./mug { Mug }
+import ./water_map
 import ../physics/grind { Grind }
 import ../rules/ledger { Ledger }
 import ../world { World }
@@ -23,7 +24,7 @@ pub fn Scene.new(grind: Grind) -> Scene { Scene { grind, grains: grains.scatter(
 pub fn Scene.draw(edit self, canvas: HTMLCanvasElement, camera: Camera2d, world: World) {
   if @grind != world.brew.grind { self = Scene(world.brew.grind) }
   field = Field(world.brew)
-  grains.update(edit @grains, field)
+  grains.update(edit @grains, field, world.fades)
 
   frame = Frame.new(canvas)
   (time, blur) = (world.time(), camera.size.y / F32(frame.height))
@@ -33,8 +34,11 @@ pub fn Scene.draw(edit self, canvas: HTMLCanvasElement, camera: Camera2d, world:
     draw_cup(edit pass, world.brew.ledger, time, blur)
     dripper.draw(edit pass, blur)
     gooseneck.draw(edit pass, world.brew, blur)
-    liquid.draw(edit pass, field, time, blur)
+    liquid.draw(edit pass, field, world.fades, time, blur)
     grains.draw(edit pass, @grains, blur)
+    if world.fades.map > 0 {
+      water_map.draw_rivers(edit pass, world.brew, world.fades.map, time, blur)
+    }
   })
 }
 

@@ -1,5 +1,6 @@
 // The panel from which a person sets up a brew.
 import icons { Icon }
+import ./lenses { Lenses }
 import ./session
 import ../physics/grind { Grind }
 import ../physics/recipe { Recipe }
@@ -51,5 +52,6 @@ pub view Controls() {
         }
       </div>
     </div>
+    <Lenses/>
   </section>
 }

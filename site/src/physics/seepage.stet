@@ -30,8 +30,9 @@ pub data Pore {
   // How much water would leave by the bottom with no pressure behind it.
   sinking: F32 = 0,
   pressure: F32 = 0,
-  // The water that left by the right side and by the bottom in the last step.
+  // The water that left by the right side and by the bottom in the last step, and in all of them.
   flow: Vec2 = Vec2.zero(),
+  total_flow: Vec2 = Vec2.zero(),
 }
 
 pub type Seepage { pub readonly pores: List<Pore>, grind: Grind }
@@ -163,6 +164,7 @@ fn Seepage.spread(edit self, edit ledger: Ledger, column: Int, top: Int) {
     push = @pores[cell].push() - @pores[cell + 1].push()
     edit pore = @pores[cell]
     pore.flow.x = pore.ease_right * push
+    pore.total_flow += pore.flow
     spots.exchange(edit ledger, cell, cell + 1, pore.flow.x)
   }
 }

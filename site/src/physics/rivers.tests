@@ -1,0 +1,16 @@
+import ./kettle { Hand }
+
+test "there's a river for each share of the water, and they all rise near the pour" {
+  var poured = Brew(:coarse, 1)
+  expect trace_all(poured).is_empty()
+
+  while not poured.is_finished { poured.step(Hand { at: vec2(12, 0), is_pouring: true }) }
+  rivers = trace_all(poured)
+  shares = cone.to_cells(poured.ledger.cup.contents.bulk) / water_per_river
+  expect (F32(rivers.size) - shares).abs() < 1
+
+  // The pour makes a puddle about 18 cells wide, which spreads farther over a clump.
+  sources = rivers.map(river => river[river.size - 1])
+  expect sources.all(source => source.y <= bed.fresh_top and 0 < source.x < 24)
+  expect (sources[sources.size / 2].x - 12).abs() < 3
+}
