@@ -107,11 +107,11 @@ test "the panel tells of an untouched bed, and then of the cup and the bed that 
 
   // The bed has 1.13, 2.03 and 2.26 grams of the three flavors. So these shares of them come to 2.8
   // grams, which is 1.23% of the cup.
-  expect tab.texts(css(".figures dd")) == ["1:00", "227 g", "1.23%", "19%", "22%", "0%"]
+  expect tab.texts(css(".figures dd")) == ["0:59", "226 g", "1.23%", "19%", "21%", "0%"]
   expect tab.texts(css(".flavor small")) == [
-    "23% grounds · 3% water · 74% cup",
-    "37% grounds · 4% water · 59% cup",
-    "60% grounds · 6% water · 34% cup",
+    "24% grounds · 2% water · 74% cup",
+    "38% grounds · 3% water · 59% cup",
+    "61% grounds · 5% water · 34% cup",
   ]
 
   // The spent bed has become a map, with rivers over deep blue on the left and dry land on the

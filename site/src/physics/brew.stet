@@ -18,9 +18,6 @@ import ../rules/ledger { Ledger }
 pub const steps_per_second = 60
 pub const kettle_grams = 250
 
-// A brew is over once the kettle is empty and nothing has dripped for this many steps.
-const last_drip_gap = 20
-
 pub type Brew {
   pub readonly grind: Grind,
   pub readonly ledger: Ledger,
@@ -31,7 +28,6 @@ pub type Brew {
   pub readonly seepage: Seepage,
   pub readonly is_finished: Bool = false,
   steps: Size = 0,
-  steps_since_drip: Size = 0,
 }
 
 pub fn Brew.new(grind: Grind, seed: Int) -> Brew {
@@ -55,11 +51,18 @@ pub fn Brew.clogging(self) -> F32 {
 }
 
 pub fn Brew.step(edit self, hand: Hand) {
+  @pour(hand)
+
+  // A finished brew stays as it is, so that its verdict is final.
+  if @is_finished or not @has_begun() { return }
+  @steps += 1
+  @move_water()
+  @is_finished = @has_drained()
+}
+
+fn Brew.move_water(edit self) {
   tops = bed.top_rows(@ledger)
   paper = @paper()
-  in_cup = @ledger.cup.contents.bulk
-
-  @pour(hand)
   landed = @stream.fall(edit @ledger, tops)
   @pool.step(edit @ledger, tops)
   @seepage.step(edit @ledger, tops, paper)
@@ -67,7 +70,6 @@ pub fn Brew.step(edit self, hand: Hand) {
   silting.step(edit @dust, @seepage.pores, tops)
   drain.step(edit @ledger, tops, paper)
   for drop in landed { @strike(drop) }
-  @keep_time(@ledger.cup.contents.bulk > in_cup)
 }
 
 fn Brew.pour(edit self, hand: Hand) {
@@ -83,9 +85,9 @@ fn Brew.strike(edit self, drop: Drop) {
   silting.shake(edit @dust, @seepage.pores, blow)
 }
 
-fn Brew.keep_time(edit self, has_dripped: Bool) {
-  if not @has_begun() or @is_finished { return }
-  @steps += 1
-  @steps_since_drip = if has_dripped or @ledger.kettle > 0 { 0 } else { @steps_since_drip + 1 }
-  @is_finished = @steps_since_drip > last_drip_gap
+fn Brew.has_drained(self) -> Bool {
+  @ledger.kettle == 0
+    and @stream.drops.is_empty()
+    and pool.is_gone(@ledger)
+    and not drain.is_dripping(@ledger)
 }

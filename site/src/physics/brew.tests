@@ -1,3 +1,4 @@
+import random
 import shading { vec2 }
 import ./recipe { Recipe }
 import ../rules/verdict { Verdict, judge, share, strength }
@@ -54,6 +55,7 @@ fn finished_brew(size: Grind, way: Recipe, seed: Int = 1) -> Brew {
 }
 
 test "every recipe ends, with most of the water in the cup and none standing on the bed" {
+  set_time_limit(120s)
   brew = finished_brew(each(Grind.all), each(Recipe.all))
   expect brew.is_finished
   expect brew.ledger.cup.contents.bulk > 200 * gram
@@ -124,4 +126,53 @@ test "a pour in one spot washes that side bare, leaves the other dry, and tastes
   expect spot_at(brew, -22, 17).grounds.all_flavor() < bed.packed.all_flavor() / 10
   expect spot_at(brew, 25, 18).grounds == bed.packed
   expect judge(brew.ledger.cup) == :hollow
+}
+
+test "a finished brew no longer changes" {
+  var brew = finished_brew(:coarse, :circles)
+  at_the_end = copy brew.ledger
+  pour_at(edit brew, 0, 5)
+  expect brew.ledger == at_the_end
+}
+
+// A place for the pointer, which may be far outside the cone, and how long it stays there.
+data Move { x: i8, y: i8, steps: u8, is_pouring: Bool }
+
+// Repeats the moves until the brew ends. They only pause early on, so that the kettle does empty.
+fn expect_a_tidy_end(size: Grind, moves: [Move]) {
+  var brew = Brew(size, moves.size)
+  while not brew.is_finished {
+    expect brew.seconds() < 400
+    for move in moves {
+      hand = Hand {
+        at: vec2(F32(move.x), F32(move.y)),
+        is_pouring: move.is_pouring or brew.seconds() > 20 or not brew.has_begun(),
+      }
+
+      for _ in 0..=move.steps { brew.step(hand) }
+      tops = bed.top_rows(brew.ledger)
+      for column in 0..cone.columns { expect pool.level(brew.ledger, tops, column) > -2 }
+    }
+  }
+
+  expect brew.ledger.cup.contents.bulk > 190 * gram
+}
+
+test "the cone doesn't overflow, even when a fine grind is clogged from side to side" {
+  set_time_limit(120s)
+  sweep = List.filled_by(9, k => Move { x: i8(k * 10 - 40), y: -99, steps: 20, is_pouring: true })
+  expect_a_tidy_end(:fine, sweep)
+}
+
+test "a wild pour never overflows the paper, and its brew ends" {
+  set_time_limit(240s)
+  var dice = random.new(each(1..=12))
+  moves = List.filled_by(1 + dice.below(12), _ => Move {
+    x: i8(dice.below(110) - 55),
+    y: i8(dice.below(45) - 40),
+    steps: u8(dice.below(256)),
+    is_pouring: dice.below(4) > 0,
+  })
+
+  expect_a_tidy_end(Grind.all[dice.below(3)], moves)
 }

@@ -14,6 +14,11 @@ pub fn paper_ease(column: Int) -> F32 {
   0.0012 + 0.004 * lowness * lowness
 }
 
+// Whether a drop is on its way down from the tip.
+pub fn is_dripping(ledger: Ledger) -> Bool {
+  ledger.spots[spots.drip(1)..spots.drip(spots.drip_stages)].any(spot => spot.water.bulk > 0)
+}
+
 pub fn step(edit ledger: Ledger, tops: [Int], paper: [F32]) {
   fall(edit ledger)
   for out in 0..columns / 2 {

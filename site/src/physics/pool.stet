@@ -1,5 +1,6 @@
 // The water that stands on the bed. It's a row of columns, and runs from the high ones to the low
 // ones with some momentum, so it makes waves.
+import ./bed
 import ./cone { columns }
 import ./spots
 import ../rules/ledger { Ledger }
@@ -20,9 +21,20 @@ pub fn level(ledger: Ledger, tops: [Int], column: Int) -> F32 {
   F32(tops[column]) - depth(ledger, column)
 }
 
-// Whether the water has climbed the paper nearly to the rim on both sides.
+// Whether any wave is near the rim. The margin leaves room for the water that's still in the air.
 pub fn is_brimming(ledger: Ledger) -> Bool {
-  min(depth(ledger, 4), depth(ledger, columns - 5)) > 1.5
+  tops = bed.top_rows(ledger)
+  for column in 0..columns {
+    if depth(ledger, column) > 1 and level(ledger, tops, column) < 3 { return true }
+  }
+
+  false
+}
+
+pub fn is_gone(ledger: Ledger) -> Bool {
+  ledger.spots[spots.pool(0)..spots.pool(columns)].all(
+    spot => spot.water.bulk < cone.cell_bulk / 10
+  )
 }
 
 pub fn Pool.step(edit self, edit ledger: Ledger, tops: [Int]) {

@@ -1,5 +1,3 @@
-import ./bed
-
 test "water that's poured at one side comes to rest level" {
   var ledger = bed.lay(400 * cone.cell_bulk), standing = Pool()
   tops = bed.top_rows(ledger)
