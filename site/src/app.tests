@@ -128,3 +128,25 @@ test "the panel tells of an untouched bed, and then of the cup and the bed that 
   expect full.g > full.r and full.g > full.b + 80
   expect bare.any(grain => min(grain.r, min(grain.g, grain.b)) > 170)
 }
+
+test "a hard pour leaves a crater full of water, glints in the current, and black dust on the paper" {
+  set_time_limit(240s)
+  tab = open_world()
+  expect color_around(tab, 0, 53).r > 90
+
+  pour_at(tab, 0, -30)
+  skip_ahead(tab, 18s)
+  expect colors_across(tab, -2, 2, 16).count(is_clear_water) >= 4
+  expect colors_across(tab, -10, -5, 12).any(heap => heap.b < 90)
+  expect color_around(tab, 0, 53).r < 55
+  expect (tab.texts(css(".figures dd"))[5].replace("%", "").to_int() else 0) > 40
+
+  // This lens dims the water, so that only the glints are pale.
+  tab.pointer_up()
+  tab.click("Flavor")
+  pour_at(tab, 0, -30)
+  skip_ahead(tab, 1s)
+  expect [24.0, 27.0].any(
+    y => colors_across(tab, -6, 6, y).any(glint => glint.g > 150 and glint.b > 170)
+  )
+}

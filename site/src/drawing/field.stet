@@ -6,7 +6,10 @@ import ../physics/bed
 import ../physics/brew { Brew }
 import ../physics/cone { columns, rows }
 import ../physics/pool
+import ../physics/silting
 import ../physics/spots
+
+const thickest_dust: F32 = 12_000
 
 // A place in the bed. `sour`, `sweet` and `bitter` are the parts of each that its grounds still
 // have.
@@ -14,6 +17,8 @@ pub data Patch {
   packing: F32 = 0,
   wetness: F32 = 0,
   water_seen: F32 = 0,
+  flow: Vec2 = Vec2.zero(),
+  dust: F32 = 0,
   sour: F32 = 1,
   sweet: F32 = 1,
   bitter: F32 = 1,
@@ -23,7 +28,7 @@ pub data Patch {
 pub Patch is vector
 
 // `floor` is the y of the bed's surface, and `depth` that of the water that stands on it.
-pub data Column { floor: F32, depth: F32, tint: Rgb, film: F32, film_tint: Rgb }
+pub data Column { floor: F32, depth: F32, tint: Rgb, film: F32, film_tint: Rgb, clog: F32 }
 pub Column is vector
 
 pub type Field { patches: gpu.Buffer<Patch>, surface: gpu.Buffer<Column> }
@@ -63,6 +68,8 @@ fn patch_of(brew: Brew, cell: Int) -> Patch {
     packing: bed.packing(brew.ledger, cell),
     wetness: brew.seepage.pores[cell].wetness,
     water_seen: cone.to_cells(spot.water_seen),
+    flow: brew.seepage.pores[cell].flow,
+    dust: F32(brew.dust.adrift[cell]) / thickest_dust,
     sour: bed.part_left(spot.grounds, :sour),
     sweet: bed.part_left(spot.grounds, :sweet),
     bitter: bed.part_left(spot.grounds, :bitter),
@@ -75,6 +82,7 @@ fn column_of(brew: Brew, column: Int, top: Int) -> Column {
     floor: F32(top),
     depth: pool.depth(brew.ledger, column),
     tint: palette.tint(brew.ledger.spots[spots.pool(column)].water),
+    clog: 1 - silting.openness(brew.dust, column),
     film: spots.water_in(brew.ledger, spots.film(column)),
     film_tint: palette.tint(brew.ledger.spots[spots.film(column)].water),
   }

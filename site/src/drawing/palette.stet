@@ -7,6 +7,7 @@ pub const sour = srgb(0xe8ee3c)
 pub const sweet = srgb(0xff7438)
 pub const bitter = srgb(0x7c44e8)
 pub const clear_water = srgb(0x8fd6ea)
+pub const dust = srgb(0x1c110c)
 
 // Whichever flavor leads gives its hue, and the more flavor there is, the less it looks like water.
 pub fn tint(water: Portion) -> Rgb {

@@ -10,21 +10,33 @@ import ./gooseneck
 import ./grains { Grain }
 import ./kitchen
 import ./liquid
+import ./motes { Mote }
 import ./mug { Mug }
+import ./silt
 import ./water_map
 import ../physics/grind { Grind }
 import ../rules/ledger { Ledger }
 import ../world { World }
 
 // This is all that's kept on the GPU. None of it is part of the brew, so it can be made again.
-pub type Scene { grind: Grind, grains: gpu.Buffer<Grain> }
+pub type Scene { grind: Grind, grains: gpu.Buffer<Grain>, motes: gpu.Buffer<Mote> }
 
-pub fn Scene.new(grind: Grind) -> Scene { Scene { grind, grains: grains.scatter(grind) } }
+pub fn Scene.new(grind: Grind) -> Scene {
+  Scene { grind, grains: grains.scatter(grind), motes: motes.scatter() }
+}
 
-pub fn Scene.draw(edit self, canvas: HTMLCanvasElement, camera: Camera2d, world: World) {
+// `steps` is how many the world has taken since the last frame.
+pub fn Scene.draw(
+  edit self,
+  canvas: HTMLCanvasElement,
+  camera: Camera2d,
+  world: World,
+  steps: Int,
+) {
   if @grind != world.brew.grind { self = Scene(world.brew.grind) }
   field = Field(world.brew)
   grains.update(edit @grains, field, world.fades)
+  motes.update(edit @motes, field, F32(steps), 1 - world.fades.map)
 
   frame = Frame.new(canvas)
   (time, blur) = (world.time(), camera.size.y / F32(frame.height))
@@ -36,9 +48,12 @@ pub fn Scene.draw(edit self, canvas: HTMLCanvasElement, camera: Camera2d, world:
     gooseneck.draw(edit pass, world.brew, blur)
     liquid.draw(edit pass, field, world.fades, time, blur)
     grains.draw(edit pass, @grains, blur)
+    motes.draw(edit pass, @motes, blur)
     if world.fades.map > 0 {
       water_map.draw_rivers(edit pass, world.brew, world.fades.map, time, blur)
     }
+
+    silt.draw(edit pass, field, blur)
   })
 }
 

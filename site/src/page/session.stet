@@ -61,13 +61,12 @@ fn play_on_this_gpu(edit world: World, canvas: HTMLCanvasElement) {
     // Steps are all the same length. A hidden tab gets no frames, so the gap is limited.
     unspent = min(unspent + (now - last_frame) / 1000.0, 6.25 * step_seconds)
     last_frame = now
-    while unspent >= step_seconds {
-      world.step(steering.hand)
-      unspent -= step_seconds
-    }
+    steps = (unspent / step_seconds).to_int_clamped()
+    unspent -= F64(steps) * step_seconds
+    for _ in 0..steps { world.step(steering.hand) }
 
     aim_camera(canvas)
-    picture.draw(canvas, @shown, world)
+    picture.draw(canvas, @shown, world, steps)
     if now - last_reading >= reading_milliseconds {
       (@latest, last_reading) = (Reading(world), now)
     }
