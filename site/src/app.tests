@@ -150,3 +150,12 @@ test "a hard pour leaves a crater full of water, glints in the current, and blac
     y => colors_across(tab, -6, 6, y).any(glint => glint.g > 150 and glint.b > 170)
   )
 }
+
+test "wet grounds foam and steam" {
+  set_time_limit(240s)
+  tab = open_world()
+  still_air = colors_across(tab, -30, 0, -6).sum(air => air.b)
+  skip_ahead(tab, 6s)
+  expect colors_across(tab, -30, 0, -6).sum(air => air.b) > still_air + 120
+  expect colors_across(tab, -35, -10, 12.6).any(foam => foam.r > 170 and foam.r > foam.b + 80)
+}

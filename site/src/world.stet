@@ -19,7 +19,7 @@ pub type World {
   pub readonly lens: Lens = :water,
   pub readonly fades: Fades = Fades {},
   is_touring: Bool = true,
-  beds_laid: Size = 1,
+  pub readonly beds_laid: Size = 1,
   steps: Size = 0,
   steps_since_finish: Size = 0,
 }

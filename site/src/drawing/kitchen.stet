@@ -42,7 +42,7 @@ fn sunbeam(at: Vec2, time: F32) -> F32 {
   panes = smoothstep(2.5, -2.5, box(place.map(abs), vec2(24, 24), vec2(22, 22), 1))
   breeze = vec2(sin(time * 0.6), sin(time * 0.43)) * 0.18
   leaves = noise(at * 0.07 + breeze) * 0.6 + noise(at * 0.19 - breeze * 2) * 0.4
-  panes * mix(0.3, 1, smoothstep(0.36, 0.56, leaves))
+  panes * mix(0.45, 0.85, smoothstep(0.25, 0.6, leaves))
 }
 
 fn counter(at: Vec2) -> Rgb {

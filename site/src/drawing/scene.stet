@@ -13,16 +13,25 @@ import ./liquid
 import ./motes { Mote }
 import ./mug { Mug }
 import ./silt
+import ./spray { Spray }
 import ./water_map
-import ../physics/grind { Grind }
 import ../rules/ledger { Ledger }
 import ../world { World }
 
-// This is all that's kept on the GPU. None of it is part of the brew, so it can be made again.
-pub type Scene { grind: Grind, grains: gpu.Buffer<Grain>, motes: gpu.Buffer<Mote> }
+// What the picture keeps between frames. None of it is part of the brew, so it can be made again.
+pub type Scene {
+  bed_number: Size,
+  grains: gpu.Buffer<Grain>,
+  motes: gpu.Buffer<Mote>,
+  spray: Spray = Spray(),
+}
 
-pub fn Scene.new(grind: Grind) -> Scene {
-  Scene { grind, grains: grains.scatter(grind), motes: motes.scatter() }
+pub fn Scene.new(world: World) -> Scene {
+  Scene {
+    bed_number: world.beds_laid,
+    grains: grains.scatter(world.brew.grind),
+    motes: motes.scatter(),
+  }
 }
 
 // `steps` is how many the world has taken since the last frame.
@@ -33,10 +42,11 @@ pub fn Scene.draw(
   world: World,
   steps: Int,
 ) {
-  if @grind != world.brew.grind { self = Scene(world.brew.grind) }
+  if @bed_number != world.beds_laid { self = Scene(world) }
   field = Field(world.brew)
   grains.update(edit @grains, field, world.fades)
   motes.update(edit @motes, field, F32(steps), 1 - world.fades.map)
+  @spray.advance(world.brew, steps)
 
   frame = Frame.new(canvas)
   (time, blur) = (world.time(), camera.size.y / F32(frame.height))
@@ -54,6 +64,7 @@ pub fn Scene.draw(
     }
 
     silt.draw(edit pass, field, blur)
+    @spray.draw(edit pass, time, blur)
   })
 }
 

@@ -50,7 +50,7 @@ pub fn play(canvas: HTMLCanvasElement) {
 
 fn play_on_this_gpu(edit world: World, canvas: HTMLCanvasElement) {
   lost_before = @gpus_lost
-  var picture = Scene(world.brew.grind)
+  var picture = Scene(world)
   var last_frame = await Window.next_frame(), unspent = step_seconds / 4.0
   var last_reading = last_frame - reading_milliseconds
   loop {
