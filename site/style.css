@@ -35,6 +35,11 @@ hgroup { grid-area: heading; padding: 1rem 1.25rem 0.5rem; }
 .controls { grid-area: controls; padding: 0.5rem 1.25rem 1rem; --gap: 1rem; }
 .tasting { grid-area: tasting; padding: 1rem 1.25rem; --gap: 1rem; }
 
+.tags { grid-area: stage; position: relative; margin: 0; padding: 0; list-style: none; pointer-events: none; }
+.tags li { position: absolute; display: grid; margin: 0; translate: -50%; text-align: center; font-size: clamp(0.65rem, 1.7vmin, 1rem); line-height: 1.05; }
+.tags strong { font-weight: 600; text-transform: capitalize; }
+.tags small { font-size: 0.85em; color: var(--ink); }
+
 h1 { font-size: 1.6rem; font-weight: 500; line-height: 1.1; }
 #hint { min-height: 3em; margin-top: 0.5rem; color: var(--faint-ink); }
 
@@ -76,7 +81,7 @@ h2 {
     grid-template: "heading stage tasting" auto "controls stage tasting" minmax(0, 1fr) / var(--panel) minmax(0, 1fr) var(--panel);
   }
 
-  canvas { grid-area: 1 / 1 / -1 / -1; }
+  canvas, .tags { grid-area: 1 / 1 / -1 / -1; }
   hgroup { padding-top: 3.5vh; pointer-events: none; }
   h1 { font-size: clamp(1.4rem, 4.6vh, 2.6rem); }
   #hint { min-height: 4.5em; }

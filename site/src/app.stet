@@ -3,11 +3,13 @@ import browser
 import ./page/controls { Controls, Heading }
 import ./page/session
 import ./page/steering
+import ./page/tags { Tags }
 import ./page/tasting { Tasting }
 
 view Page() {
   <main class="dark">
     <Picture/>
+    <Tags/>
     <div id="stage">
       if session.has_gpu == false { <p class="alert warning">"This page needs WebGPU."</p> }
     </div>

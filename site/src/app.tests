@@ -127,6 +127,13 @@ test "the panel tells of an untouched bed, and then of the cup and the bed that 
   (full, bare) = (color_around(tab, 27, 18), colors_across(tab, -27, -21, 24))
   expect full.g > full.r and full.g > full.b + 80
   expect bare.any(grain => min(grain.r, min(grain.g, grain.b)) > 170)
+
+  // The next brew begins with an empty mug, and this cup stands beside it.
+  expect color_at(tab, -31, 81.5).b < 90
+  tab.click("Fine")
+  skip_ahead(tab, 200ms)
+  expect tab.texts(css(".tags li > *")) == ["hollow", "Medium"]
+  expect color_at(tab, -31, 81.5).b > 180 and color_at(tab, -6, 80).r < 110
 }
 
 test "a hard pour leaves a crater full of water, glints in the current, and black dust on the paper" {

@@ -9,6 +9,8 @@ import ./world { World }
 
 pub type Stage = watching | waiting | gentle | hard | brimming | draining | finished
 
+pub data Tag { verdict: Verdict, grind: Grind }
+
 pub data Reading {
   stage: Stage = :watching,
   grind: Grind = :medium,
@@ -18,6 +20,7 @@ pub data Reading {
   tally: Tally = Tally {},
   seconds: Int = 0,
   clogged: Int = 0,
+  tags: List<Tag> = [],
 }
 
 pub fn Reading.new(world: World) -> Reading {
@@ -31,6 +34,7 @@ pub fn Reading.new(world: World) -> Reading {
     tally: Tally(brew.ledger),
     seconds: brew.seconds().to_int_clamped(),
     clogged: (brew.clogging() * 100).round().to_int_clamped(0, 100),
+    tags: world.shelf.cups.map(kept => Tag { verdict: verdict.judge(kept.cup), grind: kept.grind }),
   }
 }
 

@@ -4,6 +4,7 @@ import ./physics/brew { Brew, steps_per_second }
 import ./physics/grind { Grind }
 import ./physics/kettle { Hand }
 import ./physics/recipe { Recipe }
+import ./shelf { Shelf }
 
 // What a person can ask for, apart from pouring.
 pub type Request = fresh_bed | grind(Grind) | watch(Recipe) | look(Lens)
@@ -16,6 +17,7 @@ const admiring_steps = 10 * steps_per_second
 pub type World {
   pub readonly brew: Brew,
   pub readonly recipe: Recipe?,
+  pub readonly shelf: Shelf = Shelf(),
   pub readonly lens: Lens = :water,
   pub readonly fades: Fades = Fades {},
   is_touring: Bool = true,
@@ -40,6 +42,7 @@ pub fn World.obey(edit self, request: Request) {
 }
 
 fn World.start_over(edit self, size: Grind, way: Recipe?) {
+  @shelf.keep(@brew)
   @beds_laid += 1
   @brew = Brew(size, @beds_laid)
   @recipe = way

@@ -37,3 +37,15 @@ test "pouring takes the kettle from the tour, and gets a fresh bed only if it wa
   late.step(pouring)
   expect late.recipe is none and not late.brew.has_begun()
 }
+
+test "the three latest cups are kept, but not one that's nearly empty" {
+  var world = World()
+  for size in [Grind.medium, :fine, :coarse, :medium] {
+    world.obey(:grind(size))
+    while world.brew.ledger.cup.layers.size < 12 { world.step(pouring) }
+  }
+
+  world.obey(:grind(:fine))
+  world.obey(:fresh_bed)
+  expect world.shelf.cups.map(kept => kept.grind) == [:medium, :coarse, :fine]
+}

@@ -39,7 +39,7 @@ pub fn Mug.draw(self, edit pass: RenderPass, cup: Cup, time: F32, world_blur: F3
     grams = (rise + drift(at, depth - rise, time)) / rise_per_gram
     tint = tints.items()[grams.to_int_clamped(0, most_grams - 1)]
     filled = coverage(max(outside_bowl(at), rise + waves - depth), blur) * smoothstep(0, 0.1, depth)
-    paint(edit picture, lit_coffee(at, tint, depth - rise - waves), filled)
+    paint(edit picture, lit_coffee(at, tint * strata(grams), depth - rise - waves), filled)
     paint_gleams(edit picture, at, blur)
     picture
   })
@@ -68,6 +68,11 @@ fn drift(at: Vec2, under: F32, time: F32) -> F32 {
 
 fn outside_bowl(at: Vec2) -> F32 {
   box(at, vec2(0, -base - height), vec2(half_width, height), 5)
+}
+
+// Every ten grams make a band, which lightens toward its top.
+fn strata(grams: F32) -> F32 {
+  0.86 + 0.2 * fract(grams / 10) * smoothstep(1, 0.88, fract(grams / 10))
 }
 
 fn lit_coffee(at: Vec2, tint: Rgb, under: F32) -> Rgb {

@@ -2,7 +2,7 @@
 import browser
 import gpu
 import graphics { Frame, RenderPass }
-import shading { Camera2d, black, saturate }
+import shading { Camera2d, black, saturate, vec2 }
 import ./dripper
 import ./drips
 import ./field { Field }
@@ -16,6 +16,7 @@ import ./silt
 import ./spray { Spray }
 import ./water_map
 import ../rules/ledger { Ledger }
+import ../shelf { Shelf }
 import ../world { World }
 
 // What the picture keeps between frames. None of it is part of the brew, so it can be made again.
@@ -54,6 +55,7 @@ pub fn Scene.draw(
     pass.camera = camera
     pass.fill(pixel => kitchen.color_at(pixel.position_2d(), time, blur))
     draw_cup(edit pass, world.brew.ledger, time, blur)
+    draw_shelf(edit pass, world.shelf, time, blur)
     dripper.draw(edit pass, blur)
     gooseneck.draw(edit pass, world.brew, blur)
     liquid.draw(edit pass, field, world.fades, time, blur)
@@ -66,6 +68,13 @@ pub fn Scene.draw(
     silt.draw(edit pass, field, blur)
     @spray.draw(edit pass, time, blur)
   })
+}
+
+fn draw_shelf(edit pass: RenderPass, earlier: Shelf, time: F32, blur: F32) {
+  for place, kept in earlier.cups {
+    small = Mug { foot: vec2(shelf.places[place], kitchen.counter_y), scale: 0.29 }
+    small.draw(edit pass, kept.cup, time, blur)
+  }
 }
 
 fn draw_cup(edit pass: RenderPass, ledger: Ledger, time: F32, blur: F32) {

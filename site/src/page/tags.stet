@@ -1,0 +1,18 @@
+// The labels under the earlier cups, which lie over the picture.
+import shading { vec2 }
+import ./session
+import ../drawing/kitchen
+import ../shelf
+
+pub view Tags() {
+  <ul class="tags" aria-label="Earlier cups">
+    for place, tag in session.latest.tags key place {
+      foot = vec2(shelf.places[place], kitchen.counter_y + 0.6)
+      percent = (foot - session.shown.top_left) / session.shown.size * 100
+      <li style.left="{percent.x}%" style.top="{percent.y}%">
+        <strong>{tag.verdict.name}</strong>
+        <small>{tag.grind.label}</small>
+      </li>
+    }
+  </ul>
+}
