@@ -15,8 +15,9 @@ body { margin: 0; background: #0b1d21; }
 /* On a phone, the picture is at the top and the panels follow it. */
 main {
   display: grid;
-  grid-template: "heading" auto "stage" min(68svh, 122vw) "tasting" auto "controls" auto / minmax(0, 1fr);
+  grid-template: "heading" auto "stage" min(68svh, 122vw) "judgment" auto "controls" auto "tasting" auto / minmax(0, 1fr);
   color: var(--ink);
+  background: #0b1d21;
 }
 
 canvas {
@@ -33,7 +34,8 @@ canvas {
 #stage { grid-area: stage; display: grid; place-items: center; pointer-events: none; }
 hgroup { grid-area: heading; padding: 1rem 1.25rem 0.5rem; }
 .controls { grid-area: controls; padding: 0.5rem 1.25rem 1rem; --gap: 1rem; }
-.tasting { grid-area: tasting; padding: 1rem 1.25rem; --gap: 1rem; }
+.judgment { grid-area: judgment; padding: 0.75rem 1.25rem 0.3rem; pointer-events: none; }
+.tasting { grid-area: tasting; padding: 0.75rem 1.25rem 1rem; --gap: 1rem; }
 
 .tags { grid-area: stage; position: relative; margin: 0; padding: 0; list-style: none; pointer-events: none; }
 .tags li { position: absolute; display: grid; margin: 0; translate: -50%; text-align: center; font-size: clamp(0.65rem, 1.7vmin, 1rem); line-height: 1.05; }
@@ -54,7 +56,7 @@ h2 {
 .segmented { display: flex; width: 100%; background: var(--shade); }
 .segmented button { flex: 1; }
 .controls .primary { width: 100%; }
-.recipes { display: grid; }
+.recipes { display: flex; flex-wrap: wrap; justify-content: space-between; }
 .recipes button { justify-content: start; }
 .controls [aria-pressed="true"] { color: var(--ink); background: rgb(190 230 230 / 0.16); }
 
@@ -78,13 +80,19 @@ h2 {
   main {
     --panel: clamp(15rem, 22vw, 21rem);
     height: 100dvh;
-    grid-template: "heading stage tasting" auto "controls stage tasting" minmax(0, 1fr) / var(--panel) minmax(0, 1fr) var(--panel);
+    grid-template:
+      "heading stage judgment" auto
+      "controls stage judgment" max(0px, 55dvh - 19rem)
+      "controls stage tasting" minmax(0, 1fr)
+      / var(--panel) minmax(0, 1fr) var(--panel);
   }
 
   canvas, .tags { grid-area: 1 / 1 / -1 / -1; }
   hgroup { padding-top: 3.5vh; pointer-events: none; }
   h1 { font-size: clamp(1.4rem, 4.6vh, 2.6rem); }
   #hint { min-height: 4.5em; }
-  .tasting { align-self: center; max-height: 100%; overflow-y: auto; }
+  .recipes { flex-direction: column; }
+  .judgment { align-self: end; }
+  .tasting { align-self: start; max-height: 100%; overflow-y: auto; }
   .controls { align-self: start; max-height: 100%; overflow-y: auto; }
 }

@@ -4,7 +4,7 @@ import ./page/controls { Controls, Heading }
 import ./page/session
 import ./page/steering
 import ./page/tags { Tags }
-import ./page/tasting { Tasting }
+import ./page/tasting { Judgment, Tasting }
 
 view Page() {
   <main class="dark">
@@ -14,6 +14,7 @@ view Page() {
       if session.has_gpu == false { <p class="alert warning">"This page needs WebGPU."</p> }
     </div>
     <Heading/>
+    <Judgment/>
     <Controls/>
     <Tasting/>
   </main>

@@ -166,3 +166,14 @@ test "wet grounds foam and steam" {
   expect colors_across(tab, -30, 0, -6).sum(air => air.b) > still_air + 120
   expect colors_across(tab, -35, -10, 12.6).any(foam => foam.r > 170 and foam.r > foam.b + 80)
 }
+
+test "a phone shows the whole cone, the verdict and the grinds, without scrolling" {
+  set_time_limit(120s)
+  tab = open_world()
+  tab.resize(390, 800)
+  skip_ahead(tab, 100ms)
+  expect not tab.overflows_horizontally(css("html"))
+  expect tab.bounding_box("Coarse").y < 770
+  for x in [30.0, 360.0] { expect tab.color_at(css("canvas"), x, 133.0).r > 160 }
+  for x in [3.0, 387.0] { expect tab.color_at(css("canvas"), x, 133.0).r < 90 }
+}

@@ -1,4 +1,5 @@
 // Everything that changes with time: the brew, who is pouring it, and how it's seen.
+import shading { vec2 }
 import ./lens { Fades, Lens }
 import ./physics/brew { Brew, steps_per_second }
 import ./physics/grind { Grind }
@@ -54,8 +55,18 @@ pub fn World.step(edit self, hand: Hand) {
   @steps += 1
   @fades.approach(@lens)
   if hand.is_pouring { @hand_over() }
-  @brew.step(@recipe?.hand(@brew.seconds()) else hand)
+  @brew.step(@recipes_hand() else hand)
   if @brew.is_finished { @linger() }
+}
+
+// A recipe puts the kettle back over the middle once it's empty.
+fn World.recipes_hand(self) -> Hand? {
+  way = try @recipe
+  if @brew.ledger.kettle == 0 {
+    return Hand { at: vec2(-24, kettle.lowest), is_pouring: false }
+  }
+
+  way.hand(@brew.seconds())
 }
 
 // A newcomer is never handed an empty kettle.

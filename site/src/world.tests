@@ -1,5 +1,3 @@
-import shading { vec2 }
-
 const resting = Hand { at: vec2(0, 0), is_pouring: false }
 const pouring = Hand { at: vec2(0, 0), is_pouring: true }
 

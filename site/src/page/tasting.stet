@@ -33,15 +33,18 @@ table flavor_label(flavor: Flavor) -> Str {
   :bitter => "Bitter"
 }
 
+pub view Judgment() {
+  <div class="judgment" role="status">
+    <h2>
+      if session.latest.stage == :finished { "The verdict" } else { "The cup so far" }
+    </h2>
+    <p id="verdict">{headline(session.latest.verdict)}</p>
+    <p class="remark">{remark(session.latest.verdict)}</p>
+  </div>
+}
+
 pub view Tasting() {
   <section class="tasting stack" aria-label="Tasting">
-    <div role="status">
-      <h2>
-        if session.latest.stage == :finished { "The verdict" } else { "The cup so far" }
-      </h2>
-      <p id="verdict">{headline(session.latest.verdict)}</p>
-      <p class="remark">{remark(session.latest.verdict)}</p>
-    </div>
     <div>
       <h2>"Where each flavor is"</h2>
       for flavor in Flavor.all {
