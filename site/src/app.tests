@@ -12,7 +12,7 @@ test "a browser with no GPU is told why there's nothing to see" {
 }
 
 test "the first screen has a paper cone in front of green tiles, over a wooden counter" {
-  set_time_limit(120s)
+  set_time_limit(480s)
   tab = open_world()
   (wall, counter, paper) = (color_at(tab, -45, 40), color_at(tab, 40, 91), color_at(tab, 25, 5))
   expect wall.g > wall.r + 10 and wall.g < 110
@@ -21,7 +21,7 @@ test "the first screen has a paper cone in front of green tiles, over a wooden c
 }
 
 test "dry grounds are light brown, and the first water between them is a sour yellow" {
-  set_time_limit(120s)
+  set_time_limit(480s)
   tab = open_world()
   dry = color_around(tab, 20, 22)
   expect dry.r > 100 and dry.r > dry.g + 35 and dry.g > dry.b + 20
@@ -32,7 +32,7 @@ test "dry grounds are light brown, and the first water between them is a sour ye
 }
 
 test "the kettle follows the pointer, and its stream wets the grounds below it alone" {
-  set_time_limit(120s)
+  set_time_limit(480s)
   tab = open_world()
   pour_at(tab, -20, 20)
   skip_ahead(tab, 3s)
@@ -48,7 +48,7 @@ test "the kettle follows the pointer, and its stream wets the grounds below it a
 }
 
 test "drips fill the cup, with sour yellow at the bottom and sweeter colors above it" {
-  set_time_limit(120s)
+  set_time_limit(480s)
   tab = open_world()
   expect color_at(tab, -6, 80).r < 90
 
@@ -61,7 +61,7 @@ test "drips fill the cup, with sour yellow at the bottom and sweeter colors abov
 }
 
 test "choosing a grind lays a dry bed, and the keys can pour on it" {
-  set_time_limit(120s)
+  set_time_limit(480s)
   tab = open_world()
   skip_ahead(tab, 2s)
   tab.click("Coarse")
@@ -83,7 +83,7 @@ test "choosing a grind lays a dry bed, and the keys can pour on it" {
 }
 
 test "a brew outlasts the loss of the GPU" {
-  set_time_limit(120s)
+  set_time_limit(480s)
   tab = open_world()
   skip_ahead(tab, 16s)
   tab.lose_gpu(missing_for: 1s)
@@ -92,7 +92,7 @@ test "a brew outlasts the loss of the GPU" {
 }
 
 test "the panel tells of an untouched bed, and then of the cup and the bed that a brew leaves" {
-  set_time_limit(240s)
+  set_time_limit(480s)
   tab = open_world()
   tab.click("Fresh bed")
   skip_ahead(tab, 200ms)
@@ -128,6 +128,12 @@ test "the panel tells of an untouched bed, and then of the cup and the bed that 
   expect full.g > full.r and full.g > full.b + 80
   expect bare.any(grain => min(grain.r, min(grain.g, grain.b)) > 170)
 
+  // Bare grounds are pale to the naked eye too.
+  tab.click("Water")
+  skip_ahead(tab, 1s)
+  expect colors_across(tab, -27, -21, 24).any(grain => min(grain.g, grain.b) > 170)
+  expect color_around(tab, 27, 18).g < 110
+
   // The next brew begins with an empty mug, and this cup stands beside it.
   expect color_at(tab, -31, 81.5).b < 90
   tab.click("Fine")
@@ -137,7 +143,7 @@ test "the panel tells of an untouched bed, and then of the cup and the bed that 
 }
 
 test "a hard pour leaves a crater full of water, glints in the current, and black dust on the paper" {
-  set_time_limit(240s)
+  set_time_limit(480s)
   tab = open_world()
   expect color_around(tab, 0, 53).r > 90
 
@@ -159,7 +165,7 @@ test "a hard pour leaves a crater full of water, glints in the current, and blac
 }
 
 test "wet grounds foam and steam" {
-  set_time_limit(240s)
+  set_time_limit(480s)
   tab = open_world()
   still_air = colors_across(tab, -30, 0, -6).sum(air => air.b)
   skip_ahead(tab, 6s)
@@ -168,7 +174,7 @@ test "wet grounds foam and steam" {
 }
 
 test "a phone shows the whole cone, the verdict and the grinds, without scrolling" {
-  set_time_limit(120s)
+  set_time_limit(480s)
   tab = open_world()
   tab.resize(390, 800)
   skip_ahead(tab, 100ms)

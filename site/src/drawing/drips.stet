@@ -1,7 +1,7 @@
 // The drops that fall from the cone into the mug.
 import gpu
 import graphics { RenderPass }
-import shading { Quad, Rgb, Vec2, mix, sqrt, vec2, white }
+import shading { Quad, Rgb, Vec2, sqrt, vec2 }
 import ./dripper
 import ./mug
 import ./palette

@@ -2,8 +2,7 @@
 import gpu
 import graphics { RenderPass }
 import shading {
-  Quad, Rgb, Rgba, Vec2, abs, direction, mix, noise, sin, smoothstep, sqrt, srgb, transparent, vec2,
-  white,
+  Quad, Rgb, Rgba, Vec2, direction, mix, noise, smoothstep, sqrt, srgb, transparent, vec2, white,
 }
 import ./kitchen
 import ./palette

@@ -1,7 +1,7 @@
 // The water in the cone: standing on the bed, between the grounds, and running down the glass.
 import graphics { RenderPass }
 import shading {
-  Rgb, Rgba, Vec2, abs, mix, noise, saturate, sin, smoothstep, sqrt, srgb, transparent, vec2, white,
+  Rgba, Vec2, abs, mix, noise, saturate, sin, smoothstep, sqrt, srgb, transparent, vec2, white,
 }
 import ./dripper { outside_paper }
 import ./field { Column, Field, Patch }

@@ -2,7 +2,7 @@
 // dust. They move on the GPU, and only follow the brew, without affecting it.
 import gpu
 import graphics { RenderPass }
-import shading { Quad, Rgba, Vec2, mix, random, saturate, smoothstep, transparent, vec2, white }
+import shading { Quad, Rgba, Vec2, random, saturate, smoothstep, transparent, vec2, white }
 import ./dripper
 import ./field { Field, Patch }
 import ./palette

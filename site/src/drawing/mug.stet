@@ -2,7 +2,7 @@
 import gpu
 import graphics { RenderPass }
 import shading {
-  Rgb, Rgba, Vec2, abs, black, exp, fract, mix, noise, sin, smoothstep, transparent, vec2, white,
+  Rgb, Rgba, Vec2, abs, black, exp, fract, noise, sin, smoothstep, transparent, vec2, white,
 }
 import ./dripper { glass }
 import ./kitchen

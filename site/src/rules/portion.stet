@@ -68,6 +68,14 @@ pub fn Portion.leach(edit self, wanted: Portion) -> Portion {
   taken
 }
 
+// The other claims speak of flavors through these two helpers, so neither may leave one out.
+pub proof fn every_flavor_is_counted(portion: Portion) {
+  claim portion.amount(:sour) == portion.sour
+    and portion.amount(:sweet) == portion.sweet
+    and portion.amount(:bitter) == portion.bitter
+  claim portion.all_flavor() == portion.sour + portion.sweet + portion.bitter
+}
+
 test "a scoop takes its share of each flavor, and what's rounded off stays behind" {
   var portion = Portion { bulk: 10, sour: 100, sweet: 7, bitter: 1 }
   expect portion.scoop(3) == Portion { bulk: 3, sour: 30, sweet: 2 }
