@@ -9,7 +9,18 @@ pub type Verdict = empty | water | hollow | thin | sour | bitter | heavy | balan
 
 // How much of the drink's weight is flavor, in hundredths of a percent.
 pub fn strength(drink: Portion) -> Int {
+  claim if drink.bulk > 0 {
+    reaches(drink, result) and not reaches(drink, result + 1)
+  } else {
+    result == 0
+  }
+
   if drink.bulk == 0 { 0 } else { drink.all_flavor() * 10_000 / (drink.bulk * flavor_units) }
+}
+
+// Whether a drink is at least that strong. Three units of flavor to one of water make one percent.
+spec fn reaches(drink: Portion, hundredths: Int) -> Bool {
+  100 * (drink.sour + drink.sweet + drink.bitter) >= hundredths * 3 * drink.bulk
 }
 
 // One flavor's percentage of all three, rounded down.
@@ -53,6 +64,27 @@ table describe(hundredths: Int, is_bitter: Bool, is_sour: Bool) -> Verdict {
   15..=129  | _    | _    => :thin
   130..=180 | _    | _    => :balanced
   _         | _    | _    => :heavy
+}
+
+// Says just which cups get each verdict. Its numbers are its own, so a band can't move unnoticed.
+pub proof fn each_verdict_has_its_band(tasted: Cup) {
+  require tasted.contents.bulk > 0 and judge(tasted) returns _
+
+  spec drink = tasted.contents
+  spec called = judge(tasted)
+  spec is_coffee = reaches(drink, 15)
+  spec is_weak = not reaches(drink, 130)
+  spec is_strong = reaches(drink, 181)
+  spec is_harsh = 100 * drink.bitter >= 24 * (drink.sour + drink.sweet + drink.bitter)
+  spec is_sweet = drink.sweet > drink.sour
+
+  claim (called == :water) == not is_coffee
+  claim (called == :hollow) == (is_coffee and is_harsh and is_weak)
+  claim (called == :bitter) == (is_harsh and not is_weak)
+  claim (called == :sour) == (is_coffee and not is_harsh and not is_sweet)
+  claim (called == :thin) == (is_coffee and not is_harsh and is_sweet and is_weak)
+  claim (called == :balanced) == (not is_harsh and is_sweet and not is_weak and not is_strong)
+  claim (called == :heavy) == (not is_harsh and is_sweet and is_strong)
 }
 
 // Cups that hold the same things get the same verdict, in whatever order they were filled.

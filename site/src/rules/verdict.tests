@@ -27,3 +27,14 @@ test "a cup is bitter from 24 percent, and thin below a strength of 1.3" {
   expect verdict_on(140, 180, 70) == :balanced
   expect verdict_on(140, 179, 70) == :thin
 }
+
+test "a cup is water below a strength of 0.15, whatever is in it" {
+  expect verdict_on(15, 24, 5) == :water and verdict_on(15, 25, 5) == :thin
+  expect verdict_on(44, 0, 0) == :water and verdict_on(45, 0, 0) == :sour
+  expect verdict_on(0, 0, 44) == :water and verdict_on(0, 0, 45) == :hollow
+}
+
+test "a harsh cup is hollow below a strength of 1.3, and a sweet one is heavy from 1.81" {
+  expect verdict_on(100, 139, 150) == :hollow and verdict_on(100, 140, 150) == :bitter
+  expect verdict_on(180, 262, 100) == :balanced and verdict_on(180, 263, 100) == :heavy
+}
