@@ -69,7 +69,7 @@ fn patch_of(brew: Brew, cell: Int) -> Patch {
     wetness: brew.seepage.pores[cell].wetness,
     water_seen: cone.to_cells(spot.water_seen),
     flow: brew.seepage.pores[cell].flow,
-    dust: F32(brew.dust.adrift[cell]) / thickest_dust,
+    dust: F32(brew.ledger.dust.adrift[cell]) / thickest_dust,
     sour: bed.part_left(spot.grounds, :sour),
     sweet: bed.part_left(spot.grounds, :sweet),
     bitter: bed.part_left(spot.grounds, :bitter),
@@ -82,7 +82,7 @@ fn column_of(brew: Brew, column: Int, top: Int) -> Column {
     floor: F32(top),
     depth: pool.depth(brew.ledger, column),
     tint: palette.tint(brew.ledger.spots[spots.pool(column)].water),
-    clog: 1 - silting.openness(brew.dust, column),
+    clog: 1 - silting.openness(brew.ledger.dust, column),
     film: spots.water_in(brew.ledger, spots.film(column)),
     film_tint: palette.tint(brew.ledger.spots[spots.film(column)].water),
   }

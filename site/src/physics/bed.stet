@@ -1,5 +1,6 @@
 // The bed of grounds: how it's laid, and where its surface is now.
 import ./cone { columns }
+import ./grind { Grind }
 import ./spots
 import ../rules/ledger { Ledger }
 import ../rules/portion { Flavor, Portion }
@@ -11,13 +12,15 @@ pub const fresh_top = 14
 pub const packed = Portion { bulk: 5500, sour: 25_000, sweet: 45_000, bitter: 50_000 }
 
 // A ledger with a level bed in the cone, and that much water in the kettle.
-pub fn lay(kettle: Size) -> Ledger {
+pub fn lay(grind: Grind, kettle: Size) -> Ledger {
   grounds = List.filled_by(spots.count, spot => {
     is_in_bed = fresh_top * columns <= spot < cone.cell_count and cone.is_inside(spot)
     if is_in_bed { packed } else { Portion {} }
   })
 
-  Ledger(grounds, kettle)
+  lodged: List<Size> =
+    List.filled_by(cone.cell_count, cell => if grounds[cell].bulk > 0 { grind.dust } else { 0 })
+  Ledger(grounds, kettle, lodged: lodged, paper_parts: columns)
 }
 
 // How tightly a cell is packed, from 0 if it's empty to 1 if it's as it was laid.
@@ -44,7 +47,7 @@ pub fn top_rows(ledger: Ledger) -> List<Int> {
 }
 
 test "a fresh bed is level, and leaves the paper bare at its sides" {
-  tops = top_rows(lay(0))
+  tops = top_rows(lay(:medium, 0))
   expect tops[15..81].all(top => top == fresh_top)
   expect tops[5] == cone.depths[5] and tops[5] < fresh_top
 }

@@ -12,7 +12,6 @@ import ./silting
 import ./steeping
 import ./stream { Drop, Stream }
 import ../rules/cup { gram }
-import ../rules/dust { Dust }
 import ../rules/ledger { Ledger }
 
 pub const steps_per_second = 60
@@ -21,7 +20,6 @@ pub const kettle_grams = 250
 pub type Brew {
   pub readonly grind: Grind,
   pub readonly ledger: Ledger,
-  pub readonly dust: Dust,
   pub readonly kettle: Kettle = Kettle(),
   pub readonly stream: Stream = Stream(),
   pub readonly pool: Pool = Pool(),
@@ -31,8 +29,7 @@ pub type Brew {
 }
 
 pub fn Brew.new(grind: Grind, seed: Int) -> Brew {
-  ledger = bed.lay(kettle_grams * gram)
-  Brew { grind, ledger, dust: silting.fresh_dust(ledger, grind), seepage: Seepage(grind, seed) }
+  Brew { grind, ledger: bed.lay(grind, kettle_grams * gram), seepage: Seepage(grind, seed) }
 }
 
 pub fn Brew.has_begun(self) -> Bool { @ledger.kettle < @ledger.full_kettle }
@@ -42,7 +39,10 @@ pub fn Brew.seconds(self) -> F32 { F32(@steps) / steps_per_second }
 
 // The ease of the filter under each column.
 fn Brew.paper(self) -> List<F32> {
-  List.filled_by(cone.columns, column => drain.paper_ease(column) * silting.openness(@dust, column))
+  List.filled_by(
+    cone.columns,
+    column => drain.paper_ease(column) * silting.openness(@ledger.dust, column),
+  )
 }
 
 // How much of the filter's ease has been lost to dust, from 0 to 1.
@@ -66,8 +66,8 @@ fn Brew.move_water(edit self) {
   landed = @stream.fall(edit @ledger, tops)
   @pool.step(edit @ledger, tops)
   @seepage.step(edit @ledger, tops, paper)
-  steeping.step(edit @ledger, @seepage.pores, @dust, @grind)
-  silting.step(edit @dust, @seepage.pores, tops)
+  steeping.step(edit @ledger, @seepage.pores, @grind)
+  silting.step(edit @ledger, @seepage.pores, tops)
   drain.step(edit @ledger, tops, paper)
   for drop in landed { @strike(drop) }
 }
@@ -82,7 +82,7 @@ fn Brew.pour(edit self, hand: Hand) {
 fn Brew.strike(edit self, drop: Drop) {
   blow = digging.blow_from(drop, @ledger, @steps) else return
   blow.dig(edit @ledger, @seepage.pores)
-  silting.shake(edit @dust, @seepage.pores, blow)
+  silting.shake(edit @ledger, @seepage.pores, blow)
 }
 
 fn Brew.has_drained(self) -> Bool {

@@ -94,6 +94,18 @@ test "a hard pour clogs the filter, and a gentle one hardly does" {
   expect finished_brew(:medium, :high).clogging() > 0.6
 }
 
+test "a hard pour's dust stays out of the cells that water has never reached" {
+  var brew = Brew(each(Grind.all), 2)
+  pour_at(edit brew, 0, 8, height: kettle.highest)
+  dust = brew.ledger.dust
+  expect dust.adrift.sum() > 0
+  for cell, spot in brew.ledger.spots[..cone.cell_count] {
+    if spot.water_seen > 0 { continue }
+    expect dust.adrift[cell] == 0
+    expect dust.lodged[cell] == if spot.grounds.bulk > 0 { brew.grind.dust } else { 0 }
+  }
+}
+
 test "a clogged filter slows the drips, and the water backs up over the bed" {
   var brew = Brew(:medium, 1), in_cup = List<Int>()
   for _ in 0..6 {

@@ -1,5 +1,5 @@
 test "water that's poured at one side comes to rest level" {
-  var ledger = bed.lay(400 * cone.cell_bulk), standing = Pool()
+  var ledger = bed.lay(:medium, 400 * cone.cell_bulk), standing = Pool()
   tops = bed.top_rows(ledger)
   for _ in 0..2000 {
     ledger.pour(spots.pool(20), cone.cell_bulk)

@@ -3,7 +3,6 @@ import shading { saturate }
 import ./bed
 import ./grind { Grind }
 import ./seepage { Pore }
-import ../rules/dust { Dust }
 import ../rules/ledger { Ledger, Spot }
 import ../rules/portion { Flavor, Portion }
 
@@ -20,10 +19,10 @@ const rich_water: F32 = 12
 // This much dust in a cell's water makes it as gritty as it gets.
 const gritty_dust: F32 = 5000
 
-pub fn step(edit ledger: Ledger, pores: [Pore], dust: Dust, grind: Grind) {
+pub fn step(edit ledger: Ledger, pores: [Pore], grind: Grind) {
   for cell, pore in pores {
     if pore.wetness == 0 or ledger.spots[cell].water.bulk == 0 { continue }
-    ledger.dissolve(cell, dissolving(ledger.spots[cell], pore, dust.adrift[cell], grind))
+    ledger.dissolve(cell, dissolving(ledger.spots[cell], pore, ledger.dust.adrift[cell], grind))
   }
 }
 

@@ -1,6 +1,8 @@
-// The ledger says where all the grounds, water and flavor are. The physics decides what should
-// move, but can only move it through these methods, so the rules here hold whatever it asks for.
+// The ledger says where all the grounds, water, flavor and dust are. The physics decides what
+// should move, but can only move it through these methods, so the rules here hold whatever it asks
+// for.
 import ./cup { Cup }
+import ./dust { Dust }
 import ./portion { Flavor, Portion }
 
 // A spot is any place between the kettle and the cup. `fresh` is the grounds that it began with,
@@ -16,6 +18,7 @@ pub type Ledger {
   pub readonly kettle: Size,
   pub readonly spots: List<Spot>,
   pub readonly cup: Cup,
+  pub readonly dust: Dust,
   pub readonly full_kettle: Size,
 }
   // Each flavor is always in the grounds, the moving water or the cup, with its total unchanged.
@@ -27,20 +30,32 @@ pub type Ledger {
   // No water and no grounds are made or lost either.
   claim @kettle + @spots.sum(spot => spot.water.bulk) + @cup.contents.bulk == @full_kettle
   claim @spots.sum(spot => spot.grounds.bulk) == @spots.sum(spot => spot.fresh.bulk)
-  // Grounds that water has never reached are just as they began.
+  // Grounds that water has never reached are just as they began, and so is their dust.
   claim every spot in @spots { spot.water_seen > 0 or spot.grounds == spot.fresh }
+  claim @dust.fresh.size <= @spots.size
+  claim every cell, fresh in @dust.fresh {
+    @spots[cell].water_seen > 0 or (@dust.lodged[cell] == fresh and @dust.adrift[cell] == 0)
+  }
   claim every spot in @spots { spot.water.bulk <= spot.water_seen }
   // Flavor never travels without water to carry it.
   claim every spot in @spots { spot.water.bulk > 0 or spot.water == Portion {} }
 
 // There's a spot for each portion of grounds, and an empty portion makes a spot for water alone.
-pub fn Ledger.new(grounds: [Portion], kettle: Size) -> Ledger {
+// `lodged` has the dust in the first spots, which are the only ones that can hold any.
+pub fn Ledger.new(
+  grounds: [Portion],
+  kettle: Size,
+  lodged: [Size] = [],
+  paper_parts: Size = 0,
+) -> Ledger {
+  require lodged.size <= grounds.size
+
   claim result.kettle == kettle and result.cup.contents == Portion {}
   claim result.spots.map(spot => spot.fresh) == grounds
 
   var spots = List<Spot>()
   for fresh in grounds { spots.push(Spot { grounds: fresh, fresh }) }
-  Ledger { kettle, spots, cup: Cup(), full_kettle: kettle }
+  Ledger { kettle, spots, cup: Cup(), dust: Dust(lodged, paper_parts), full_kettle: kettle }
 }
 
 // Every change has to be fair: dry grounds give up nothing, even if they were wet before, and the
@@ -49,6 +64,10 @@ spec fn is_fair(before: Ledger, after: Ledger) -> Bool {
   after.full_kettle == before.full_kettle
     and after.spots.size == before.spots.size
     and every i in 0..before.spots.size { is_fair_to(before.spots[i], after.spots[i]) }
+    and after.dust.fresh == before.dust.fresh
+    and every cell in 0..before.dust.fresh.size {
+      before.spots[cell].water.bulk > 0 or dust.is_same_in(cell, before.dust, after.dust)
+    }
 }
 
 spec fn is_fair_to(before: Spot, after: Spot) -> Bool {
@@ -128,3 +147,43 @@ pub fn Ledger.drip(edit self, from: Size, bulk: Size) {
   fallen = @spots[from].water.scoop(bulk)
   if fallen.bulk > 0 { @cup.receive(fallen) }
 }
+
+// Shakes dust loose into a cell's water. Here and below, dust doesn't move where there's none.
+pub fn Ledger.stir_dust(edit self, cell: Size, wanted: Size) {
+  claim is_fair(old self, self) and identical(@cup, old @cup)
+  claim if @spots[cell].water.bulk > 0 {
+    @dust.adrift[cell] == old @dust.adrift[cell] + min(wanted, old @dust.lodged[cell])
+  }
+
+  if @has_water(cell) { @dust.stir(cell, wanted) }
+}
+
+pub fn Ledger.settle_dust(edit self, cell: Size, wanted: Size) {
+  claim is_fair(old self, self) and identical(@cup, old @cup)
+  claim if @spots[cell].water.bulk > 0 {
+    @dust.lodged[cell] == old @dust.lodged[cell] + min(wanted, old @dust.adrift[cell])
+  }
+
+  if @has_water(cell) { @dust.settle(cell, wanted) }
+}
+
+// The water has to have got there first.
+pub fn Ledger.carry_dust(edit self, from: Size, to: Size, wanted: Size) {
+  claim is_fair(old self, self) and identical(@cup, old @cup)
+  claim if from != to and @spots[from].water.bulk > 0 and @spots[to].water.bulk > 0 {
+    @dust.adrift[to] == old @dust.adrift[to] + min(wanted, old @dust.adrift[from])
+  }
+
+  if @has_water(from) and @has_water(to) { @dust.carry(from, to, wanted) }
+}
+
+pub fn Ledger.trap_dust(edit self, cell: Size, paper_part: Size, wanted: Size) {
+  claim is_fair(old self, self) and identical(@cup, old @cup)
+  claim if @spots[cell].water.bulk > 0 {
+    @dust.caught[paper_part] == old @dust.caught[paper_part] + min(wanted, old @dust.adrift[cell])
+  }
+
+  if @has_water(cell) { @dust.trap(cell, paper_part, wanted) }
+}
+
+fn Ledger.has_water(self, spot: Size) -> Bool { @spots[spot].water.bulk > 0 }

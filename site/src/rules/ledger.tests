@@ -28,3 +28,26 @@ test "grounds take their flavors along when they're washed away" {
   ledger.wash_grounds(0, 1, 5)
   expect ledger.spots[1].grounds == Portion { bulk: 5, sour: 15, sweet: 20, bitter: 25 }
 }
+
+test "dust only moves where there's water" {
+  var ledger = Ledger([pinch, pinch, Portion {}], 100, lodged: [9, 9], paper_parts: 1)
+  ledger.pour(0, 10)
+  for cell in 0..2 { ledger.stir_dust(cell, 6) }
+  ledger.carry_dust(0, 1, 4)
+  expect ledger.dust.adrift == [6, 0]
+
+  ledger.flow(0, 1, 5)
+  ledger.carry_dust(0, 1, 4)
+  expect ledger.dust.adrift == [2, 4]
+
+  // The first cell drains dry, and strands its dust.
+  ledger.flow(0, 2, 5)
+  ledger.carry_dust(0, 1, 2)
+  for cell in 0..2 {
+    ledger.settle_dust(cell, 1)
+    ledger.trap_dust(cell, 0, 2)
+  }
+
+  expect ledger.dust.lodged == [3, 10] and ledger.dust.adrift == [2, 1]
+  expect ledger.dust.caught == [2]
+}
