@@ -11,6 +11,7 @@ import ./spots
 import ./silting
 import ./steeping
 import ./stream { Drop, Stream }
+import ./welling
 import ../rules/cup { gram }
 import ../rules/ledger { Ledger }
 
@@ -70,6 +71,7 @@ fn Brew.move_water(edit self) {
   silting.step(edit @ledger, @seepage.pores, tops)
   drain.step(edit @ledger, tops, paper)
   for drop in landed { @strike(drop) }
+  welling.step(edit @ledger)
 }
 
 fn Brew.pour(edit self, hand: Hand) {

@@ -37,6 +37,25 @@ test "pressure keeps the cells at the bottom from overfilling" {
   expect brew.seepage.pores.all(pore => pore.excess < 0.1)
 }
 
+// What the fullest cell holds, grounds and water together, as a part of its room.
+fn fullest(brew: Brew) -> F32 {
+  cells = brew.ledger.spots[..cone.cell_count]
+  cone.to_cells(
+    cells.map(cell => cell.grounds.bulk + cell.water.bulk).max() else panic("there are cells")
+  )
+}
+
+// Its channels flood the cells under them, and its heaps land on cells that are full of water.
+test "a hard pour never overfills a cell by more than an eighth" {
+  set_time_limit(120s)
+  var brew = Brew(each(Grind.all), 2)
+  hand = Hand { at: vec2(F32(each(0, -30)), kettle.highest), is_pouring: true }
+  for _ in 0..35 * steps_per_second {
+    brew.step(hand)
+    expect fullest(brew) <= 1.125
+  }
+}
+
 test "the first drips are strong and sour, and later ones are weaker and more bitter" {
   var brew = Brew(:medium, 1)
   pour_at(edit brew, 0, 40)
