@@ -6,14 +6,15 @@ import ./drain
 import ./grind { Grind }
 import ./kettle { Hand, Kettle }
 import ./pool { Pool }
-import ./seepage { Seepage }
+import ./seepage { Pore, Seepage }
 import ./spots
 import ./silting
 import ./steeping
 import ./stream { Drop, Stream }
 import ./welling
 import ../rules/cup { gram }
-import ../rules/ledger { Ledger }
+import ../rules/ledger { Ledger, leads_to }
+import ../rules/portion { Portion }
 
 pub const steps_per_second = 60
 pub const kettle_grams = 250
@@ -28,9 +29,28 @@ pub type Brew {
   pub readonly is_finished: Bool = false,
   steps: Size = 0,
 }
+  claim @ledger.spots.size == spots.count
+  claim welling.has_no_crowded_cell(@ledger)
+  claim if @is_finished { @ledger.kettle == 0 }
+  // A brew keeps one ledger from beginning to end, so the ledger's rules hold across its steps.
+  claim every method { leads_to(old @ledger, @ledger) and @grind == old @grind }
+  // Once it has finished, only its kettle moves.
+  claim every pub method {
+    if old @is_finished { identical(self, Brew { ..old self, kettle: @kettle }) }
+  }
 
 pub fn Brew.new(grind: Grind, seed: Int) -> Brew {
+  claim result.grind == grind and is_fresh(result)
+
   Brew { grind, ledger: bed.lay(grind, kettle_grams * gram), seepage: Seepage(grind, seed) }
+}
+
+// A full kettle, a dry bed and an empty cup.
+pub spec fn is_fresh(brew: Brew) -> Bool {
+  not brew.is_finished
+    and brew.ledger.kettle == kettle_grams * gram
+    and brew.ledger.cup.contents == Portion {}
+    and every spot in brew.ledger.spots { spot.water_seen == 0 }
 }
 
 pub fn Brew.has_begun(self) -> Bool { @ledger.kettle < @ledger.full_kettle }
@@ -52,6 +72,9 @@ pub fn Brew.clogging(self) -> F32 {
 }
 
 pub fn Brew.step(edit self, hand: Hand) {
+  // The cup gains only the drip that was about to land in it.
+  claim old @is_finished or drain.has_dripped(old @ledger, @ledger)
+
   @pour(hand)
 
   // A finished brew stays as it is, so that its verdict is final.
@@ -62,15 +85,18 @@ pub fn Brew.step(edit self, hand: Hand) {
 }
 
 fn Brew.move_water(edit self) {
+  claim drain.has_dripped(old @ledger, @ledger)
+
   tops = bed.top_rows(@ledger)
   paper = @paper()
+  drain.fall(edit @ledger)
   landed = @stream.fall(edit @ledger, tops)
   @pool.step(edit @ledger, tops)
   @seepage.step(edit @ledger, tops, paper)
   steeping.step(edit @ledger, @seepage.pores, @grind)
   silting.step(edit @ledger, @seepage.pores, tops)
   drain.step(edit @ledger, tops, paper)
-  for drop in landed { @strike(drop) }
+  for drop in landed { strike(edit @ledger, @seepage.pores, drop, @steps) }
   welling.step(edit @ledger)
 }
 
@@ -81,10 +107,10 @@ fn Brew.pour(edit self, hand: Hand) {
   @stream.add(edit @ledger, @kettle, bulk)
 }
 
-fn Brew.strike(edit self, drop: Drop) {
-  blow = digging.blow_from(drop, @ledger, @steps) else return
-  blow.dig(edit @ledger, @seepage.pores)
-  silting.shake(edit @ledger, @seepage.pores, blow)
+fn strike(edit ledger: Ledger, pores: [Pore], drop: Drop, luck: Int) {
+  blow = digging.blow_from(drop, ledger, luck) else return
+  blow.dig(edit ledger, pores)
+  silting.shake(edit ledger, pores, blow)
 }
 
 fn Brew.has_drained(self) -> Bool {

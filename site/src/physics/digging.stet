@@ -7,7 +7,7 @@ import ./pool
 import ./seepage { Pore }
 import ./spots
 import ./stream { Drop }
-import ../rules/ledger { Ledger }
+import ../rules/ledger { Ledger, only_moves }
 
 // How many cells of packed grounds the hardest pour can loosen at once, and how deep its crater is.
 const full_energy: F32 = 17
@@ -31,6 +31,8 @@ pub fn blow_from(drop: Drop, ledger: Ledger, luck: Int) -> Blow? {
 }
 
 pub fn Blow.dig(self, edit ledger: Ledger, pores: [Pore]) {
+  claim only_moves(old ledger, ledger)
+
   @scoop_crater(edit ledger)
   var column = @column, energy = @strength * full_energy
   for row in bed.top_row(ledger, @column)..cone.rows {

@@ -3,7 +3,7 @@
 import ./cone { columns }
 import ./pool
 import ./spots
-import ../rules/ledger { Ledger }
+import ../rules/ledger { Ledger, leads_to, only_moves }
 
 // A drop hangs from the tip until it has grown to this many cells.
 const drop_size: F32 = 1.6
@@ -20,7 +20,8 @@ pub fn is_dripping(ledger: Ledger) -> Bool {
 }
 
 pub fn step(edit ledger: Ledger, tops: [Int], paper: [F32]) {
-  fall(edit ledger)
+  claim only_moves(old ledger, ledger)
+
   for out in 0..columns / 2 {
     (left, right) = (columns / 2 - 1 - out, columns / 2 + out)
     run_down(edit ledger, left, if out == 0 { spots.drip(0) } else { spots.film(left + 1) })
@@ -40,7 +41,20 @@ fn run_down(edit ledger: Ledger, column: Int, to: Size) {
   ledger.flow(from, to, ledger.spots[from].water.bulk.ceil_div(2))
 }
 
-fn fall(edit ledger: Ledger) {
+// Whether the cup has gained the drip that was just above it, with its flavors, and nothing else.
+pub spec fn has_dripped(before: Ledger, after: Ledger) -> Bool {
+  lowest = before.spots.get(spots.drip(spots.drip_stages - 1)) else return false
+  (drip, was, now) = (lowest.water, before.cup.contents, after.cup.contents)
+  now.bulk == was.bulk + drip.bulk
+    and now.sour == was.sour + drip.sour
+    and now.sweet == was.sweet + drip.sweet
+    and now.bitter == was.bitter + drip.bitter
+}
+
+// Moves the drips down from the tip, and the lowest into the cup.
+pub fn fall(edit ledger: Ledger) {
+  claim leads_to(old ledger, ledger) and has_dripped(old ledger, ledger)
+
   last = spots.drip(spots.drip_stages - 1)
   ledger.drip(last, ledger.spots[last].water.bulk)
   for stage in reverse 0..spots.drip_stages - 1 {

@@ -3,7 +3,7 @@
 import ./bed
 import ./cone { columns }
 import ./spots
-import ../rules/ledger { Ledger }
+import ../rules/ledger { Ledger, only_moves }
 
 // Speeds here and in the rest of the physics are in cells a step.
 const gravity: F32 = 0.016
@@ -38,6 +38,8 @@ pub fn is_gone(ledger: Ledger) -> Bool {
 }
 
 pub fn Pool.step(edit self, edit ledger: Ledger, tops: [Int]) {
+  claim only_moves(old ledger, ledger)
+
   levels = List.filled_by(columns, column => level(ledger, tops, column))
   for left in 0..columns - 1 {
     right = left + 1

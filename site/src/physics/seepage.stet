@@ -6,7 +6,7 @@ import ./cone { columns }
 import ./grind { Grind }
 import ./pool
 import ./spots
-import ../rules/ledger { Ledger }
+import ../rules/ledger { Ledger, only_moves }
 
 // The pressures are improved from the last step's, so a few sweeps are enough.
 const pressure_sweeps = 6
@@ -50,6 +50,8 @@ pub fn Seepage.new(grind: Grind, seed: Int) -> Seepage {
 
 // `paper` has the ease of the filter under each column.
 pub fn Seepage.step(edit self, edit ledger: Ledger, tops: [Int], paper: [F32]) {
+  claim only_moves(old ledger, ledger)
+
   for column, top in tops { @measure(ledger, column, top) }
   for column, top in tops {
     @connect(column, top, pool.depth(ledger, column), paper[column])

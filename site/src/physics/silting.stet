@@ -5,7 +5,7 @@ import ./cone { columns }
 import ./digging { Blow }
 import ./seepage { Pore }
 import ../rules/dust { Dust }
-import ../rules/ledger { Ledger }
+import ../rules/ledger { Ledger, only_moves }
 
 // Water that's slower than this leaves the dust where it is.
 const stirring_speed: F32 = 0.08
@@ -22,6 +22,8 @@ pub fn openness(dust: Dust, column: Int) -> F32 {
 
 // A blow shakes the wet grounds for some way around and below it.
 pub fn shake(edit ledger: Ledger, pores: [Pore], blow: Blow) {
+  claim only_moves(old ledger, ledger)
+
   for column in max(blow.column - shaken_width, 0)..min(blow.column + shaken_width, columns) {
     nearness = 1 - F32((column - blow.column).abs()) / shaken_width
     for row in 0..cone.depths[column] {
@@ -33,6 +35,8 @@ pub fn shake(edit ledger: Ledger, pores: [Pore], blow: Blow) {
 }
 
 pub fn step(edit ledger: Ledger, pores: [Pore], tops: [Int]) {
+  claim only_moves(old ledger, ledger)
+
   for column, top in tops {
     for row in reverse top..cone.depths[column] {
       cell = cone.cell_at(column, row)

@@ -3,7 +3,7 @@ import shading { saturate }
 import ./bed
 import ./grind { Grind }
 import ./seepage { Pore }
-import ../rules/ledger { Ledger, Spot }
+import ../rules/ledger { Ledger, Spot, only_moves }
 import ../rules/portion { Flavor, Portion }
 
 // The part of a flavor that dissolves in a step, from a medium grind in slow, clean water.
@@ -20,6 +20,8 @@ const rich_water: F32 = 12
 const gritty_dust: F32 = 5000
 
 pub fn step(edit ledger: Ledger, pores: [Pore], grind: Grind) {
+  claim only_moves(old ledger, ledger)
+
   for cell, pore in pores {
     if pore.wetness == 0 or ledger.spots[cell].water.bulk == 0 { continue }
     ledger.dissolve(cell, dissolving(ledger.spots[cell], pore, ledger.dust.adrift[cell], grind))

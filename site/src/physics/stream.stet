@@ -4,7 +4,7 @@ import ./cone
 import ./kettle { Kettle }
 import ./pool
 import ./spots
-import ../rules/ledger { Ledger }
+import ../rules/ledger { Ledger, only_moves }
 
 const gravity: F32 = 0.06
 
@@ -28,6 +28,8 @@ pub fn Stream.add(edit self, edit ledger: Ledger, kettle: Kettle, bulk: Size) {
 
 // Moves the drops, and returns those that have landed.
 pub fn Stream.fall(edit self, edit ledger: Ledger, tops: [Int]) -> List<Drop> {
+  claim only_moves(old ledger, ledger)
+
   for edit drop in @drops {
     drop.velocity = vec2(drop.velocity.x * 0.95, drop.velocity.y + gravity)
     drop.at += drop.velocity

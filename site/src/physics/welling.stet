@@ -3,12 +3,13 @@
 // or for a heap of grounds that lands on a full one.
 import ./cone { cell_count, columns }
 import ./spots
-import ../rules/ledger { Ledger, Spot }
+import ../rules/ledger { Ledger, Spot, only_moves }
 
 // A cell may be an eighth too full, since that's what builds its pressure.
 const most_bulk = cone.cell_bulk + cone.cell_bulk / 8
 
 pub fn step(edit ledger: Ledger) {
+  claim only_moves(old ledger, ledger)
   claim has_no_crowded_cell(ledger)
 
   for cell in reverse 0..cell_count {

@@ -33,6 +33,18 @@ pub fn Cup.receive(edit self, drip: Portion) {
   }
 }
 
+// Whether a cup is an earlier one with more in it. No flavor comes without water, and a layer
+// never changes once it's covered.
+pub spec fn has_only_filled(before: Cup, after: Cup) -> Bool {
+  (was, now) = (before.contents, after.contents)
+  (now.bulk > was.bulk or identical(after, before))
+    and now.sour >= was.sour
+    and now.sweet >= was.sweet
+    and now.bitter >= was.bitter
+    and after.layers.size >= before.layers.size
+    and every i in 0..before.layers.size - 1 { after.layers[i] == before.layers[i] }
+}
+
 test "drips share a layer until it's full" {
   var cup = Cup()
   cup.receive(Portion { bulk: gram, sour: 5 })

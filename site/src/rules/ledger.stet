@@ -39,6 +39,10 @@ pub type Ledger {
   claim every spot in @spots { spot.water.bulk <= spot.water_seen }
   // Flavor never travels without water to carry it.
   claim every spot in @spots { spot.water.bulk > 0 or spot.water == Portion {} }
+  // These hold of every change, including any that's added later.
+  claim every method { is_fair(old self, self) }
+  claim every method { leads_to(old self, self) }
+  claim every method except [drip] { identical(@cup, old @cup) }
 
 // There's a spot for each portion of grounds, and an empty portion makes a spot for water alone.
 // `lodged` has the dust in the first spots, which are the only ones that can hold any.
@@ -52,6 +56,7 @@ pub fn Ledger.new(
 
   claim result.kettle == kettle and result.cup.contents == Portion {}
   claim result.spots.map(spot => spot.fresh) == grounds
+  claim every spot in result.spots { spot.water_seen == 0 }
 
   var spots = List<Spot>()
   for fresh in grounds { spots.push(Spot { grounds: fresh, fresh }) }
@@ -78,6 +83,31 @@ spec fn is_fair_to(before: Spot, after: Spot) -> Bool {
   after.fresh == before.fresh and (before.water.bulk > 0 or keeps_all)
 }
 
+// What holds between a ledger and a later one, however many changes apart. It's the same bed, the
+// kettle only empties, the cup only fills, and a dry spot is untouched unless water has come to it.
+pub spec fn leads_to(before: Ledger, after: Ledger) -> Bool {
+  after.full_kettle == before.full_kettle
+    and after.kettle <= before.kettle
+    and cup.has_only_filled(before.cup, after.cup)
+    and after.dust.fresh == before.dust.fresh
+    and after.spots.size == before.spots.size
+    and every i in 0..before.spots.size { spot_leads_to(i, before, after) }
+}
+
+spec fn spot_leads_to(i: Int, before: Ledger, after: Ledger) -> Bool {
+  require 0 <= i < before.spots.size and i < after.spots.size
+
+  (was, now) = (before.spots[i], after.spots[i])
+  stayed_dry = was.water.bulk == 0 and now.water_seen == was.water_seen
+  is_untouched = now == was and dust.is_same_in(i, before.dust, after.dust)
+  now.fresh == was.fresh and now.water_seen >= was.water_seen and (is_untouched or not stayed_dry)
+}
+
+// The same, where nothing has dripped.
+pub spec fn only_moves(before: Ledger, after: Ledger) -> Bool {
+  leads_to(before, after) and identical(after.cup, before.cup)
+}
+
 fn Spot.wet(edit self, water: Portion) {
   @water = @water.with_added(water)
   @water_seen += water.bulk
@@ -85,7 +115,6 @@ fn Spot.wet(edit self, water: Portion) {
 
 // Pours plain water from the kettle. Here and below, asking for more than there is moves it all.
 pub fn Ledger.pour(edit self, to: Size, bulk: Size) {
-  claim is_fair(old self, self) and identical(@cup, old @cup)
   claim @spots[to].water.bulk == old @spots[to].water.bulk + min(bulk, old @kettle)
 
   poured = min(bulk, @kettle)
@@ -95,7 +124,6 @@ pub fn Ledger.pour(edit self, to: Size, bulk: Size) {
 
 // Moves water, and the flavors that it carries.
 pub fn Ledger.flow(edit self, from: Size, to: Size, bulk: Size) {
-  claim is_fair(old self, self) and identical(@cup, old @cup)
   claim if from != to {
     @spots[to].water.bulk == old @spots[to].water.bulk + min(bulk, old @spots[from].water.bulk)
   }
@@ -106,7 +134,6 @@ pub fn Ledger.flow(edit self, from: Size, to: Size, bulk: Size) {
 
 // Dissolves flavors from a spot's grounds into its water, if it has any.
 pub fn Ledger.dissolve(edit self, at: Size, wanted: Portion) {
-  claim is_fair(old self, self) and identical(@cup, old @cup)
   claim if old @spots[at].water.bulk > 0 {
     every flavor: Flavor {
       @spots[at].grounds.amount(flavor)
@@ -122,7 +149,6 @@ pub fn Ledger.dissolve(edit self, at: Size, wanted: Portion) {
 
 // Washes grounds to another spot. It takes a unit of water to carry them, so dry ones stay put.
 pub fn Ledger.wash_grounds(edit self, from: Size, to: Size, bulk: Size) {
-  claim is_fair(old self, self) and identical(@cup, old @cup)
   claim if from != to and old @spots[from].water.bulk > 0 {
     @spots[to].grounds.bulk
       == old @spots[to].grounds.bulk + min(bulk, old @spots[from].grounds.bulk)
@@ -137,7 +163,6 @@ pub fn Ledger.wash_grounds(edit self, from: Size, to: Size, bulk: Size) {
 
 // This is the only way into the cup, which gains just what the spot's water loses.
 pub fn Ledger.drip(edit self, from: Size, bulk: Size) {
-  claim is_fair(old self, self)
   claim @cup.contents.bulk == old @cup.contents.bulk + min(bulk, old @spots[from].water.bulk)
   claim every flavor: Flavor {
     @cup.contents.amount(flavor) - (old @cup.contents).amount(flavor)
@@ -150,7 +175,6 @@ pub fn Ledger.drip(edit self, from: Size, bulk: Size) {
 
 // Shakes dust loose into a cell's water. Here and below, dust doesn't move where there's none.
 pub fn Ledger.stir_dust(edit self, cell: Size, wanted: Size) {
-  claim is_fair(old self, self) and identical(@cup, old @cup)
   claim if @spots[cell].water.bulk > 0 {
     @dust.adrift[cell] == old @dust.adrift[cell] + min(wanted, old @dust.lodged[cell])
   }
@@ -159,7 +183,6 @@ pub fn Ledger.stir_dust(edit self, cell: Size, wanted: Size) {
 }
 
 pub fn Ledger.settle_dust(edit self, cell: Size, wanted: Size) {
-  claim is_fair(old self, self) and identical(@cup, old @cup)
   claim if @spots[cell].water.bulk > 0 {
     @dust.lodged[cell] == old @dust.lodged[cell] + min(wanted, old @dust.adrift[cell])
   }
@@ -169,7 +192,6 @@ pub fn Ledger.settle_dust(edit self, cell: Size, wanted: Size) {
 
 // The water has to have got there first.
 pub fn Ledger.carry_dust(edit self, from: Size, to: Size, wanted: Size) {
-  claim is_fair(old self, self) and identical(@cup, old @cup)
   claim if from != to and @spots[from].water.bulk > 0 and @spots[to].water.bulk > 0 {
     @dust.adrift[to] == old @dust.adrift[to] + min(wanted, old @dust.adrift[from])
   }
@@ -178,7 +200,6 @@ pub fn Ledger.carry_dust(edit self, from: Size, to: Size, wanted: Size) {
 }
 
 pub fn Ledger.trap_dust(edit self, cell: Size, paper_part: Size, wanted: Size) {
-  claim is_fair(old self, self) and identical(@cup, old @cup)
   claim if @spots[cell].water.bulk > 0 {
     @dust.caught[paper_part] == old @dust.caught[paper_part] + min(wanted, old @dust.adrift[cell])
   }
