@@ -2,9 +2,11 @@
 import shading { vec2 }
 import ./lens { Fades, Lens }
 import ./physics/brew { Brew, steps_per_second }
+import ./physics/drain
 import ./physics/grind { Grind }
 import ./physics/kettle { Hand }
 import ./physics/recipe { Recipe }
+import ./rules/portion { Portion }
 import ./shelf { Shelf }
 
 // What a person can ask for, apart from pouring.
@@ -26,13 +28,41 @@ pub type World {
   steps: Size = 0,
   steps_since_finish: Size = 0,
 }
+  claim @brew.is_finished or @steps_since_finish == 0
+  claim every pub method { goes_on(old self, self) or starts_over(old self, self) }
 
-pub fn World.new() -> World { World { brew: Brew(:medium, 1), recipe: :circles } }
+// It's the same brew, with the same cups beside it.
+spec fn goes_on(before: World, after: World) -> Bool {
+  after.beds_laid == before.beds_laid
+    and identical(after.shelf, before.shelf)
+    and brew.continues(before.brew, after.brew)
+}
+
+// There's a new bed and an empty cup, and the last cup has gone to the shelf as it was.
+spec fn starts_over(before: World, after: World) -> Bool {
+  after.beds_laid == before.beds_laid + 1
+    and shelf.has_kept(before.shelf, after.shelf, before.brew)
+    and after.brew.ledger.cup.contents == Portion {}
+}
+
+pub fn World.new() -> World {
+  claim brew.is_fresh(result.brew) and result.shelf.cups.is_empty()
+
+  World { brew: Brew(:medium, 1), recipe: :circles }
+}
 
 // The seconds that shaders animate by. They start again each hour, to stay precise as an F32.
 pub fn World.time(self) -> F32 { F32(@steps % (3600 * steps_per_second)) / steps_per_second }
 
 pub fn World.obey(edit self, request: Request) {
+  claim if request is :look(_) {
+    identical(self, World { ..old self, lens: @lens })
+  } else {
+    starts_over(old self, self) and brew.is_fresh(@brew) and not @is_touring
+  }
+
+  claim @brew.grind == if request is :grind(size) { size } else { old @brew.grind }
+
   if request is not :look(_) { @is_touring = false }
   match request {
     :fresh_bed => @start_over(@brew.grind, none)
@@ -43,6 +73,8 @@ pub fn World.obey(edit self, request: Request) {
 }
 
 fn World.start_over(edit self, size: Grind, way: Recipe?) {
+  claim starts_over(old self, self)
+
   @shelf.keep(@brew)
   @beds_laid += 1
   @brew = Brew(size, @beds_laid)
@@ -52,6 +84,12 @@ fn World.start_over(edit self, size: Grind, way: Recipe?) {
 }
 
 pub fn World.step(edit self, hand: Hand) {
+  // Only the tour ever clears a brew away unasked, and not before its kettle is empty.
+  claim goes_on(old self, self) or (old @is_touring and old @brew.ledger.kettle == 0)
+  claim if @beds_laid == old @beds_laid and not old @brew.is_finished {
+    drain.has_dripped(old @brew.ledger, @brew.ledger)
+  }
+
   @steps += 1
   @fades.approach(@lens)
   if hand.is_pouring { @hand_over() }
@@ -77,6 +115,8 @@ fn World.hand_over(edit self) {
 }
 
 fn World.linger(edit self) {
+  proved require @brew.is_finished
+
   if @steps_since_finish == 0 { @lens = :map }
   @steps_since_finish += 1
   if @is_touring and @steps_since_finish > admiring_steps {

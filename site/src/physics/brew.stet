@@ -32,12 +32,16 @@ pub type Brew {
   claim @ledger.spots.size == spots.count
   claim welling.has_no_crowded_cell(@ledger)
   claim if @is_finished { @ledger.kettle == 0 }
-  // A brew keeps one ledger from beginning to end, so the ledger's rules hold across its steps.
-  claim every method { leads_to(old @ledger, @ledger) and @grind == old @grind }
-  // Once it has finished, only its kettle moves.
-  claim every pub method {
-    if old @is_finished { identical(self, Brew { ..old self, kettle: @kettle }) }
-  }
+  claim every method { leads_to(old @ledger, @ledger) }
+  claim every pub method { continues(old self, self) }
+
+// A brew keeps one ledger from beginning to end, so the ledger's rules hold across its steps. Once
+// it has finished, only its kettle moves.
+pub spec fn continues(before: Brew, after: Brew) -> Bool {
+  leads_to(before.ledger, after.ledger)
+    and after.grind == before.grind
+    and (not before.is_finished or identical(after, Brew { ..before, kettle: after.kettle }))
+}
 
 pub fn Brew.new(grind: Grind, seed: Int) -> Brew {
   claim result.grind == grind and is_fresh(result)

@@ -103,7 +103,12 @@ spec fn spot_leads_to(i: Int, before: Ledger, after: Ledger) -> Bool {
   now.fresh == was.fresh and now.water_seen >= was.water_seen and (is_untouched or not stayed_dry)
 }
 
-// The same, where nothing has dripped.
+// So what's claimed of one step is true of any number of them.
+pub proof fn steps_join_up(first: Ledger, second: Ledger, third: Ledger) {
+  claim if leads_to(first, second) and leads_to(second, third) { leads_to(first, third) }
+}
+
+// It leads to the later one, and nothing has dripped.
 pub spec fn only_moves(before: Ledger, after: Ledger) -> Bool {
   leads_to(before, after) and identical(after.cup, before.cup)
 }
