@@ -1,6 +1,6 @@
-import test_tabs { css, open_tab, wait }
+import test_tabs { BrowserTab, css, open_tab, wait }
 import ./looking {
-  color_around, color_at, colors_across, is_clear_water, open_world, pour_at, skip_ahead,
+  color_around, color_at, colors_across, is_clear_water, open_world, pour_at, skip_ahead, world_x,
 }
 
 with test_tabs
@@ -140,6 +140,47 @@ test "the panel tells of an untouched bed, and then of the cup and the bed that 
   skip_ahead(tab, 200ms)
   expect tab.texts(css(".tags li > *")) == ["hollow", "Medium"]
   expect color_at(tab, -31, 81.5).b > 180 and color_at(tab, -6, 80).r < 110
+}
+
+// Whether there's coffee at that height, in the cup that stands above a tag.
+fn is_filled_to(tab: BrowserTab, tag: Str, grams: F64) -> Bool {
+  label = tab.bounding_box(css(".tags strong", text: tag))
+  color = color_at(tab, world_x(label.x + label.width / 2), 87.4 - grams * 0.0313)
+  max(color.r, color.b) > 170
+}
+
+test "three cups each get their own verdict, and keep it on the counter" {
+  set_time_limit(480s)
+  tab = open_world()
+  tab.click("One spot")
+  skip_ahead(tab, 35s)
+  expect tab.texts(css(".judgment > *")) == [
+    "The cup so far",
+    "Sweet and balanced",
+    "Sweetness leads, with a bright edge and a clean finish.",
+  ]
+
+  tab.click("Fine")
+  tab.click("From a height")
+  skip_ahead(tab, 28s)
+  expect tab.texts(css("#verdict")) == ["Bitter"]
+  expect tab.texts(css(".tags li > *")) == ["balanced", "Medium"]
+
+  tab.click("Coarse")
+  tab.click("One spot")
+  skip_ahead(tab, 13s)
+  expect tab.texts(css("#verdict")) == ["Sharp and sour"]
+
+  tab.click("Fresh bed")
+  skip_ahead(tab, 200ms)
+  expect tab.texts(css("#verdict")) == ["Nothing yet"]
+  expect tab.texts(css(".tags li > *"))
+    == ["sour", "Coarse", "bitter", "Fine", "balanced", "Medium"]
+
+  // They hold about 30, 80 and 135 grams, which shows that each stands over its own tag.
+  expect is_filled_to(tab, "sour", 15) and not is_filled_to(tab, "sour", 55)
+  expect is_filled_to(tab, "bitter", 55) and not is_filled_to(tab, "bitter", 110)
+  expect is_filled_to(tab, "balanced", 110) and not is_filled_to(tab, "balanced", 160)
 }
 
 test "a hard pour leaves a crater full of water, glints in the current, and black dust on the paper" {

@@ -17,6 +17,8 @@ pub fn open_world() -> BrowserTab {
   tab
 }
 
+pub fn world_x(pixels: F64) -> F64 { (pixels - rim_x) / 4 }
+
 // The color at a place in the world.
 pub fn color_at(tab: BrowserTab, x: F64, y: F64) -> Color {
   color = tab.color_at(css("canvas"), rim_x + x * 4, rim_y + y * 4)

@@ -24,6 +24,18 @@ pub data Reading {
 }
 
 pub fn Reading.new(world: World) -> Reading {
+  claim result.verdict == verdict.judge(world.brew.ledger.cup) and result.grind == world.brew.grind
+  claim tally.tells_of(result.tally, world.brew.ledger)
+
+  // The verdict is announced as final just when it is.
+  claim (result.stage == :finished) == world.brew.is_finished
+
+  // Each cup on the counter has its own tag.
+  claim result.tags.size == world.shelf.cups.size
+  claim every place, kept in world.shelf.cups {
+    result.tags[place].verdict == verdict.judge(kept.cup) and result.tags[place].grind == kept.grind
+  }
+
   brew = world.brew
   Reading {
     stage: stage_of(world),
