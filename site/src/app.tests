@@ -114,6 +114,16 @@ test "the panel tells of an untouched bed, and then of the cup and the bed that 
     "61% grounds · 5% water · 34% cup",
   ]
 
+  // Each figure is under its own name, and a bar is as long as its figure.
+  expect tab.texts(css(".figures dt"))
+    == ["Time", "In the cup", "Strength", "Still dry", "Washed bare", "Clogged"]
+  expect tab.texts(css(".flavor strong")) == ["Sour", "Sweet", "Bitter"]
+  whole = tab.bounding_box(css(".flavor-bitter .flavor-bar")).width
+  for (place, percent) in [("grounds", 61.0), ("water", 5.0), ("cup", 34.0)] {
+    expect (tab.bounding_box(css(".flavor-bitter .in-{place}")).width / whole * 100).round()
+      == percent
+  }
+
   // The spent bed has become a map, with rivers over deep blue on the left and dry land on the
   // right.
   expect tab.texts(css(".legend small")) == ["Stayed dry", "Fair share", "Flooded"]

@@ -1,0 +1,33 @@
+import shading { vec2 }
+import ../physics/kettle { Hand }
+import ../reading { Reading }
+import ../world { World }
+
+test "the hints follow a brew from the tour, through a flood, to its last drip" {
+  set_time_limit(120s)
+  var played = World()
+  var hints: List<Text> = [hint(Reading(played).stage)]
+  played.obey(:grind(:fine))
+
+  // After a second's wait and a second's gentle pour, it sweeps from side to side from a height.
+  for step in 0..400 * 60 {
+    at = vec2(F32(step / 20 % 9 * 10 - 40), if step < 120 { kettle.lowest } else { kettle.highest })
+    played.step(Hand { at, is_pouring: step >= 60 })
+    shown = hint(Reading(played).stage)
+    if not hints.has(shown) { hints.push(shown) }
+    if played.brew.is_finished { break }
+  }
+
+  openings = [
+    "The kettle is pouring by itself.",
+    "Press and hold to pour.",
+    "A gentle pour.",
+    "A hard pour!",
+    "The cone is full to the brim",
+    "The kettle is empty.",
+    "That's the last drip.",
+  ]
+
+  expect hints.size == openings.size
+  for k, opening in openings { expect hints[k].starts_with(opening) }
+}
