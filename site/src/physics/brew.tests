@@ -180,9 +180,11 @@ fn expect_a_tidy_end(size: Grind, moves: [Move]) {
         is_pouring: move.is_pouring or brew.seconds() > 20 or not brew.has_begun(),
       }
 
-      for _ in 0..=move.steps { brew.step(hand) }
-      tops = bed.top_rows(brew.ledger)
-      for column in 0..cone.columns { expect pool.level(brew.ledger, tops, column) > -2 }
+      for _ in 0..=move.steps {
+        brew.step(hand)
+        tops = bed.top_rows(brew.ledger)
+        for column in 0..cone.columns { expect pool.level(brew.ledger, tops, column) > -2 }
+      }
     }
   }
 

@@ -9,6 +9,9 @@ import ../rules/ledger { Ledger, only_moves }
 const gravity: F32 = 0.016
 const top_speed: F32 = 0.35
 
+// No wave climbs above this y, which is between the rim of the glass and the top of the paper.
+const highest_crest: F32 = -1
+
 // A speed is to the right, from a column to the next.
 pub type Pool { speeds: List<F32> }
 
@@ -52,14 +55,17 @@ pub fn Pool.step(edit self, edit ledger: Ledger, tops: [Int]) {
     slip = 0.985 * opening / (opening + 0.3 / (1 + opening * opening))
     @speeds[left] = ((@speeds[left] + fall * gravity) * slip).clamp(-top_speed, top_speed)
     leveling = fall.clamp(-opening, opening) * 0.12 * slip
-    spots.exchange(
-      edit ledger,
-      spots.pool(left),
-      spots.pool(right),
-      @speeds[left] * opening + leveling,
+    crossing = (@speeds[left] * opening + leveling).clamp(
+      -headroom(ledger, tops, left),
+      headroom(ledger, tops, right),
     )
+    spots.exchange(edit ledger, spots.pool(left), spots.pool(right), crossing)
     mingle(edit ledger, left, right)
   }
+}
+
+fn headroom(ledger: Ledger, tops: [Int], column: Int) -> F32 {
+  max(level(ledger, tops, column) - highest_crest, 0)
 }
 
 // Neighbors trade equal amounts, which spreads their flavors.

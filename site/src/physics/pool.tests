@@ -10,3 +10,18 @@ test "water that's poured at one side comes to rest level" {
   for column in 15..81 { expect 4.9 < depth(ledger, column) < 5.2 }
   expect depth(ledger, 2) == 0
 }
+
+test "a wave runs up each wall past the rim, but not over the paper" {
+  var ledger = bed.lay(:medium, 1200 * cone.cell_bulk), standing = Pool()
+  tops = bed.top_rows(ledger)
+  for column in 15..81 { ledger.pour(spots.pool(column), 18 * cone.cell_bulk) }
+
+  wall = each(0, columns - 1)
+  var crest: F32 = 1
+  for _ in 0..300 {
+    standing.step(edit ledger, tops)
+    crest = min(crest, level(ledger, tops, wall))
+  }
+
+  expect -2 < crest < 0
+}
