@@ -41,6 +41,7 @@ pub type Ledger {
   claim every spot in @spots { spot.water.bulk > 0 or spot.water == Portion {} }
   // These hold of every change, including any that's added later.
   claim every method { is_fair(old self, self) }
+  claim every method { records_arrivals(old @spots, @spots) }
   claim every method { leads_to(old self, self) }
   claim every method except [drip] { identical(@cup, old @cup) }
 
@@ -81,6 +82,14 @@ spec fn is_fair_to(before: Spot, after: Spot) -> Bool {
   }
 
   after.fresh == before.fresh and (before.water.bulk > 0 or keeps_all)
+}
+
+// The other rules go by `water_seen`, so it has to count all the water that comes, and it can't
+// grow in a spot that has none.
+spec fn records_arrivals(before: [Spot], after: [Spot]) -> Bool {
+  after.size == before.size and every i, now in after {
+    now.water.bulk - before[i].water.bulk <= now.water_seen - before[i].water_seen <= now.water.bulk
+  }
 }
 
 // What holds between a ledger and a later one, however many changes apart. It's the same bed, the
