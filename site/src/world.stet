@@ -30,6 +30,8 @@ pub type World {
 }
   claim @brew.is_finished or @steps_since_finish == 0
   claim every pub method { goes_on(old self, self) or starts_over(old self, self) }
+  // The tour never takes the kettle back.
+  claim every method { old @is_touring or not @is_touring }
 
 // It's the same brew, with the same cups beside it.
 spec fn goes_on(before: World, after: World) -> Bool {
@@ -86,6 +88,8 @@ fn World.start_over(edit self, size: Grind, way: Recipe?) {
 pub fn World.step(edit self, hand: Hand) {
   // Only the tour ever clears a brew away unasked, and not before its kettle is empty.
   claim goes_on(old self, self) or (old @is_touring and old @brew.ledger.kettle == 0)
+  claim if hand.is_pouring { not @is_touring }
+
   claim if @beds_laid == old @beds_laid and not old @brew.is_finished {
     drain.has_dripped(old @brew.ledger, @brew.ledger)
   }
