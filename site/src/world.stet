@@ -47,6 +47,17 @@ spec fn starts_over(before: World, after: World) -> Bool {
     and after.brew.ledger.cup.contents == Portion {}
 }
 
+// Only the tour ever clears a brew away unasked, and not before its kettle is empty.
+spec fn tour_moves_on(before: World, after: World) -> Bool {
+  before.is_touring and before.brew.ledger.kettle == 0 and starts_over(before, after)
+}
+
+spec fn is_same_brew(before: World, after: World) -> Bool {
+  after.beds_laid == before.beds_laid
+    and identical(after.brew, before.brew)
+    and identical(after.shelf, before.shelf)
+}
+
 pub fn World.new() -> World {
   claim brew.is_fresh(result.brew) and result.shelf.cups.is_empty()
 
@@ -75,7 +86,7 @@ pub fn World.obey(edit self, request: Request) {
 }
 
 fn World.start_over(edit self, size: Grind, way: Recipe?) {
-  claim starts_over(old self, self)
+  claim starts_over(old self, self) and brew.is_fresh(@brew)
 
   @shelf.keep(@brew)
   @beds_laid += 1
@@ -86,8 +97,7 @@ fn World.start_over(edit self, size: Grind, way: Recipe?) {
 }
 
 pub fn World.step(edit self, hand: Hand) {
-  // Only the tour ever clears a brew away unasked, and not before its kettle is empty.
-  claim goes_on(old self, self) or (old @is_touring and old @brew.ledger.kettle == 0)
+  claim goes_on(old self, self) or tour_moves_on(old self, self)
   claim if hand.is_pouring { not @is_touring }
 
   claim if @beds_laid == old @beds_laid and not old @brew.is_finished {
@@ -113,6 +123,8 @@ fn World.recipes_hand(self) -> Hand? {
 
 // A newcomer is never handed an empty kettle.
 fn World.hand_over(edit self) {
+  claim is_same_brew(old self, self) or (tour_moves_on(old self, self) and brew.is_fresh(@brew))
+
   if @is_touring and @brew.ledger.kettle == 0 { @start_over(@brew.grind, none) }
   @is_touring = false
   @recipe = none
@@ -120,6 +132,7 @@ fn World.hand_over(edit self) {
 
 fn World.linger(edit self) {
   proved require @brew.is_finished
+  claim is_same_brew(old self, self) or tour_moves_on(old self, self)
 
   if @steps_since_finish == 0 { @lens = :map }
   @steps_since_finish += 1

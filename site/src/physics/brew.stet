@@ -78,6 +78,7 @@ pub fn Brew.clogging(self) -> F32 {
 pub fn Brew.step(edit self, hand: Hand) {
   // The cup gains only the drip that was about to land in it.
   claim old @is_finished or drain.has_dripped(old @ledger, @ledger)
+  claim if is_fresh(old self) { @ledger.cup.contents == Portion {} }
 
   @pour(hand)
 

@@ -51,6 +51,8 @@ pub fn step(edit ledger: Ledger, pores: [Pore], tops: [Int]) {
 }
 
 fn drift(edit ledger: Ledger, pores: [Pore], cell: Int) {
+  claim only_moves(old ledger, ledger)
+
   (adrift, column) = (ledger.dust.adrift[cell], cell % columns)
   sinking = part_of(adrift, pores[cell].flow.y * 2)
   if cell == cone.bottom_cell(column) {
