@@ -15,20 +15,34 @@ To run it:
 
 ## The rules
 
-Grounds, water and flavor are counted in whole units, in a ledger. The physics asks for things to be moved, but only the ledger's methods can move them. These are **proved**, for every call that returns:
+Grounds, water, flavor and dust are counted in whole units, in a ledger. The physics asks for things to be moved, but only the ledger's methods can move them. These are **proved**, for every call that returns. They hold for whole steps of a brew and of the world, and not just for the ledger's methods.
 
-- **Each flavor is always in the grounds, the water or the cup, and its total never changes.** Nor do the totals of water, grounds and dust. Flavor that has left the grounds is never without water to carry it.
-- **Dry grounds give up nothing,** even if they were wet before. Grounds that water has never reached are exactly as they began.
-- **The verdict comes only from what dripped.** A cup begins empty and changes only by a drip, in which it gains just what the water lost. Two cups with the same contents get the same verdict.
-- **The verdict is fair.** A cup that's called sour has over a third of its flavor sour, and one that's called bitter or hollow has over a fifth of it bitter. A cup is only called balanced if sweetness leads and its strength is from 1% to 2%, and a range of good cups always are.
+- **Each flavor is always in the grounds, the water or the cup, and its total never changes** during a brew. Nor do the totals of water, grounds and dust. Flavor that has left the grounds is never without water to carry it.
+- **Dry grounds give up nothing,** not even dust, and even if they were wet before. Nothing in a dry cell changes until water comes to it, so any dust that the last water left there stays too. Cells that water has never reached are exactly as they began.
+- **The verdict comes only from what dripped.** A cup begins empty, and in each step until the brew ends it gains just the drip that was about to land. Two cups with the same contents get the same verdict.
+- **Each verdict has its band,** in the table below. A cup that's called sour has over a third of its flavor sour, and one is only called balanced if sweetness leads.
 - **The cup's layers add up to its contents,** and a layer never changes once it's covered.
+- **A finished brew never changes,** though its kettle can be moved. A brew is only cleared away on request, or by the tour once its kettle is empty. The tour ends for good when you pour or ask for a new bed.
+- **A cup on the counter never changes.** A cup is kept if it holds 20 grams, and stays until three newer ones push it off.
+- **The page is given the right verdicts and shares.** Each cup is judged by itself, and the verdict is marked as final just when the brew has finished. The flavor bars and the shares of dry and bare grounds count the whole ledger. Each is right to the nearest percent, except the water's part of a bar, which is within one.
+- **Water never overfills a cell by more than an eighth** at the end of a step.
+
+| The cup's flavor | Strength under 0.15% | From 0.15% | From 1.3% | From 1.81% |
+|-|-|-|-|-|
+| At least 24% bitter | water | hollow | bitter | bitter |
+| Otherwise, at least as sour as it's sweet | water | sour | sour | sour |
+| Otherwise | water | thin | balanced | heavy |
+
+The proofs stop at the values that the page is given, so they don't cover the frame loop, the input, the words or the picture. Nor do they say that the physics moves things to sensible places, or that nothing panics. Indexes and sums are **checked at run time**.
 
 These are **only tested**, on particular pours:
 
-- How water seeps, pools and drains, and how fast each flavor dissolves. A fine grind is slow and bitter, and a coarse one is quick and sour. A pour in one spot washes one side bare and leaves the other dry.
+- How water seeps, pools, wells up and drains, and how fast each flavor dissolves. A fine grind is slow and bitter, and a coarse one is quick and sour. A pour in one spot washes one side bare and leaves the other dry.
 - A hard pour digs a channel and clogs the filter, and a gentle one moves no grounds.
-- The cone doesn't overflow, since the kettle waits when it's full, and a brew ends once the kettle has been emptied.
-- The page judges the right cup, and its picture and figures match the ledger. The tests look for the grounds, water, kettle, stream, drips, dust, steam, foam, cups and map, on a GPU that runs in software. It hasn't been tried on a real one.
+- The figures for the time and the clogging.
+- The cone doesn't overflow, since the kettle waits when it's full and waves stop short of the paper's edge. A brew ends once the kettle has been emptied.
+- Each verdict has the right headline and remark, and each stage of a brew the right hint. The page shows the verdicts and figures that it's given, with each tag under its own cup.
+- The picture matches the ledger. The tests look for the grounds, water, kettle, stream, drips, dust, steam, foam, cups and map, on a GPU that runs in software. It hasn't been tried on a real one.
 
 It's a toy and not a brewing guide. Its numbers were chosen so that a brew takes about a minute, and a real cup wouldn't stay in layers. Steam and splashes are only for show, and take nothing from the ledger.
 
@@ -41,7 +55,8 @@ It's all in site/src.
 | rules/ | The ledger, the cup, the dust and the verdict, with their claims. Start with ledger.stet. |
 | physics/ | What moves where, on the CPU. brew.stet calls the rest. |
 | drawing/ | The shaders. scene.stet calls the rest. There are no images or meshes. |
-| world.stet | The brew, the tour and the earlier cups. |
+| world.stet, shelf.stet | The brew, the tour and the earlier cups. |
+| reading.stet, tally.stet | The verdicts and figures that the page is given. |
 | app.stet, page/ | The frame loop, the input and the panels. |
 
 The page uses Stet's look, icons and tabs. It leaves widgets/shortcuts, which runs a command at each press, because pouring needs to know how long a key is held.
