@@ -159,6 +159,17 @@ test "a pour in one spot washes that side bare, leaves the other dry, and tastes
   expect judge(brew.ledger.cup) == :hollow
 }
 
+test "the last of the kettle reaches the cup, even after a long pause" {
+  var brew = Brew(:coarse, 1)
+  hand = Hand { at: vec2(-22, kettle.lowest), is_pouring: true }
+  while brew.ledger.kettle > 5 * gram { brew.step(hand) }
+  for _ in 0..30 * steps_per_second { brew.step(Hand { ..hand, is_pouring: false }) }
+
+  at_the_pause = brew.ledger.cup.contents.bulk
+  while not brew.is_finished { brew.step(hand) }
+  expect brew.ledger.cup.contents.bulk - at_the_pause > 2 * gram
+}
+
 test "a finished brew no longer changes" {
   var brew = finished_brew(:coarse, :circles)
   at_the_end = copy brew.ledger
