@@ -11,6 +11,9 @@ pub const fresh_top = 14
 // What a cell of a fresh bed holds.
 pub const packed = Portion { bulk: 5500, sour: 25_000, sweet: 45_000, bitter: 50_000 }
 
+// Packed grounds cling to enough water to fill this much of their gaps, and it never drains.
+pub const clinging_percent = 45
+
 // A ledger with a level bed in the cone, and that much water in the kettle.
 pub fn lay(grind: Grind, kettle: Size) -> Ledger {
   grounds = List.filled_by(spots.count, spot => {

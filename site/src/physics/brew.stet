@@ -32,6 +32,10 @@ pub type Brew {
   claim @ledger.spots.size == spots.count
   claim welling.has_no_crowded_cell(@ledger)
   claim if @is_finished { @ledger.kettle == 0 }
+  // No verdict is final while there's coffee on its way, wherever that has got to.
+  claim every method {
+    if @is_finished and not old @is_finished { drain.water_to_come(@ledger) < 2 * gram }
+  }
   claim every method { leads_to(old @ledger, @ledger) }
   claim every pub method { continues(old self, self) }
 

@@ -199,7 +199,12 @@ fn expect_a_tidy_end(size: Grind, moves: [Move]) {
     }
   }
 
-  expect brew.ledger.cup.contents.bulk > 190 * gram
+  judged = brew.ledger.cup.contents.bulk
+  expect judged > 190 * gram
+
+  // Had it been left to drip, it would have had next to nothing more to give.
+  for _ in 0..20 * steps_per_second { brew.move_water() }
+  expect brew.ledger.cup.contents.bulk - judged < 2 * gram
 }
 
 test "the cone doesn't overflow, even when a fine grind is clogged from side to side" {
@@ -208,7 +213,7 @@ test "the cone doesn't overflow, even when a fine grind is clogged from side to 
   expect_a_tidy_end(:fine, sweep)
 }
 
-test "a wild pour never overflows the paper, and its brew ends" {
+test "a wild pour never overflows the paper, and its brew ends once it has drained" {
   set_time_limit(240s)
   var dice = random.new(each(1..=12))
   moves = List.filled_by(1 + dice.below(12), _ => Move {

@@ -1,9 +1,10 @@
 // The way out. What gets through the paper runs down the glass in a film, gathers at the cone's tip
 // and falls into the cup.
+import ./bed
 import ./cone { columns }
 import ./pool
 import ./spots
-import ../rules/ledger { Ledger, leads_to, only_moves }
+import ../rules/ledger { Ledger, Spot, leads_to, only_moves }
 
 // A drop hangs from the tip until it has grown to this many cells.
 const drop_size: F32 = 1.6
@@ -17,6 +18,15 @@ pub fn paper_ease(column: Int) -> F32 {
 // Whether a drop is on its way down from the tip.
 pub fn is_dripping(ledger: Ledger) -> Bool {
   ledger.spots[spots.drip(1)..spots.drip(spots.drip_stages)].any(spot => spot.water.bulk > 0)
+}
+
+// All the water between the kettle and the cup, apart from what the grounds cling to.
+pub fn water_to_come(ledger: Ledger) -> Int { ledger.spots.sum(loose_water) }
+
+fn loose_water(spot: Spot) -> Int {
+  gaps = cone.cell_bulk - spot.grounds.bulk
+  clinging = gaps * spot.grounds.bulk * bed.clinging_percent / (bed.packed.bulk * 100)
+  max(spot.water.bulk - clinging, 0)
 }
 
 pub fn step(edit ledger: Ledger, tops: [Int], paper: [F32]) {

@@ -85,8 +85,7 @@ fn Pore.measure(edit self, ledger: Ledger, cell: Int, grind: Grind) {
   @wetness = saturate(water / room)
   @excess = water - room
 
-  // Grounds cling to some water, which never drains.
-  clinging = 0.45 * packing
+  clinging = F32(bed.clinging_percent) / 100 * packing
   free = saturate((@wetness - clinging) / (1 - clinging))
   @mobility = free * (0.3 + 0.7 * free)
 
