@@ -19,6 +19,9 @@ import ../rules/portion { Portion }
 pub const steps_per_second = 60
 pub const kettle_grams = 250
 
+// A bed drips ever more slowly, so a brew doesn't wait for this last bit of its water.
+const dregs = 2 * gram
+
 pub type Brew {
   pub readonly grind: Grind,
   pub readonly ledger: Ledger,
@@ -127,4 +130,5 @@ fn Brew.has_drained(self) -> Bool {
     and @stream.drops.is_empty()
     and pool.is_gone(@ledger)
     and not drain.is_dripping(@ledger)
+    and drain.water_to_come(@ledger) < dregs
 }
