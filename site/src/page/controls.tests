@@ -31,3 +31,21 @@ test "the hints follow a brew from the tour, through a flood, to its last drip" 
   expect hints.size == openings.size
   for k, opening in openings { expect hints[k].starts_with(opening) }
 }
+
+// Pours on the middle of a fresh bed for five seconds.
+fn poured_from(height: F32) -> World {
+  var played = World()
+  played.obey(:fresh_bed)
+  for _ in 0..5 * 60 { played.step(Hand { at: vec2(0, height), is_pouring: true }) }
+  played
+}
+
+fn has_dug(played: World) -> Bool {
+  played.brew.ledger.spots.any(spot => spot.grounds.bulk != spot.fresh.bulk)
+}
+
+test "the highest pour that's called gentle digs nothing" {
+  played = poured_from(-10.4)
+  expect hint(Reading(played).stage).starts_with("A gentle pour.")
+  expect not has_dug(played)
+}
