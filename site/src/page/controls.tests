@@ -49,3 +49,15 @@ test "the highest pour that's called gentle digs nothing" {
   expect hint(Reading(played).stage).starts_with("A gentle pour.")
   expect not has_dug(played)
 }
+
+test "from any height, a pour is called hard just if it digs and shakes dust loose" {
+  set_time_limit(120s)
+  played = poured_from(kettle.lowest + (kettle.highest - kettle.lowest) * F32(each(0..=32)) / 32)
+  stage = Reading(played).stage
+  expect stage == if has_dug(played) { :hard } else { :gentle }
+
+  // Any current may stir up a trace.
+  dust = played.brew.ledger.dust
+  is_shaken = 1000 * dust.lodged.sum() < 999 * dust.fresh.sum()
+  expect is_shaken == (stage == :hard)
+}
