@@ -1,6 +1,7 @@
 // The figures that the page shows beside the picture.
 import ./lens { Lens }
 import ./physics/grind { Grind }
+import ./physics/kettle
 import ./physics/pool
 import ./physics/recipe { Recipe }
 import ./rules/verdict { Verdict }
@@ -57,5 +58,5 @@ fn stage_of(world: World) -> Stage {
   if pool.is_brimming(brew.ledger) { return :brimming }
   if world.recipe is not none { return :watching }
   if brew.kettle.tilt == 0 { return :waiting }
-  if brew.kettle.force() > 0.3 { :hard } else { :gentle }
+  if kettle.is_hard(brew.kettle.force()) { :hard } else { :gentle }
 }

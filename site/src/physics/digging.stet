@@ -3,6 +3,7 @@
 import shading { random, saturate, smoothstep }
 import ./bed
 import ./cone { columns }
+import ./kettle
 import ./pool
 import ./seepage { Pore }
 import ./spots
@@ -25,6 +26,7 @@ pub data Blow { column: Int, strength: F32, luck: Int }
 
 // A gentle drop strikes no blow, and standing water cushions a hard one.
 pub fn blow_from(drop: Drop, ledger: Ledger, luck: Int) -> Blow? {
+  if not kettle.is_hard(drop.force) { return none }
   column = cone.column_near(drop.at.x)
   strength = smoothstep(0.2, 1, drop.force) * smoothstep(24, 6, pool.depth(ledger, column))
   if strength > 0 { Blow { column, strength, luck } } else { none }

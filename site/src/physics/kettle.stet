@@ -29,6 +29,9 @@ pub fn Kettle.follow(edit self, hand: Hand) {
 // From 0 for the gentlest pour to 1 for the hardest.
 pub fn Kettle.force(self) -> F32 { saturate((@spout.y - lowest) / (highest - lowest)) }
 
+// Only a hard pour digs, and the page warns of just those.
+pub fn is_hard(force: F32) -> Bool { force > 0.3 }
+
 pub fn Kettle.grams_a_second(self) -> F32 { mix(5.5, 8, @force()) * smoothstep(0.7, 1, @tilt) }
 
 test "the kettle stays over the cone, and pours harder from higher up" {
