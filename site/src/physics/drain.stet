@@ -42,7 +42,7 @@ pub fn step(edit ledger: Ledger, tops: [Int], paper: [F32]) {
   for column, top in tops {
     if top < cone.depths[column] { continue }
     leak = paper[column] * (pool.depth(ledger, column) + 1)
-    spots.exchange(edit ledger, spots.pool(column), spots.film(column), leak)
+    _ = spots.exchange(edit ledger, spots.pool(column), spots.film(column), leak)
   }
 }
 

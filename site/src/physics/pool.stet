@@ -59,7 +59,7 @@ pub fn Pool.step(edit self, edit ledger: Ledger, tops: [Int]) {
       -headroom(ledger, tops, left),
       headroom(ledger, tops, right),
     )
-    spots.exchange(edit ledger, spots.pool(left), spots.pool(right), crossing)
+    _ = spots.exchange(edit ledger, spots.pool(left), spots.pool(right), crossing)
     mingle(edit ledger, left, right)
   }
 }
@@ -71,6 +71,6 @@ fn headroom(ledger: Ledger, tops: [Int], column: Int) -> F32 {
 // Neighbors trade equal amounts, which spreads their flavors.
 fn mingle(edit ledger: Ledger, left: Int, right: Int) {
   traded = min(depth(ledger, left), depth(ledger, right)) * 0.05
-  spots.exchange(edit ledger, spots.pool(left), spots.pool(right), traded)
-  spots.exchange(edit ledger, spots.pool(right), spots.pool(left), traded)
+  _ = spots.exchange(edit ledger, spots.pool(left), spots.pool(right), traded)
+  _ = spots.exchange(edit ledger, spots.pool(right), spots.pool(left), traded)
 }

@@ -151,10 +151,10 @@ fn Seepage.sink(edit self, edit ledger: Ledger, column: Int, top: Int) {
     cell = cone.cell_at(column, row)
     pressure_below = @pores[cell + columns].pressure
     edit pore = @pores[cell]
-    pore.flow.y = pore.sinking + pore.ease_down * (pore.pressure - pressure_below)
+    wanted = pore.sinking + pore.ease_down * (pore.pressure - pressure_below)
     upper = if row < top { spots.pool(column) } else { cell }
     lower = if row == bottom { spots.film(column) } else { cell + columns }
-    spots.exchange(edit ledger, upper, lower, pore.flow.y)
+    pore.flow.y = spots.exchange(edit ledger, upper, lower, wanted)
   }
 }
 
@@ -164,9 +164,8 @@ fn Seepage.spread(edit self, edit ledger: Ledger, column: Int, top: Int) {
     cell = cone.cell_at(column, row)
     push = @pores[cell].push() - @pores[cell + 1].push()
     edit pore = @pores[cell]
-    pore.flow.x = pore.ease_right * push
+    pore.flow.x = spots.exchange(edit ledger, cell, cell + 1, pore.ease_right * push)
     pore.total_flow += pore.flow
-    spots.exchange(edit ledger, cell, cell + 1, pore.flow.x)
   }
 }
 

@@ -23,8 +23,11 @@ pub const count = stream + 1
 pub fn water_in(ledger: Ledger, spot: Int) -> F32 { cone.to_cells(ledger.spots[spot].water.bulk) }
 
 // Moves that many cells of water from the first spot to the second, or back if it's negative.
-pub fn exchange(edit ledger: Ledger, first: Int, second: Int, cells: F32) {
+// Returns how many did move, since only whole units can, and no more than there are.
+pub fn exchange(edit ledger: Ledger, first: Int, second: Int, cells: F32) -> F32 {
   bulk = cone.to_bulk(cells.abs())
-  if bulk == 0 { return }
+  if bulk == 0 { return 0 }
+  before = ledger.spots[first].water.bulk
   if cells > 0 { ledger.flow(first, second, bulk) } else { ledger.flow(second, first, bulk) }
+  cone.to_cells(before - ledger.spots[first].water.bulk)
 }
