@@ -49,6 +49,10 @@ pub fn pour_at(tab: BrowserTab, x: F64, y: F64) {
   tab.pointer_down()
 }
 
+pub fn touch_at(tab: BrowserTab, x: F64, y: F64, finger: Int = 1) {
+  tab.finger_down(css("canvas"), rim_x + x * 4, rim_y + y * 4, finger: finger)
+}
+
 // The color of every other pixel along a level line.
 pub fn colors_across(tab: BrowserTab, from: Int, to: Int, y: F64) -> List<Color> {
   List.filled_by((to - from) * 2, k => color_at(tab, F64(from) + F64(k) / 2, y))
