@@ -27,15 +27,12 @@ view Picture() {
     tabindex="0"
     autofocus
     on.mount={await session.play(element)}
-    on.pointerdown={
-      steering.point(event, session.shown)
-      steering.set_pouring(event.button == 0)
-    }
+    on.pointerdown={steering.press_pointer(event, session.shown)}
     on.pointermove={steering.point(event, session.shown)}
-    on.pointerup={steering.set_pouring(false)}
-    on.pointercancel={steering.set_pouring(false)}
+    on.pointerup={steering.let_go(:pointer(event.id))}
+    on.pointercancel={steering.let_go(:pointer(event.id))}
     on.keydown={steering.press_key(event)}
-    on.keyup={if event.key == " " { steering.set_pouring(false) }}
-    on.blur={steering.set_pouring(false)}
+    on.keyup={if event.key == " " { steering.let_go(:space) }}
+    on.blur={steering.let_go_of_all()}
   ></canvas>
 }

@@ -2,18 +2,40 @@
 import shading { Camera2d, Vec2, vec2 }
 import ../physics/kettle { Hand }
 
-pub var hand = Hand { at: vec2(0, kettle.lowest), is_pouring: false }
+// Something that's being held down to pour.
+pub type Grip = space | pointer(id: Int)
 
+var aim = vec2(0, kettle.lowest)
+
+// The oldest is first.
+var grips: List<Grip> = []
+
+pub live hand = Hand { at: @aim, is_pouring: not @grips.is_empty() }
+
+// Of the pointers that are down, only the first steers.
 pub fn point(event: PointerEvent, camera: Camera2d) {
+  if @grips.first_where(grip => grip != :space) is some(:pointer(id)) and id != event.id { return }
   across = vec2(F32(event.x / max(event.width, 1.0)), F32(event.y / max(event.height, 1.0)))
-  @hand.at = camera.top_left + across * camera.size
+  @aim = camera.top_left + across * camera.size
 }
 
-pub fn set_pouring(is_pouring: Bool) { @hand.is_pouring = is_pouring }
+pub fn press_pointer(event: PointerEvent, camera: Camera2d) {
+  point(event, camera)
+  if event.button == 0 { hold(:pointer(event.id)) }
+}
+
+fn hold(grip: Grip) {
+  if not @grips.has(grip) { @grips.push(grip) }
+}
+
+pub fn let_go(grip: Grip) { @grips.retain(other => other != grip) }
+
+// Once the picture has lost the focus, it may never hear of a release.
+pub fn let_go_of_all() { @grips.clear() }
 
 pub fn press_key(event: KeyEvent) {
   match event.key {
-    " " => set_pouring(true)
+    " " => hold(:space)
     "ArrowLeft" => nudge(vec2(-3, 0))
     "ArrowRight" => nudge(vec2(3, 0))
     "ArrowUp" => nudge(vec2(0, -3))
@@ -24,4 +46,4 @@ pub fn press_key(event: KeyEvent) {
   event.prevent_default()
 }
 
-fn nudge(by: Vec2) { @hand.at = kettle.within_reach(@hand.at) + by }
+fn nudge(by: Vec2) { @aim = kettle.within_reach(@aim) + by }
