@@ -61,3 +61,12 @@ test "the kettle pours just while something is held, in whatever order they come
     }
   }
 }
+
+test "an arrow with Alt is left to the browser" {
+  set_time_limit(480s)
+  tab = open_world()
+  tab.key_down("space")
+  for _ in 0..5 { tab.press("alt+up") }
+  skip_ahead(tab, 500ms)
+  expect tab.has_text(css("#hint"), "A gentle pour.")
+}
