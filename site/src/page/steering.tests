@@ -62,11 +62,28 @@ test "the kettle pours just while something is held, in whatever order they come
   }
 }
 
-test "an arrow with Alt is left to the browser" {
+test "a key with Alt, Ctrl or Meta is left to the browser" {
   set_time_limit(480s)
   tab = open_world()
+  modifiers = ["alt", "ctrl", "meta"]
+  for modifier in modifiers {
+    tab.key_down(modifier)
+    tab.key_down("space")
+    wait(50ms)
+    tab.key_up("space")
+    tab.key_up(modifier)
+  }
+
+  skip_ahead(tab, 200ms)
+  expect tab.has_text(css("#hint"), "The kettle is pouring by itself.")
+
+  // If any one of the modifiers let these through, the pour would be hard, or off the middle.
   tab.key_down("space")
-  for _ in 0..5 { tab.press("alt+up") }
-  skip_ahead(tab, 500ms)
+  for modifier in modifiers {
+    for arrow in ["up", "up", "right", "right"] { tab.press("{modifier}+{arrow}") }
+  }
+
+  skip_ahead(tab, 1s)
   expect tab.has_text(css("#hint"), "A gentle pour.")
+  expect colors_across(tab, -2, 2, 6).any(is_clear_water)
 }
