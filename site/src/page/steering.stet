@@ -34,6 +34,8 @@ pub fn let_go(grip: Grip) { @grips.retain(other => other != grip) }
 pub fn let_go_of_all() { @grips.clear() }
 
 pub fn press_key(event: KeyEvent) {
+  // These are the browser's shortcuts, such as Back.
+  if event.alt or event.ctrl or event.meta { return }
   match event.key {
     " " => hold(:space)
     "ArrowLeft" => nudge(vec2(-3, 0))
