@@ -234,3 +234,14 @@ test "a phone shows the whole cone, the verdict and the grinds, without scrollin
   for x in [30.0, 360.0] { expect tab.color_at(css("canvas"), x, 133.0).r > 160 }
   for x in [3.0, 387.0] { expect tab.color_at(css("canvas"), x, 133.0).r < 90 }
 }
+
+const keys_note = "Arrow keys steer. Hold Space to pour."
+
+test "someone who tabs to the picture sees that they're there, and which keys to use" {
+  set_time_limit(480s)
+  tab = open_world()
+  tab.focus("Fine")
+  tab.press("shift+tab")
+  expect tab.is_focused(css("canvas"))
+  expect tab.is_visible(keys_note)
+}
