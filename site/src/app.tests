@@ -1,4 +1,4 @@
-import test_tabs { BrowserTab, css, open_tab, wait }
+import test_tabs { BoundingBox, BrowserTab, css, open_tab, wait }
 import ./looking {
   color_around, color_at, colors_across, is_clear_water, open_world, pour_at, skip_ahead, world_x,
 }
@@ -235,13 +235,31 @@ test "a phone shows the whole cone, the verdict and the grinds, without scrollin
   for x in [3.0, 387.0] { expect tab.color_at(css("canvas"), x, 133.0).r < 90 }
 }
 
+// Phones both ways up, a tablet, each side of the change of layout, and a large screen.
+const windows = [
+  (320, 568), (390, 800), (667, 330), (844, 390), (768, 1024), (799, 480), (800, 480), (1920, 1080),
+]
+
+fn is_within(inner: BoundingBox, outer: BoundingBox) -> Bool {
+  outer.x <= inner.x <= outer.x + outer.width - inner.width
+    and outer.y <= inner.y <= outer.y + outer.height - inner.height
+}
+
 const keys_note = "Arrow keys steer. Hold Space to pour."
 
 test "someone who tabs to the picture sees that they're there, and which keys to use" {
   set_time_limit(480s)
   tab = open_world()
-  tab.focus("Fine")
-  tab.press("shift+tab")
-  expect tab.is_focused(css("canvas"))
-  expect tab.is_visible(keys_note)
+  tab.set_gpu_drawing(false)
+  for (width, height) in windows {
+    tab.resize(width, height)
+    tab.focus("Water")
+    for _ in 0..8 {
+      expect not tab.is_visible(keys_note)
+      tab.press("shift+tab")
+    }
+
+    expect tab.is_focused(css("canvas")) and tab.is_visible(keys_note)
+    expect is_within(tab.bounding_box(css("p", text: keys_note)), tab.bounding_box(css("#stage")))
+  }
 }
