@@ -37,6 +37,12 @@ hgroup { grid-area: heading; padding: 1rem 1.25rem 0.5rem; }
 .judgment { grid-area: judgment; padding: 0.75rem 1.25rem 0.3rem; pointer-events: none; }
 .tasting { grid-area: tasting; padding: 0.75rem 1.25rem 1rem; --gap: 1rem; }
 
+/* This stands in for the picture's focus ring, which would go round the whole window. */
+#keys { display: none; align-self: start; margin: 0.4rem; padding: 0.1rem 0.7rem; border: 2px solid var(--faint-ink); border-radius: 1rem; font-size: 0.75rem; background: var(--shade); }
+@media not (pointer: coarse) {
+  canvas:focus-visible ~ #stage #keys { display: block; }
+}
+
 .tags { grid-area: stage; position: relative; margin: 0; padding: 0; list-style: none; pointer-events: none; }
 .tags li { position: absolute; display: grid; margin: 0; translate: -50%; text-align: center; font-size: clamp(0.65rem, 1.7vmin, 1rem); line-height: 1.05; }
 .tags strong { font-weight: 600; text-transform: capitalize; }

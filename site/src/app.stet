@@ -12,6 +12,7 @@ view Page() {
     <Tags/>
     <div id="stage">
       if session.has_gpu == false { <p class="alert warning">"This page needs WebGPU."</p> }
+      if session.has_gpu == true { <p id="keys">"Arrow keys steer. Hold Space to pour."</p> }
     </div>
     <Heading/>
     <Judgment/>
