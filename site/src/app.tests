@@ -263,3 +263,19 @@ test "someone who tabs to the picture sees that they're there, and which keys to
     expect is_within(tab.bounding_box(css("p", text: keys_note)), tab.bounding_box(css("#stage")))
   }
 }
+
+test "two cups' tags can both be read on a phone that's on its side" {
+  set_time_limit(480s)
+  tab = open_world()
+  for _ in 0..2 {
+    tab.click("One spot")
+    skip_ahead(tab, 35s)
+  }
+
+  tab.click("Fresh bed")
+  tab.resize(844, 390)
+  skip_ahead(tab, 200ms)
+  expect tab.texts(css(".tags strong")) == ["balanced", "balanced"]
+  tags = tab.bounding_boxes(css(".tags li"))
+  expect not tags[0].overlaps(tags[1])
+}
