@@ -1,7 +1,8 @@
-import test_tabs { BoundingBox, BrowserTab, css, open_tab, wait }
+import test_tabs { BoundingBox, BrowserTab, becomes_true, css, open_tab, wait }
 import ./looking {
   color_around, color_at, colors_across, is_clear_water, open_world, pour_at, skip_ahead, world_x,
 }
+import ./shelf
 
 with test_tabs
 
@@ -264,18 +265,32 @@ test "someone who tabs to the picture sees that they're there, and which keys to
   }
 }
 
-test "two cups' tags can both be read on a phone that's on its side" {
+test "in any window, each tag is whole, clear of the others and under its cup" {
   set_time_limit(480s)
   tab = open_world()
-  for _ in 0..2 {
+  tab.set_gpu_drawing(false)
+  tab.set_frame_rate(10)
+  for _ in 0..3 {
     tab.click("One spot")
-    skip_ahead(tab, 35s)
+    wait(35s)
   }
 
+  // No verdict has a longer name.
   tab.click("Fresh bed")
-  tab.resize(844, 390)
-  skip_ahead(tab, 200ms)
-  expect tab.texts(css(".tags strong")) == ["balanced", "balanced"]
-  tags = tab.bounding_boxes(css(".tags li"))
-  expect not tags[0].overlaps(tags[1])
+  wait(200ms)
+  expect tab.texts(css(".tags strong")) == List.filled(3, "balanced")
+  for (width, height) in windows {
+    tab.resize(width, height)
+    wait(300ms)
+    (tags, stage) = (tab.bounding_boxes(css(".tags li")), tab.bounding_box(css("#stage")))
+
+    // The stage just fits 110 by 130 of the world's units.
+    unit = min(stage.width / 110, stage.height / 130)
+    for place, tag in tags {
+      expect is_within(tag, tab.bounding_box(css("main")))
+      expect tags.count(other => other.overlaps(tag)) == 1
+      cup_x = F64(width) / 2 + F64(shelf.places[place]) * unit
+      expect (tag.x + tag.width / 2 - cup_x).abs() < tag.width / 4
+    }
+  }
 }
