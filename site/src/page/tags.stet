@@ -5,7 +5,10 @@ import ../drawing/kitchen
 import ../shelf
 
 pub view Tags() {
-  <ul class="tags" aria-label="Earlier cups">
+  // The distance between the two cups that stand side by side, as a percentage of the window.
+  live apart = (shelf.places[0] - shelf.places[1]) / session.shown.size.x * 100
+
+  <ul class="tags" aria-label="Earlier cups" style.--apart="{@apart}vw">
     for place, tag in session.latest.tags key place {
       foot = vec2(shelf.places[place], kitchen.counter_y + 0.6)
       percent = (foot - session.shown.top_left) / session.shown.size * 100
