@@ -38,7 +38,22 @@ hgroup { grid-area: heading; padding: 1rem 1.25rem 0.5rem; }
 .tasting { grid-area: tasting; padding: 0.75rem 1.25rem 1rem; --gap: 1rem; }
 
 /* This stands in for the picture's focus ring, which would go round the whole window. */
-#keys { display: none; align-self: start; margin: 0.4rem; padding: 0.1rem 0.7rem; border: 2px solid var(--faint-ink); border-radius: 1rem; font-size: 0.75rem; background: var(--shade); }
+#keys {
+  display: none;
+  position: relative;
+  top: 20%;
+  justify-self: start;
+  width: 6.2rem;
+  margin: 0 0.25rem;
+  padding: 0.3rem 0.4rem;
+  border: 2px solid var(--faint-ink);
+  border-radius: var(--radius);
+  font-size: 0.72rem;
+  line-height: 1.25;
+  text-align: center;
+  background: var(--shade);
+}
+
 @media not (pointer: coarse) {
   canvas:focus-visible ~ #stage #keys { display: block; }
 }
