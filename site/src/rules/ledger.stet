@@ -142,6 +142,15 @@ pub fn Ledger.flow(edit self, from: Size, to: Size, bulk: Size) {
     @spots[to].water.bulk == old @spots[to].water.bulk + min(bulk, old @spots[from].water.bulk)
   }
 
+  // Part of a spot's water takes its fair share of each flavor.
+  spec source = old @spots[from].water
+  claim if from != to and bulk < source.bulk {
+    every flavor: Flavor {
+      @spots[to].water.amount(flavor) - (old @spots[to]).water.amount(flavor)
+        == source.amount(flavor) * bulk / source.bulk
+    }
+  }
+
   moved = @spots[from].water.scoop(bulk)
   @spots[to].wet(moved)
 }
@@ -154,6 +163,9 @@ pub fn Ledger.dissolve(edit self, at: Size, wanted: Portion) {
         == max((old @spots[at]).grounds.amount(flavor) - wanted.amount(flavor), 0)
     }
   }
+
+  // What the grounds lose goes into the water that's around them, and nowhere else.
+  claim every other, spot in @spots { other == at or spot == (old @spots)[other] }
 
   edit spot = @spots[at]
   if spot.water.bulk == 0 { return }
