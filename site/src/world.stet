@@ -74,6 +74,7 @@ pub fn World.obey(edit self, request: Request) {
     starts_over(old self, self) and brew.is_fresh(@brew) and not @is_touring
   }
 
+  claim if request is :fresh_bed | :grind(_) { @recipe is none }
   claim @brew.grind == if request is :grind(size) { size } else { old @brew.grind }
 
   if request is not :look(_) { @is_touring = false }
@@ -98,7 +99,13 @@ fn World.start_over(edit self, size: Grind, way: Recipe?) {
 
 pub fn World.step(edit self, hand: Hand) {
   claim goes_on(old self, self) or tour_moves_on(old self, self)
-  claim if hand.is_pouring { not @is_touring }
+
+  // Left alone, the tour lets each brew finish.
+  claim @beds_laid == old @beds_laid or old @brew.is_finished or hand.is_pouring
+
+  // A person who pours gets the kettle, and no recipe takes it back unasked.
+  claim if hand.is_pouring { not @is_touring and @recipe is none }
+  claim if not old @is_touring and (old @recipe) is none { @recipe is none }
 
   claim if @beds_laid == old @beds_laid and not old @brew.is_finished {
     drain.has_dripped(old @brew.ledger, @brew.ledger)
