@@ -2,7 +2,7 @@
 
 A kettle over a cutaway cone of coffee grounds, written in Stet and drawn by WebGPU. Water seeps between the grains and takes up three flavors, which color it: sour yellow first, then sweet orange, then bitter violet. The cup fills in layers of whatever came through, and at the last drip the bed turns into a map of where the water went.
 
-- **Press and hold to pour.** The higher you hold the kettle, the harder it pours. A hard pour digs craters and channels, and washes dust down to clog the paper. When the picture has the focus, the arrow keys and Space work too.
+- **Press and hold to pour.** The higher you hold the kettle, the harder it pours. A hard pour digs craters and channels, and washes dust down to clog the paper. When the picture has the focus, the arrow keys and Space work too, and a note says so, except on a touch screen.
 - **Choose a grind,** and try for a cup that's "Sweet and balanced". Each fresh bed has its clumps in new places, and your last three cups stay on the counter.
 - **Look inside** at the water, at the flavor that's left, or at the map.
 - **Or just watch.** Left alone, the kettle tours three ways to pour.
@@ -13,6 +13,16 @@ To run it:
     stet prove    # proves the claims
     stet test     # runs the tests, some of them in Chromium
 
+## Open questions
+
+The spec doesn't settle these.
+
+- **Should cups outlast a reload?** Nothing is saved, so a reload loses the brew and the counter.
+- **Should a brew in progress be harder to lose?** Any grind, even the one that's already chosen, and any recipe lay a fresh bed without asking. The cup is kept, but not its map.
+- **Should grounds that only stand wet count as "washed bare"?** They go on steeping in the water that clings to them. A ten-minute pause can take a fine grind from 0% to 41% bare, with nothing more in the cup.
+- **Should a crater's dust wash on down?** A cell that's dug empty counts as dry, so its dust stays there unseen, and never clogs the paper. That has been under 1% of the dust in every pour tried.
+- **Are two grams and an eighth the right allowances?** They're the loose water that a brew may end with, and how far a cell may be overfilled. Fewer grams would mean a longer wait for the verdict.
+
 ## The rules
 
 Grounds, water, flavor and dust are counted in whole units, in a ledger. The physics asks for things to be moved, but only the ledger's methods can move them. These are **proved**, for every call that returns. They hold for whole steps of a brew and of the world, and not just for the ledger's methods.
@@ -22,7 +32,8 @@ Grounds, water, flavor and dust are counted in whole units, in a ledger. The phy
 - **The verdict comes only from what dripped.** A cup begins empty, and in each step until the brew ends it gains just the drip that was about to land. Two cups with the same contents get the same verdict.
 - **Each verdict has its band,** in the table below. A cup that's called sour has over a third of its flavor sour, and one is only called balanced if sweetness leads.
 - **The cup's layers add up to its contents,** and a layer never changes once it's covered.
-- **A finished brew never changes,** though its kettle can be moved. A brew is only cleared away on request, or by the tour once its kettle is empty. The tour ends for good when you pour or ask for a new bed.
+- **A brew doesn't finish until it has drained.** Its kettle is empty, and under two grams of water are left on the way to the cup, apart from what the grounds cling to. That clinging water wouldn't have dripped is only tested.
+- **A finished brew never changes,** though its kettle can be moved. A brew is only cleared away on request, or on the tour, once it has finished or when you take over its empty kettle. The tour ends for good when you pour or ask for a new bed, and a pour takes the kettle from any recipe.
 - **A cup on the counter never changes.** A cup is kept if it holds 20 grams, and stays until three newer ones push it off.
 - **The page is given the right verdicts and shares.** Each cup is judged by itself, and the verdict is marked as final just when the brew has finished. The flavor bars and the shares of dry and bare grounds count the whole ledger. Each is right to the nearest percent, except the water's part of a bar, which is within one.
 - **Water never overfills a cell by more than an eighth** at the end of a step.
@@ -38,13 +49,15 @@ The proofs stop at the values that the page is given, so they don't cover the fr
 These are **only tested**, on particular pours:
 
 - How water seeps, pools, wells up and drains, and how fast each flavor dissolves. A fine grind is slow and bitter, and a coarse one is quick and sour. A pour in one spot washes one side bare and leaves the other dry.
-- A hard pour digs a channel and clogs the filter, and a gentle one moves no grounds.
+- A hard pour digs a channel and clogs the filter, and a gentle one moves no grounds. The hint says which it is.
+- The flows that the map's rivers are traced from are just the water that seeped.
+- The kettle pours for as long as anything is held, and of several fingers the first one steers. Keys with Alt, Ctrl or Meta are left to the browser.
 - The figures for the time and the clogging.
 - The cone doesn't overflow, since the kettle waits when it's full and waves stop short of the paper's edge. A brew ends once the kettle has been emptied.
-- Each verdict has the right headline and remark, and each stage of a brew the right hint. The page shows the verdicts and figures that it's given, with each tag under its own cup.
+- Each verdict has the right headline and remark, and each stage of a brew the right hint. The page shows the verdicts and figures that it's given, with each tag under its own cup and clear of the others.
 - The picture matches the ledger. The tests look for the grounds, water, kettle, stream, drips, dust, steam, foam, cups and map, on a GPU that runs in software. It hasn't been tried on a real one.
 
-It's a toy and not a brewing guide. Its numbers were chosen so that a brew takes about a minute, and a real cup wouldn't stay in layers. Steam and splashes are only for show, and take nothing from the ledger.
+It's a toy and not a brewing guide. Its numbers were chosen so that a brew takes about a minute, or two if the filter clogs, and a real cup wouldn't stay in layers. Steam and splashes are only for show, and take nothing from the ledger.
 
 ## The code
 
