@@ -62,6 +62,22 @@ test "the kettle pours just while something is held, in whatever order they come
   }
 }
 
+test "a pour stops when its touch is canceled, or the focus leaves before its key is let go" {
+  set_time_limit(480s)
+  tab = open_world()
+  tab.set_gpu_drawing(false)
+  tab.set_frame_rate(10)
+  for holder in [Holder.finger, :key] {
+    press(tab, holder)
+    wait(500ms)
+    expect tab.has_text(css("#hint"), "A gentle pour.")
+
+    if holder == :finger { tab.cancel_touch() } else { tab.press("tab") }
+    wait(500ms)
+    expect tab.has_text(css("#hint"), "Press and hold to pour.")
+  }
+}
+
 test "a key with Alt, Ctrl or Meta is left to the browser" {
   set_time_limit(480s)
   tab = open_world()
