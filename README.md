@@ -32,7 +32,7 @@ Grounds, water, flavor and dust are counted in whole units, in a ledger. The phy
 - **The verdict comes only from what dripped.** A cup begins empty, and in each step until the brew ends it gains just the drip that was about to land. Two cups with the same contents get the same verdict.
 - **Each verdict has its band,** in the table below. A cup that's called sour has over a third of its flavor sour, and one is only called balanced if sweetness leads.
 - **The cup's layers add up to its contents,** and a layer never changes once it's covered.
-- **A brew doesn't finish until it has drained.** Its kettle is empty, and under two grams of water are left on the way to the cup, apart from what the grounds cling to. That clinging water wouldn't have dripped is only tested.
+- **A brew doesn't finish until it has drained.** Its kettle is empty, and under two grams of water are left on the way to the cup, apart from what the grounds cling to. It's only tested that they do cling to that much.
 - **A finished brew never changes,** though its kettle can be moved. A brew is only cleared away on request, or on the tour, once it has finished or when you take over its empty kettle. The tour ends for good when you pour or ask for a new bed, and a pour takes the kettle from any recipe.
 - **A cup on the counter never changes.** A cup is kept if it holds 20 grams, and stays until three newer ones push it off.
 - **The page is given the right verdicts and shares.** Each cup is judged by itself, and the verdict is marked as final just when the brew has finished. The flavor bars and the shares of dry and bare grounds count the whole ledger. Each is right to the nearest percent, except the water's part of a bar, which is within one.
