@@ -1,9 +1,9 @@
 # Pouring Over Coffee
 
-A kettle over a cutaway cone of coffee grounds, written in Stet and drawn by WebGPU. Water seeps between the grains and takes up three flavors, which color it: sour yellow first, then sweet orange, then bitter violet. The cup fills in layers of whatever came through, and at the last drip the bed turns into a map of where the water went.
+A kettle over a cutaway cone of coffee grounds, written in Stet and drawn by WebGPU. Water seeps between the grains and takes up three flavors, which color it: sour yellow first, then sweet orange, then bitter violet. The cup fills in layers of whatever came through, and at the last drip the bed turns into a map of where the water went. Wet grounds go on steeping during a pause, as real ones do, and may become "washed bare" that way.
 
-- **Press and hold to pour.** The higher you hold the kettle, the harder it pours. A hard pour digs craters and channels, and washes dust down to clog the paper. When the picture has the focus, the arrow keys and Space work too, and a note says so, except on a touch screen.
-- **Choose a grind,** and try for a cup that's "Sweet and balanced". Each fresh bed has its clumps in new places, and your last three cups stay on the counter.
+- **Press and hold to pour.** The higher you hold the kettle, the harder it pours. A hard pour digs craters and channels, and washes dust down to clog the paper. Dust in a cell that a crater has emptied stays there until water comes. When the picture has the focus, the arrow keys and Space work too, and a note says so, except on a touch screen.
+- **Choose a grind,** and try for a cup that's "Sweet and balanced". Each fresh bed has its clumps in new places, and your last three cups stay on the counter. Nothing is saved across a reload.
 - **Look inside** at the water, at the flavor that's left, or at the map.
 - **Or just watch.** Left alone, the kettle tours three ways to pour.
 
@@ -12,16 +12,6 @@ To run it:
     stet run      # serves it at http://127.0.0.1:8080
     stet prove    # proves the claims
     stet test     # runs the tests, some of them in Chromium
-
-## Open questions
-
-The spec doesn't settle these.
-
-- **Should cups outlast a reload?** Nothing is saved, so a reload loses the brew and the counter.
-- **Should a brew in progress be harder to lose?** Any grind, even the one that's already chosen, and any recipe lay a fresh bed without asking. The cup is kept, but not its map.
-- **Should grounds that only stand wet count as "washed bare"?** They go on steeping in the water that clings to them. A ten-minute pause can take a fine grind from 0% to 41% bare, with nothing more in the cup.
-- **Should a crater's dust wash on down?** A cell that's dug empty counts as dry, so its dust stays there unseen, and never clogs the paper. That has been under 1% of the dust in every pour tried.
-- **Are two grams and an eighth the right allowances?** They're the loose water that a brew may end with, and how far a cell may be overfilled. Fewer grams would mean a longer wait for the verdict.
 
 ## The rules
 
@@ -57,7 +47,7 @@ These are **only tested**, on particular pours:
 - Each verdict has the right headline and remark, and each stage of a brew the right hint. The page shows the verdicts and figures that it's given, with each tag under its own cup and clear of the others.
 - The picture matches the ledger. The tests look for the grounds, water, kettle, stream, drips, dust, steam, foam, cups and map, on a GPU that runs in software. It hasn't been tried on a real one.
 
-It's a toy and not a brewing guide. Its numbers were chosen so that a brew takes about a minute, or two if the filter clogs, and a real cup wouldn't stay in layers. Steam and splashes are only for show, and take nothing from the ledger.
+It's a toy and not a brewing guide. Its numbers were chosen so that a brew takes about a minute, or two if the filter clogs, and a real cup wouldn't stay in layers. Its allowances are two grams for the loose water that a brew may end with, and an eighth for how far a cell may be overfilled. Steam and splashes are only for show, and take nothing from the ledger.
 
 ## The code
 
