@@ -83,6 +83,33 @@ test "choosing a grind lays a dry bed, and the keys can pour on it" {
   expect tab.has_text(css("#hint"), "A hard pour!")
 }
 
+fn figure(tab: BrowserTab, name: Str) -> Text {
+  place = tab.texts(css(".figures dt")).find(name) else panic("there's no figure named {name}")
+  tab.texts(css(".figures dd"))[place]
+}
+
+test "the lit grind takes the kettle from the tour, and then leaves a person's brew alone" {
+  set_time_limit(480s)
+  tab = open_world()
+  tab.set_gpu_drawing(false)
+  tab.set_frame_rate(10)
+  wait(5s)
+  tab.click("Medium")
+  wait(500ms)
+  expect tab.count(css(".recipes [aria-pressed=true]")) == 0
+  expect figure(tab, "Time") == "0:00" and figure(tab, "Still dry") == "100%"
+
+  pour_at(tab, 0, 20)
+  wait(25.5s)
+  tab.pointer_up()
+  tab.click("Flavor")
+  tab.click("Medium")
+  wait(2s)
+  expect figure(tab, "Time") == "0:27"
+  expect tab.count(css(".tags li")) == 0
+  expect tab.attribute("Flavor", "aria-selected") == "true"
+}
+
 test "a brew outlasts the loss of the GPU" {
   set_time_limit(480s)
   tab = open_world()

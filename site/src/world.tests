@@ -1,3 +1,5 @@
+import ./physics/cone
+
 const resting = Hand { at: vec2(0, 0), is_pouring: false }
 const pouring = Hand { at: vec2(0, 0), is_pouring: true }
 
@@ -46,4 +48,81 @@ test "the three latest cups are kept, but not one that's nearly empty" {
   world.obey(:grind(:fine))
   world.obey(:fresh_bed)
   expect world.shelf.cups.map(kept => kept.grind) == [:medium, :coarse, :fine]
+}
+
+fn pour(edit world: World, seconds: Int) {
+  for _ in 0..seconds * steps_per_second { world.step(pouring) }
+}
+
+test "pressing the chosen grind in the middle of a brew makes no difference to its cup" {
+  set_time_limit(120s)
+  var world = World()
+  world.obey(:fresh_bed)
+  pour(edit world, 25)
+  world.obey(:look(:flavor))
+  var unpressed = copy world
+
+  world.obey(:grind(:medium))
+  expect world.shelf.cups.is_empty() and world.lens == :flavor
+  rest(edit world, 1)
+  expect world.brew.seconds() > 25
+
+  rest(edit unpressed, 1)
+  while not unpressed.brew.is_finished {
+    world.step(pouring)
+    unpressed.step(pouring)
+  }
+
+  expect world.brew.is_finished and world.brew.ledger.cup == unpressed.brew.ledger.cup
+}
+
+test "a person's finished brew outlasts a press of its own grind, but not of another" {
+  set_time_limit(120s)
+  var world = World()
+  world.obey(:grind(:coarse))
+  while not world.brew.is_finished { world.step(pouring) }
+  finished = copy world
+
+  world.obey(:grind(:coarse))
+  expect world.brew.is_finished and world.lens == :map
+  expect world == finished
+
+  world.obey(:grind(:fine))
+  expect world.brew.grind == :fine and not world.brew.has_begun()
+  expect world.shelf.cups == [shelf.KeptCup { cup: finished.brew.ledger.cup, grind: :coarse }]
+}
+
+fn clumps(world: World) -> List<F32> { world.brew.seepage.pores.map(pore => pore.clump) }
+
+test "an untouched bed keeps its clumps when its grind is pressed, and only a fresh one has others" {
+  var world = World()
+  world.obey(:fresh_bed)
+  laid = clumps(world)
+  for _ in 0..3 { world.obey(:grind(:medium)) }
+  expect clumps(world) == laid
+
+  world.obey(:fresh_bed)
+  expect clumps(world) != laid
+}
+
+test "while a recipe is lit, the chosen grind lays a fresh bed and hands over the kettle" {
+  var world = World()
+  if each(false, true) { world.obey(:watch(:one_spot)) }
+  rest(edit world, 5)
+  world.obey(:grind(:medium))
+  rest(edit world, 1)
+  expect world.recipe is none and not world.is_touring
+  expect world.brew.ledger.kettle == world.brew.ledger.full_kettle
+  expect world.brew.ledger.spots.all(spot => spot.water_seen == 0)
+}
+
+test "a brew that was taken from the tour outlasts a press of its grind" {
+  var world = World()
+  rest(edit world, 5)
+  world.step(pouring)
+  rest(edit world, 1)
+  world.obey(:grind(:medium))
+  rest(edit world, 1)
+  expect world.brew.seconds() > 6
+  expect world.brew.ledger.spots[..cone.cell_count].any(spot => spot.water.bulk > 0)
 }

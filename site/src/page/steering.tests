@@ -78,6 +78,22 @@ test "a pour stops when its touch is canceled, or the focus leaves before its ke
   }
 }
 
+test "a pour goes on through a press of the chosen grind, and stops when its key is let go" {
+  set_time_limit(480s)
+  tab = open_world()
+  tab.set_gpu_drawing(false)
+  tab.set_frame_rate(10)
+  press(tab, :key)
+  wait(500ms)
+  tab.click("Medium")
+  wait(500ms)
+  expect tab.has_text(css("#hint"), "A gentle pour.")
+
+  release(tab, :key)
+  wait(500ms)
+  expect tab.has_text(css("#hint"), "Press and hold to pour.")
+}
+
 test "a key with Alt, Ctrl or Meta is left to the browser" {
   set_time_limit(480s)
   tab = open_world()
