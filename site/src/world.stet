@@ -32,6 +32,7 @@ pub type World {
   claim every pub method { goes_on(old self, self) or starts_over(old self, self) }
   // The tour never takes the kettle back.
   claim every method { old @is_touring or not @is_touring }
+  claim if @is_touring { @recipe is not none }
 
 // It's the same brew, with the same cups beside it.
 spec fn goes_on(before: World, after: World) -> Bool {
@@ -52,6 +53,15 @@ spec fn tour_moves_on(before: World, after: World) -> Bool {
   before.is_touring and before.brew.ledger.kettle == 0 and starts_over(before, after)
 }
 
+// A grind needs a new bed if it's another size, or if it takes the kettle from a recipe.
+spec fn asks_for_a_bed(world: World, request: Request) -> Bool {
+  match request {
+    :fresh_bed | :watch(_) => true
+    :grind(size) => size != world.brew.grind or world.recipe is not none
+    :look(_) => false
+  }
+}
+
 spec fn is_same_brew(before: World, after: World) -> Bool {
   after.beds_laid == before.beds_laid
     and identical(after.brew, before.brew)
@@ -68,10 +78,18 @@ pub fn World.new() -> World {
 pub fn World.time(self) -> F32 { F32(@steps % (3600 * steps_per_second)) / steps_per_second }
 
 pub fn World.obey(edit self, request: Request) {
-  claim if request is :look(_) {
-    identical(self, World { ..old self, lens: @lens })
-  } else {
+  claim if asks_for_a_bed(old self, request) {
     starts_over(old self, self) and brew.is_fresh(@brew) and not @is_touring
+  } else {
+    identical(self, World { ..old self, lens: @lens })
+  }
+
+  claim if request is :look(chosen) { @lens == chosen }
+
+  // Unless they ask for a fresh bed, a person who ends up with the grind and the kettle that they
+  // had has lost nothing, not even their view.
+  claim if (old @recipe) is none and @recipe is none and @brew.grind == old @brew.grind {
+    request is :fresh_bed | :look(_) or identical(self, old self)
   }
 
   claim if request is :fresh_bed | :grind(_) { @recipe is none }
@@ -87,6 +105,7 @@ pub fn World.obey(edit self, request: Request) {
 }
 
 fn World.start_over(edit self, size: Grind, way: Recipe?) {
+  proved require way is not none or not @is_touring
   claim starts_over(old self, self) and brew.is_fresh(@brew)
 
   @shelf.keep(@brew)
@@ -99,6 +118,9 @@ fn World.start_over(edit self, size: Grind, way: Recipe?) {
 
 pub fn World.step(edit self, hand: Hand) {
   claim goes_on(old self, self) or tour_moves_on(old self, self)
+
+  // Neither time nor pouring clears away a person's own brew.
+  claim if (old @recipe) is none { goes_on(old self, self) }
 
   // Left alone, the tour lets each brew finish.
   claim @beds_laid == old @beds_laid or old @brew.is_finished or hand.is_pouring
@@ -132,9 +154,9 @@ fn World.recipes_hand(self) -> Hand? {
 fn World.hand_over(edit self) {
   claim is_same_brew(old self, self) or (tour_moves_on(old self, self) and brew.is_fresh(@brew))
 
-  if @is_touring and @brew.ledger.kettle == 0 { @start_over(@brew.grind, none) }
-  @is_touring = false
+  was_touring = replace(edit @is_touring, false)
   @recipe = none
+  if was_touring and @brew.ledger.kettle == 0 { @start_over(@brew.grind, none) }
 }
 
 fn World.linger(edit self) {

@@ -126,3 +126,25 @@ test "a brew that was taken from the tour outlasts a press of its grind" {
   expect world.brew.seconds() > 6
   expect world.brew.ledger.spots[..cone.cell_count].any(spot => spot.water.bulk > 0)
 }
+
+type Move = ask(Request) | pours | rests
+type Moves = List<Move> where it.size <= 8
+
+test "however a person came by the kettle, pressing what's lit changes nothing" (moves: Moves) {
+  set_time_limit(120s)
+  var world = World()
+  for move in moves {
+    match move {
+      :ask(request) => world.obey(request)
+      :pours => pour(edit world, 1)
+      :rests => rest(edit world, 1)
+    }
+
+    if world.recipe is not none { continue }
+    for lit in [Request.grind(world.brew.grind), :look(world.lens)] {
+      var pressed = copy world
+      pressed.obey(lit)
+      expect pressed == world
+    }
+  }
+}
