@@ -3,7 +3,7 @@
 A kettle over a cutaway cone of coffee grounds, written in Stet and drawn by WebGPU. Water seeps between the grains and takes up three flavors, which color it: sour yellow first, then sweet orange, then bitter violet. The cup fills in layers of whatever came through, and at the last drip the bed turns into a map of where the water went. Wet grounds go on steeping during a pause, as real ones do, and may become "washed bare" that way.
 
 - **Press and hold to pour.** The higher you hold the kettle, the harder it pours. A hard pour digs craters and channels, and washes dust down to clog the paper. Dust in a cell that a crater has emptied stays there until water comes. When the picture has the focus, the arrow keys and Space work too, and a note says so, except on a touch screen.
-- **Choose a grind,** and try for a cup that's "Sweet and balanced". Each fresh bed has its clumps in new places, and your last three cups stay on the counter. Nothing is saved across a reload.
+- **Choose a grind,** and try for a cup that's "Sweet and balanced". Each fresh bed has its clumps in new places, and your last three cups stay on the counter. Pressing the grind that you already have changes nothing, unless a recipe is lit, when it lays a fresh bed and hands you the kettle. Another grind, a recipe and "Fresh bed" start over without asking. Nothing is saved across a reload.
 - **Look inside** at the water, at the flavor that's left, or at the map.
 - **Or just watch.** Left alone, the kettle tours three ways to pour.
 
@@ -24,6 +24,7 @@ Grounds, water, flavor and dust are counted in whole units, in a ledger. The phy
 - **The cup's layers add up to its contents,** and a layer never changes once it's covered.
 - **A brew doesn't finish until it has drained.** Its kettle is empty, and under two grams of water are left on the way to the cup, apart from what the grounds cling to. It's only tested that they do cling to that much.
 - **A finished brew never changes,** though its kettle can be moved. A brew is only cleared away on request, or on the tour, once it has finished or when you take over its empty kettle. The tour ends for good when you pour or ask for a new bed, and a pour takes the kettle from any recipe.
+- **The grind that you already have never costs you your own brew or its map.** While no recipe is lit, asking for it changes nothing at all. Only another grind, a recipe or a fresh bed clears your brew away, and each of those always does. It's only tested that the buttons ask for the right things.
 - **A cup on the counter never changes.** A cup is kept if it holds 20 grams, and stays until three newer ones push it off.
 - **The page is given the right verdicts and shares.** Each cup is judged by itself, and the verdict is marked as final just when the brew has finished. The flavor bars and the shares of dry and bare grounds count the whole ledger. Each is right to the nearest percent, except the water's part of a bar, which is within one.
 - **Water never overfills a cell by more than an eighth** at the end of a step.
@@ -41,7 +42,7 @@ These are **only tested**, on particular pours:
 - How water seeps, pools, wells up and drains, and how fast each flavor dissolves. A fine grind is slow and bitter, and a coarse one is quick and sour. A pour in one spot washes one side bare and leaves the other dry.
 - A hard pour digs a channel and clogs the filter, and a gentle one moves no grounds. The hint says which it is.
 - The flows that the map's rivers are traced from are just the water that seeped.
-- The kettle pours for as long as anything is held, and of several fingers the first one steers. Keys with Alt, Ctrl or Meta are left to the browser.
+- The kettle pours for as long as anything is held, and of several fingers the first one steers. A pour goes on through a click on the grind that you already have. Keys with Alt, Ctrl or Meta are left to the browser.
 - The figures for the time and the clogging.
 - The cone doesn't overflow, since the kettle waits when it's full and waves stop short of the paper's edge. A brew ends once the kettle has been emptied.
 - Each verdict has the right headline and remark, and each stage of a brew the right hint. The page shows the verdicts and figures that it's given, with each tag under its own cup and clear of the others.

@@ -98,7 +98,7 @@ pub fn World.obey(edit self, request: Request) {
   if request is not :look(_) { @is_touring = false }
   match request {
     :fresh_bed => @start_over(@brew.grind, none)
-    :grind(size) => @start_over(size, none)
+    :grind(size) => if size != @brew.grind or @recipe is not none { @start_over(size, none) }
     :watch(way) => @start_over(@brew.grind, way)
     :look(chosen) => @lens = chosen
   }
