@@ -263,6 +263,37 @@ test "a phone shows the whole cone, the verdict and the grinds, without scrollin
   for x in [3.0, 387.0] { expect tab.color_at(css("canvas"), x, 133.0).r < 90 }
 }
 
+// Whether there's copper or wood on a line across the picture. The wall behind is green.
+fn meets_kettle(tab: BrowserTab, from: (F64, F64), to: (F64, F64)) -> Bool {
+  List.filled_by(50, k => F64(k) / 50).any(part => {
+    (x, y) = (from.0 + (to.0 - from.0) * part, from.1 + (to.1 - from.1) * part)
+    color = tab.color_at(css("canvas"), x, y)
+    color.r > color.g + 10
+  })
+}
+
+test "at its highest, upright or pouring, the kettle is below the top of the picture" {
+  set_time_limit(480s)
+  tab = open_world()
+  tab.click("Fresh bed")
+  for (width, height) in [(1280, 760), (390, 800), (800, 390)] {
+    tab.set_gpu_drawing(false)
+    tab.resize(width, height)
+    wait(200ms)
+    picture = tab.bounding_box(css("canvas"))
+    (middle, tall) = (picture.width / 2, picture.height)
+    tab.point_at(css("canvas"), middle, 2.0)
+    for is_pouring in [false, true] {
+      if is_pouring { tab.pointer_down() }
+      skip_ahead(tab, 1s)
+      expect meets_kettle(tab, (middle + tall * 0.2, 0.0), (middle + tall * 0.2, tall * 0.2))
+      expect not meets_kettle(tab, (middle, 0.0), (middle + tall * 0.38, 0.0))
+    }
+
+    tab.pointer_up()
+  }
+}
+
 // Phones both ways up, a tablet, each side of the change of layout, and a large screen.
 const windows = [
   (320, 568), (390, 800), (667, 330), (844, 390), (768, 1024), (799, 480), (800, 480), (1920, 1080),
