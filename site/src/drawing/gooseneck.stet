@@ -9,6 +9,7 @@ import ./palette
 import ./shapes { box, bump, coverage, paint, segment }
 import ../physics/brew { Brew }
 import ../physics/cone
+import ../physics/kettle { Kettle }
 import ../physics/stream { Drop }
 
 const dark_copper = srgb(0x5c2410)
@@ -19,23 +20,35 @@ const copper_shine = srgb(0xffe2c0)
 const body_x: F32 = 25
 const full_tilt: F32 = 0.5
 
+// `tip` is the end of the spout, about which the kettle turns.
+data Pose { tip: Vec2, turn: Vec2 }
+
+// The spout lifts as the kettle is righted, which keeps its base clear of the cone.
+fn Pose.new(kettle: Kettle) -> Pose {
+  tilt = smoothstep(0, 0.8, kettle.tilt)
+  Pose {
+    tip: kettle.spout - vec2(0, 1 - tilt) * mix(10, 4, kettle.force()),
+    turn: direction(tilt * full_tilt),
+  }
+}
+
 pub fn draw(edit pass: RenderPass, brew: Brew, blur: F32) {
   draw_stream(edit pass, brew, blur)
 
-  // The spout lifts as the kettle is righted, which keeps its base clear of the cone.
-  tilt = smoothstep(0, 0.8, brew.kettle.tilt)
-  tip = brew.kettle.spout - vec2(0, 1 - tilt) * mix(10, 4, brew.kettle.force())
-  turn = direction(tilt * full_tilt)
+  pose = Pose(brew.kettle)
   fullness = F32(brew.ledger.kettle) / F32(brew.ledger.full_kettle)
-  shapes.shade(edit pass, tip + vec2(-2, -26), tip + vec2(48, 15), at => {
-    place = (at - tip).rotate(turn)
-    var picture = transparent
-    paint_neck(edit picture, place, blur)
-    paint_handle(edit picture, place, blur)
-    paint_body(edit picture, place, blur)
-    paint_gauge(edit picture, place, fullness, blur)
-    picture
-  })
+  (from, to) = (pose.tip + vec2(-2, -26), pose.tip + vec2(48, 15))
+  shapes.shade(edit pass, from, to, at => pose.color_at(at, fullness, blur))
+}
+
+fn Pose.color_at(self, at: Vec2, fullness: F32, blur: F32) -> Rgba {
+  place = (at - @tip).rotate(@turn)
+  var picture = transparent
+  paint_neck(edit picture, place, blur)
+  paint_handle(edit picture, place, blur)
+  paint_body(edit picture, place, blur)
+  paint_gauge(edit picture, place, fullness, blur)
+  picture
 }
 
 fn metal(light: F32) -> Rgb {
