@@ -43,6 +43,7 @@ These are **only tested**, on particular pours:
 - A hard pour digs a channel and clogs the filter, and a gentle one moves no grounds. The hint says which it is.
 - The flows that the map's rivers are traced from are just the water that seeped.
 - The kettle pours for as long as anything is held, and of several fingers the first one steers. A pour goes on through a click on the grind that you already have. Keys with Alt, Ctrl or Meta are left to the browser.
+- The kettle stays below the top of the picture at any height or tilt, in any window. In a narrow one it may leave by the side.
 - The figures for the time and the clogging.
 - The cone doesn't overflow, since the kettle waits when it's full and waves stop short of the paper's edge. A brew ends once the kettle has been emptied.
 - Each verdict has the right headline and remark, and each stage of a brew the right hint. The page shows the verdicts and figures that it's given, with each tag under its own cup and clear of the others.

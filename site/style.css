@@ -62,7 +62,7 @@ hgroup { grid-area: heading; padding: 1rem 1.25rem 0.5rem; }
 .tags li { position: absolute; display: grid; margin: 0; translate: -50%; text-align: center; font-size: min(clamp(0.65rem, 1.7vmin, 1rem), 2.8vw); line-height: 1.05; }
 
 /* The first two cups stand side by side, so in a small picture their tags move apart. */
-.tags { --room: calc(var(--apart) / 2 - 2px); }
+.tags { --room: calc(var(--apart) / 2 - 1.5px); }
 .tags li:nth-child(1) { translate: max(-50%, -1 * var(--room)); }
 .tags li:nth-child(2) { translate: min(-50%, var(--room) - 100%); }
 

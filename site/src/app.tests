@@ -259,8 +259,8 @@ test "a phone shows the whole cone, the verdict and the grinds, without scrollin
   skip_ahead(tab, 100ms)
   expect not tab.overflows_horizontally(css("html"))
   expect tab.bounding_box("Coarse").y < 770
-  for x in [30.0, 360.0] { expect tab.color_at(css("canvas"), x, 133.0).r > 160 }
-  for x in [3.0, 387.0] { expect tab.color_at(css("canvas"), x, 133.0).r < 90 }
+  for x in [35.0, 355.0] { expect tab.color_at(css("canvas"), x, 150.0).r > 160 }
+  for x in [3.0, 387.0] { expect tab.color_at(css("canvas"), x, 150.0).r < 90 }
 }
 
 // Whether there's copper or wood on a line across the picture. The wall behind is green.
@@ -342,8 +342,8 @@ test "in any window, each tag is whole, clear of the others and under its cup" {
     wait(300ms)
     (tags, stage) = (tab.bounding_boxes(css(".tags li")), tab.bounding_box(css("#stage")))
 
-    // The stage just fits 110 by 130 of the world's units.
-    unit = min(stage.width / 110, stage.height / 130)
+    // The stage just fits 110 by 138 of the world's units.
+    unit = min(stage.width / 110, stage.height / 138)
     for place, tag in tags {
       expect is_within(tag, tab.bounding_box(css("main")))
       expect tags.count(other => other.overlaps(tag)) == 1

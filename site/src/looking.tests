@@ -6,12 +6,12 @@ pub data Color { r: Int, g: Int, b: Int }
 // The window has four pixels to each of the world's units, and the middle of the cone's rim is
 // here.
 const rim_x = 520.0
-const rim_y = 144.0
+const rim_y = 176.0
 
 pub fn open_world() -> BrowserTab {
   tab = open_blank_tab()
   tab.add_gpu()
-  tab.resize(1040, 520)
+  tab.resize(1040, 552)
   tab.visit("/")
   wait(50ms)
   tab
