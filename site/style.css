@@ -58,7 +58,7 @@ hgroup { grid-area: heading; padding: 1rem 1.25rem 0.5rem; }
   canvas:focus-visible ~ #stage #keys { display: block; }
 }
 
-.tags { grid-area: stage; position: relative; margin: 0; padding: 0; list-style: none; pointer-events: none; }
+.tags, .marks { grid-area: stage; position: relative; margin: 0; padding: 0; list-style: none; pointer-events: none; }
 .tags li { position: absolute; display: grid; margin: 0; translate: -50%; text-align: center; font-size: min(clamp(0.65rem, 1.7vmin, 1rem), 2.8vw); line-height: 1.05; }
 
 /* The first two cups stand side by side, so in a small picture their tags move apart. */
@@ -68,6 +68,23 @@ hgroup { grid-area: heading; padding: 1rem 1.25rem 0.5rem; }
 
 .tags strong { font-weight: 600; text-transform: capitalize; }
 .tags small { font-size: 0.85em; color: var(--ink); }
+
+/* A number is never taller than the gap between two marks. Its dark edge shows it on any coffee. */
+.marks { container-type: size; --edge: #0b1d21; }
+
+.marks li {
+  position: absolute;
+  margin: 0 0 0 0.15em;
+  translate: 0 -50%;
+  font-size: min(max(0.7rem, var(--apart) * 0.45), var(--apart));
+  font-weight: 600;
+  line-height: 0.9;
+  white-space: nowrap;
+  color: white;
+  text-shadow:
+    1px 0 1px var(--edge), -1px 0 1px var(--edge), 0 1px 1px var(--edge), 0 -1px 1px var(--edge),
+    1px 1px var(--edge), -1px 1px var(--edge), 1px -1px var(--edge), -1px -1px var(--edge);
+}
 
 h1 { font-size: 1.6rem; font-weight: 500; line-height: 1.1; }
 #hint { min-height: 3em; margin-top: 0.5rem; color: var(--faint-ink); }
@@ -114,7 +131,7 @@ h2 {
       / var(--panel) minmax(0, 1fr) var(--panel);
   }
 
-  canvas, .tags { grid-area: 1 / 1 / -1 / -1; }
+  canvas, .tags, .marks { grid-area: 1 / 1 / -1 / -1; }
   hgroup { padding-top: 3.5vh; pointer-events: none; }
   h1 { font-size: clamp(1.4rem, 4.6vh, 2.6rem); }
   #hint { min-height: 4.5em; }

@@ -1,6 +1,7 @@
 // The page: the picture, with panels on either side of it.
 import browser
 import ./page/controls { Controls, Heading }
+import ./page/marks { Marks }
 import ./page/session
 import ./page/steering
 import ./page/tags { Tags }
@@ -9,6 +10,7 @@ import ./page/tasting { Judgment, Tasting }
 view Page() {
   <main class="dark">
     <Picture/>
+    if session.is_drawn { <Marks/> }
     <Tags/>
     <div id="stage">
       if session.has_gpu == false { <p class="alert warning">"This page needs WebGPU."</p> }

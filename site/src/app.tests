@@ -10,6 +10,7 @@ test "a browser with no GPU is told why there's nothing to see" {
   tab = open_tab("/")
   wait(100ms)
   expect tab.is_visible("This page needs WebGPU.")
+  expect tab.count(css(".marks li")) == 0
 }
 
 test "the first screen has a paper cone in front of green tiles, over a wooden counter" {
@@ -349,6 +350,67 @@ test "in any window, each tag is whole, clear of the others and under its cup" {
       expect tags.count(other => other.overlaps(tag)) == 1
       cup_x = F64(width) / 2 + F64(shelf.places[place]) * unit
       expect (tag.x + tag.width / 2 - cup_x).abs() < tag.width / 4
+    }
+  }
+}
+
+const cup_numbers: List<Text> = ["50 g", "100", "150", "200", "250"]
+
+fn in_the_cup(tab: BrowserTab) -> Int {
+  figure(tab, "In the cup").replace(" g", "").to_int() else panic("it's a number of grams")
+}
+
+fn level_of(number: BoundingBox) -> F64 { number.y + number.height / 2 }
+
+test "coffee that stands at a number weighs what that number says" {
+  set_time_limit(480s)
+  tab = open_world()
+  tab.click("Slow circles")
+  tab.set_frame_rate(10)
+  for place, grams in [50, 100, 150, 200] {
+    tab.set_gpu_drawing(false)
+    while in_the_cup(tab) < grams - 1 {
+      wait(if in_the_cup(tab) < grams - 12 { 1s } else { 100ms })
+    }
+
+    tab.set_gpu_drawing(true)
+    wait(200ms)
+    expect (in_the_cup(tab) - grams).abs() <= 1
+
+    // A pixel is a little over two grams deep. This is left of the drips and their ripples.
+    level = level_of(tab.bounding_box(css(".marks li", text: cup_numbers[place])))
+    expect tab.color_at(css("canvas"), 480.0, level + 1).r > 130
+    expect tab.color_at(css("canvas"), 480.0, level - 2).r < 110
+  }
+}
+
+test "in any window, each number on the cup is beside its mark, and clear of the others and the drips" {
+  set_time_limit(480s)
+  tab = open_world()
+  tab.click("Fresh bed")
+  tab.set_frame_rate(10)
+  for (width, height) in windows[..] + [(1280, 760)] {
+    tab.resize(width, height)
+    wait(200ms)
+    expect tab.texts(css(".marks li")) == cup_numbers
+    (numbers, picture) = (tab.bounding_boxes(css(".marks li")), tab.bounding_box(css("canvas")))
+    stage = tab.bounding_box(css("#stage"))
+    unit = min(stage.width / 110, stage.height / 138)
+    for number in numbers {
+      expect is_within(number, stage)
+      expect numbers.count(other => other.overlaps(number)) == 1
+
+      // An upright phone has type of 11 pixels, and even the smallest on its side has nearly 9.
+      expect number.height / 0.9 > if height < 480 { 8.7 } else { 11.0 }
+
+      // The cup is 40 units wide, and five sixths of every layer is left of the numbers.
+      expect number.x - F64(width) / 2 > 13.4 * unit
+
+      // The mark is the palest thing in a strip that reaches halfway to the next.
+      (x, level) = (number.x - picture.x - 2.5 * unit, level_of(number) - picture.y)
+      strip = List.filled_by(21, k => level + F64(k - 10) * unit / 4)
+      palest = strip.max_by(y => tab.color_at(css("canvas"), x, y).r) else panic("it isn't empty")
+      expect (palest - level).abs() <= max(1.0, unit / 4)
     }
   }
 }

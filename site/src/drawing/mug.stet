@@ -16,6 +16,10 @@ const height: F32 = 34
 const base: F32 = 2.2
 const rise_per_gram: F32 = 0.108
 
+// The grams at which the glass is marked, from the bottom up. A mark ends at `marks_right`.
+pub const marks = [50, 100, 150, 200, 250]
+const marks_right: F32 = 14.1
+
 // `ripple` is how much the surface is being stirred, from 0 to 1.
 pub data Mug { foot: Vec2 = vec2(0, kitchen.counter_y), scale: F32 = 1, ripple: F32 = 0 }
 
@@ -23,6 +27,11 @@ fn depth_of(cup: Cup) -> F32 { F32(cup.contents.bulk) / gram * rise_per_gram }
 
 // The y of the coffee's surface, in the mug that's under the cone.
 pub fn surface_y(cup: Cup) -> F32 { kitchen.counter_y - base - depth_of(cup) }
+
+fn mark_y(grams: Int) -> F32 { -base - F32(grams) * rise_per_gram }
+
+// The right end of a mark, on the mug that's under the cone.
+pub fn mark_end(grams: Int) -> Vec2 { vec2(marks_right, kitchen.counter_y + mark_y(grams)) }
 
 pub fn Mug.draw(self, edit pass: RenderPass, cup: Cup, time: F32, world_blur: F32) {
   tints = gpu.Buffer.of(tint_of_each_gram(cup))
@@ -102,13 +111,12 @@ fn paint_glass(edit picture: Rgba, at: Vec2, blur: F32) {
   paint(edit picture, glass, coverage(solid, blur) * (0.07 + smoothstep(-0.45, 0, solid) * 0.4))
 }
 
-// There's a mark at every 50 grams.
 fn paint_gleams(edit picture: Rgba, at: Vec2, blur: F32) {
   upright = smoothstep(-3, -9, at.y) * smoothstep(-height, 5 - height, at.y)
   streaks = bump(at.x, -16, 1) * 0.22 + bump(at.x, -13.4, 0.3) * 0.14 + bump(at.x, 17.6, 0.5) * 0.1
   paint(edit picture, white, streaks * upright)
-  for mark in 1..=5 {
-    line = box(at, vec2(12.5, -base - F32(mark) * 50 * rise_per_gram), vec2(1.6, 0.1), 0.1)
+  for grams in marks {
+    line = box(at, vec2(marks_right - 1.6, mark_y(grams)), vec2(1.6, 0.1), 0.1)
     paint(edit picture, white, coverage(line, blur) * 0.45)
   }
 }

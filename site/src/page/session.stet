@@ -16,6 +16,7 @@ const step_seconds = 1.0 / F64(brew.steps_per_second)
 const reading_milliseconds = 90.0
 
 pub var has_gpu: Bool? = none
+pub var is_drawn = false
 pub var latest = Reading {}
 pub var shown = camera.framing(1, 1)
 
@@ -32,6 +33,7 @@ task find_gpu {
     if @has_gpu == true {
       await gpu.lost()
       @has_gpu = none
+      @is_drawn = false
       @gpus_lost += 1
     }
 
@@ -67,6 +69,7 @@ fn play_on_this_gpu(edit world: World, canvas: HTMLCanvasElement) {
 
     aim_camera(canvas)
     picture.draw(canvas, @shown, world, steps)
+    @is_drawn = true
     if now - last_reading >= reading_milliseconds {
       (@latest, last_reading) = (Reading(world), now)
     }
