@@ -5,7 +5,7 @@ A kettle over a cutaway cone of coffee grounds, written in Stet and drawn by Web
 - **Press and hold to pour.** The higher you hold the kettle, the harder it pours. A hard pour digs craters and channels, and washes dust down to clog the paper. Dust in a cell that a crater has emptied stays there until water comes. When the picture has the focus, the arrow keys and Space work too, and a note says so, except on a touch screen.
 - **Choose a grind,** and try for a cup that's "Sweet and balanced". Each fresh bed has its clumps in new places, and your last three cups stay on the counter. Pressing the grind that you already have changes nothing, unless a recipe is lit, when it lays a fresh bed and hands you the kettle. Another grind, a recipe and "Fresh bed" start over without asking. Nothing is saved across a reload.
 - **Read the cup** by its marks, which are numbered every 50 g.
-- **Look inside** at the water, at the flavor that's left, or at the map.
+- **Look inside** at the water, at the flavor that's left, or at the map. Each view has a legend, and the Water view also has a key to plain, sour, sweet and bitter water, in the picture's own colors.
 - **Or just watch.** Left alone, the kettle tours three ways to pour.
 
 To run it:
@@ -48,7 +48,7 @@ These are **only tested**, on particular pours:
 - Coffee that stands at a mark weighs what its number says. The numbers keep beside their marks, and clear of each other and the drips.
 - The figures for the time and the clogging.
 - The cone doesn't overflow, since the kettle waits when it's full and waves stop short of the paper's edge. A brew ends once the kettle has been emptied.
-- Each verdict has the right headline and remark, and each stage of a brew the right hint. The page shows the verdicts and figures that it's given, with each tag under its own cup and clear of the others.
+- Each verdict has the right headline and remark, each stage of a brew the right hint, and each view the right legend and key. The page shows the verdicts and figures that it's given, with each tag under its own cup and clear of the others.
 - The picture matches the ledger. The tests look for the grounds, water, kettle, stream, drips, dust, steam, foam, cups and map, on a GPU that runs in software. It hasn't been tried on a real one.
 
 It's a toy and not a brewing guide. Its numbers were chosen so that a brew takes about a minute, or two if the filter clogs, and a real cup wouldn't stay in layers. Its allowances are two grams for the loose water that a brew may end with, and an eighth for how far a cell may be overfilled. Steam and splashes are only for show, and take nothing from the ledger.

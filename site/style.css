@@ -119,6 +119,12 @@ h2 {
 .legend-flavor { --ramp: #e8ee3c, #ff7438 28%, #7c44e8 55% 65%, #e4dcd2; }
 .legend-map { --ramp: #d9a05e 15%, #d5e6a8 22%, #38b5a6 48%, #1f62b8 75%, #1a1a66; }
 
+.key { margin-top: 0.6rem; font-size: 0.72rem; color: var(--faint-ink); }
+.key p { margin: 0; }
+.key ul { display: flex; flex-wrap: wrap; justify-content: space-between; margin: 0; padding: 0; list-style: none; }
+.key li { display: flex; align-items: center; gap: 0.25rem; margin: 0; }
+.key span { width: 0.65rem; height: 0.65rem; border-radius: 50%; }
+
 /* In a wide window, the picture fills it and the panels lie over its sides. */
 @media (min-width: 800px) and (min-height: 480px) and (min-aspect-ratio: 6/5) {
   main {

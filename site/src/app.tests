@@ -1,4 +1,4 @@
-import test_tabs { BoundingBox, BrowserTab, becomes_true, css, open_tab, wait }
+import test_tabs { BoundingBox, BrowserTab, becomes_true, css, in_row, open_tab, wait }
 import ./looking {
   color_around, color_at, colors_across, is_clear_water, open_world, pour_at, skip_ahead, world_x,
 }
@@ -413,4 +413,36 @@ test "in any window, each number on the cup is beside its mark, and clear of the
       expect (palest - level).abs() <= max(1.0, unit / 4)
     }
   }
+}
+
+test "the Water view has a key to its water as well as its grounds, and the others keep their legends" {
+  set_time_limit(480s)
+  tab = open_world()
+  tab.set_gpu_drawing(false)
+  expect tab.texts(css(".legend small")) == ["Dry grounds", "Soaked", "Washed bare"]
+  expect tab.texts(css(".key li")) == ["Plain", "Sour", "Sweet", "Bitter"]
+
+  // They're blue, yellow, orange and violet.
+  for (word, color) in [
+    ("Plain", "143, 214, 234"), ("Sour", "232, 238, 60"), ("Sweet", "255, 116, 56"),
+    ("Bitter", "124, 68, 232"),
+  ] {
+    expect tab.attribute(in_row(word, css("span")), "style") == "background-color: rgb({color});"
+  }
+
+  for (width, height) in windows {
+    tab.resize(width, height)
+    expect not tab.overflows_horizontally(css(".controls"))
+    expect tab.bounding_boxes(css(".key span")).count(swatch => swatch.width > 10) == 4
+  }
+
+  tab.click("Flavor")
+  wait(200ms)
+  expect tab.texts(css(".legend small")) == ["All left", "Only bitter left", "None"]
+  expect tab.count(css(".key")) == 0
+
+  tab.click("Map")
+  wait(200ms)
+  expect tab.texts(css(".legend small")) == ["Stayed dry", "Fair share", "Flooded"]
+  expect tab.count(css(".key")) == 0
 }
