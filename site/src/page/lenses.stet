@@ -12,10 +12,10 @@ table legend(lens: Lens) -> (Str, Str, Str) {
 }
 
 table Water | label: Str | color: Rgb {
-  plain | "Plain" | palette.clear_water
-  sour | "Sour" | palette.sour
-  sweet | "Sweet" | palette.sweet
-  bitter | "Bitter" | palette.bitter
+  plain     | "Plain"    | palette.clear_water
+  sour      | "Sour"     | palette.sour
+  sweet     | "Sweet"    | palette.sweet
+  bitter    | "Bitter"   | palette.bitter
 }
 
 pub view Lenses() {
