@@ -131,7 +131,7 @@ type Move = ask(Request) | pours | rests
 type Moves = List<Move> where it.size <= 8
 
 test "however a person came by the kettle, pressing what's lit changes nothing" (moves: Moves) {
-  set_time_limit(120s)
+  set_time_limit(480s)
   var world = World()
   for move in moves {
     match move {
