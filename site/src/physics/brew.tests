@@ -82,6 +82,19 @@ test "every recipe ends, with most of the water in the cup and none standing on 
   for column in 0..cone.columns { expect pool.depth(brew.ledger, column) < 0.1 }
 }
 
+// These were recorded before a kettle could be shut or a cup swapped.
+table recorded_cup(way: Recipe) -> Portion {
+  :circles  => Portion { bulk: 26_534_604, sour: 39_622_110, sweet: 51_727_316, bitter: 23_618_721 }
+  :one_spot => Portion { bulk: 27_485_651, sour: 27_261_344, sweet: 40_177_525, bitter: 28_984_243 }
+  :high     => Portion { bulk: 26_298_040, sour: 38_696_941, sweet: 48_274_142, bitter: 33_634_097 }
+}
+
+test "a whole kettle into one cup makes the cup that it always has" {
+  set_time_limit(120s)
+  way = each(Recipe.all)
+  expect finished_brew(:medium, way).ledger.cup.contents == recorded_cup(way)
+}
+
 test "a kettle that's only carried about pours nothing" {
   var brew = Brew(:medium, 1)
   for step in 0..120 {
