@@ -25,7 +25,7 @@ pub data Reading {
 }
 
 pub fn Reading.new(world: World) -> Reading {
-  claim result.verdict == verdict.judge(world.brew.ledger.cup) and result.grind == world.brew.grind
+  claim result.verdict == verdict.judge(world.brew.cup) and result.grind == world.brew.grind
   claim tally.tells_of(result.tally, world.brew.ledger)
 
   // The verdict is announced as final just when it is.
@@ -43,7 +43,7 @@ pub fn Reading.new(world: World) -> Reading {
     grind: brew.grind,
     recipe: world.recipe,
     lens: world.lens,
-    verdict: verdict.judge(brew.ledger.cup),
+    verdict: verdict.judge(brew.cup),
     tally: Tally(brew.ledger),
     seconds: brew.seconds().to_int_clamped(),
     clogged: (brew.clogging() * 100).round().to_int_clamped(0, 100),

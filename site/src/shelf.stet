@@ -19,16 +19,16 @@ pub fn Shelf.new() -> Shelf { Shelf { cups: [] } }
 // Whether a brew's cup has gone first on the shelf if it has 20 grams, and been left off it if not.
 // The others move along unchanged, and only a fourth is lost.
 pub spec fn has_kept(before: Shelf, after: Shelf, brew: Brew) -> Bool {
-  if brew.ledger.cup.contents.bulk < 20 * gram { return identical(after, before) }
+  if brew.cup.contents.bulk < 20 * gram { return identical(after, before) }
   after.cups.size == min(before.cups.size + 1, 3)
-    and identical(after.cups[0], KeptCup { cup: brew.ledger.cup, grind: brew.grind })
+    and identical(after.cups[0], KeptCup { cup: brew.cup, grind: brew.grind })
     and every place in 1..after.cups.size { identical(after.cups[place], before.cups[place - 1]) }
 }
 
 pub fn Shelf.keep(edit self, brew: Brew) {
   claim has_kept(old self, self, brew)
 
-  if brew.ledger.cup.contents.bulk < worth_keeping { return }
-  @cups.insert(0, KeptCup { cup: brew.ledger.cup, grind: brew.grind })
+  if brew.cup.contents.bulk < worth_keeping { return }
+  @cups.insert(0, KeptCup { cup: brew.cup, grind: brew.grind })
   @cups.truncate(min(@cups.size, places.size))
 }

@@ -15,7 +15,7 @@ pub data Tally {
 // Whether each of a tally's figures is the ledger's, with no spot left out.
 pub spec fn tells_of(tally: Tally, ledger: Ledger) -> Bool {
   adds_up(ledger.spots, tally.in_grounds, tally.in_water)
-    and tally.in_cup == ledger.cup.contents
+    and tally.in_cup == ledger.dripped
     and is_nearest_percent(tally.dry, dry_bulk(ledger.spots), tally.in_grounds.bulk)
     and is_nearest_percent(tally.bare, bare_bulk(ledger.spots), tally.in_grounds.bulk)
 }
@@ -70,7 +70,7 @@ pub fn Tally.new(ledger: Ledger) -> Tally {
   Tally {
     in_grounds,
     in_water,
-    in_cup: ledger.cup.contents,
+    in_cup: ledger.dripped,
     dry: percent(dry, in_grounds.bulk),
     bare: percent(bare, in_grounds.bulk),
   }
@@ -110,7 +110,7 @@ test "the tally finds each flavor, and the dry and bare grounds" {
   ledger.pour(1, 10)
   ledger.dissolve(0, bed.packed)
   ledger.dissolve(1, Portion { sour: bed.packed.sour })
-  ledger.drip(0, 8)
+  _ = ledger.drip(0, 8)
   tally = Tally(ledger)
   expect (tally.dry, tally.bare) == (50, 25)
   expect tally.split(:sour) == Split { grounds: 50, water: 30, cup: 20 }

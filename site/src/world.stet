@@ -45,7 +45,7 @@ spec fn goes_on(before: World, after: World) -> Bool {
 spec fn starts_over(before: World, after: World) -> Bool {
   after.beds_laid == before.beds_laid + 1
     and shelf.has_kept(before.shelf, after.shelf, before.brew)
-    and after.brew.ledger.cup.contents == Portion {}
+    and after.brew.cup.contents == Portion {}
 }
 
 // Only the tour ever clears a brew away unasked, and not before its kettle is empty.
@@ -130,7 +130,7 @@ pub fn World.step(edit self, hand: Hand) {
   claim if not old @is_touring and (old @recipe) is none { @recipe is none }
 
   claim if @beds_laid == old @beds_laid and not old @brew.is_finished {
-    drain.has_dripped(old @brew.ledger, @brew.ledger)
+    drain.has_caught(old @brew.ledger, old @brew.cup.contents, @brew.cup.contents)
   }
 
   @steps += 1

@@ -42,7 +42,7 @@ test "the three latest cups are kept, but not one that's nearly empty" {
   var world = World()
   for size in [Grind.medium, :fine, :coarse, :medium] {
     world.obey(:grind(size))
-    while world.brew.ledger.cup.layers.size < 12 { world.step(pouring) }
+    while world.brew.cup.layers.size < 12 { world.step(pouring) }
   }
 
   world.obey(:grind(:fine))
@@ -73,7 +73,7 @@ test "pressing the chosen grind in the middle of a brew makes no difference to i
     unpressed.step(pouring)
   }
 
-  expect world.brew.is_finished and world.brew.ledger.cup == unpressed.brew.ledger.cup
+  expect world.brew.is_finished and world.brew.cup == unpressed.brew.cup
 }
 
 test "a person's finished brew outlasts a press of its own grind, but not of another" {
@@ -89,7 +89,7 @@ test "a person's finished brew outlasts a press of its own grind, but not of ano
 
   world.obey(:grind(:fine))
   expect world.brew.grind == :fine and not world.brew.has_begun()
-  expect world.shelf.cups == [shelf.KeptCup { cup: finished.brew.ledger.cup, grind: :coarse }]
+  expect world.shelf.cups == [shelf.KeptCup { cup: finished.brew.cup, grind: :coarse }]
 }
 
 fn clumps(world: World) -> List<F32> { world.brew.seepage.pores.map(pore => pore.clump) }

@@ -7,13 +7,14 @@ import ./mug
 import ./palette
 import ./shapes { coverage, segment }
 import ../physics/spots { drip_stages }
+import ../rules/cup { Cup }
 import ../rules/ledger { Ledger }
 
 pub data Drip { at: Vec2, length: F32, radius: F32, tint: Rgb }
 
-pub fn falling(ledger: Ledger) -> List<Drip> {
+pub fn falling(ledger: Ledger, cup: Cup) -> List<Drip> {
   var drips = List<Drip>()
-  height = mug.surface_y(ledger.cup) - dripper.tip_y
+  height = mug.surface_y(cup) - dripper.tip_y
   for stage in 0..drip_stages {
     water = spots.water_in(ledger, spots.drip(stage))
     if water == 0 { continue }

@@ -15,7 +15,7 @@ import ./mug { Mug }
 import ./silt
 import ./spray { Spray }
 import ./water_map
-import ../rules/ledger { Ledger }
+import ../physics/brew { Brew }
 import ../shelf { Shelf }
 import ../world { World }
 
@@ -54,7 +54,7 @@ pub fn Scene.draw(
   frame.render_to_screen(black, (edit pass) => {
     pass.camera = camera
     pass.fill(pixel => kitchen.color_at(pixel.position_2d(), time, blur))
-    draw_cup(edit pass, world.brew.ledger, time, blur)
+    draw_cup(edit pass, world.brew, time, blur)
     draw_shelf(edit pass, world.shelf, time, blur)
     dripper.draw(edit pass, blur)
     gooseneck.draw(edit pass, world.brew, blur)
@@ -77,8 +77,8 @@ fn draw_shelf(edit pass: RenderPass, earlier: Shelf, time: F32, blur: F32) {
   }
 }
 
-fn draw_cup(edit pass: RenderPass, ledger: Ledger, time: F32, blur: F32) {
-  falling = drips.falling(ledger)
+fn draw_cup(edit pass: RenderPass, brew: Brew, time: F32, blur: F32) {
+  falling = drips.falling(brew.ledger, brew.cup)
   drips.draw(edit pass, falling, blur)
-  Mug { ripple: saturate(F32(falling.size) / 8) }.draw(edit pass, ledger.cup, time, blur)
+  Mug { ripple: saturate(F32(falling.size) / 8) }.draw(edit pass, brew.cup, time, blur)
 }

@@ -12,7 +12,7 @@ import ./silting
 import ./steeping
 import ./stream { Drop, Stream }
 import ./welling
-import ../rules/cup { gram }
+import ../rules/cup { Cup, gram }
 import ../rules/ledger { Ledger, leads_to }
 import ../rules/portion { Portion }
 
@@ -25,6 +25,7 @@ const dregs = 2 * gram
 pub type Brew {
   pub readonly grind: Grind,
   pub readonly ledger: Ledger,
+  pub readonly cup: Cup = Cup(),
   pub readonly kettle: Kettle = Kettle(),
   pub readonly stream: Stream = Stream(),
   pub readonly pool: Pool = Pool(),
@@ -32,6 +33,8 @@ pub type Brew {
   pub readonly is_finished: Bool = false,
   steps: Size = 0,
 }
+  // All that has dripped is in the cup.
+  claim @cup.contents == @ledger.dripped
   claim @ledger.spots.size == spots.count
   claim welling.has_no_crowded_cell(@ledger)
   claim if @is_finished { @ledger.kettle == 0 }
@@ -46,6 +49,7 @@ pub type Brew {
 // it has finished, only its kettle moves.
 pub spec fn continues(before: Brew, after: Brew) -> Bool {
   leads_to(before.ledger, after.ledger)
+    and cup.has_only_filled(before.cup, after.cup)
     and after.grind == before.grind
     and (not before.is_finished or identical(after, Brew { ..before, kettle: after.kettle }))
 }
@@ -60,7 +64,7 @@ pub fn Brew.new(grind: Grind, seed: Int) -> Brew {
 pub spec fn is_fresh(brew: Brew) -> Bool {
   not brew.is_finished
     and brew.ledger.kettle == kettle_grams * gram
-    and brew.ledger.cup.contents == Portion {}
+    and brew.cup.contents == Portion {}
     and every spot in brew.ledger.spots { spot.water_seen == 0 }
 }
 
@@ -84,8 +88,8 @@ pub fn Brew.clogging(self) -> F32 {
 
 pub fn Brew.step(edit self, hand: Hand) {
   // The cup gains only the drip that was about to land in it.
-  claim old @is_finished or drain.has_dripped(old @ledger, @ledger)
-  claim if is_fresh(old self) { @ledger.cup.contents == Portion {} }
+  claim old @is_finished or drain.has_caught(old @ledger, old @cup.contents, @cup.contents)
+  claim if is_fresh(old self) { @cup.contents == Portion {} }
 
   @pour(hand)
 
@@ -97,11 +101,12 @@ pub fn Brew.step(edit self, hand: Hand) {
 }
 
 fn Brew.move_water(edit self) {
-  claim drain.has_dripped(old @ledger, @ledger)
+  claim drain.has_caught(old @ledger, old @cup.contents, @cup.contents)
 
   tops = bed.top_rows(@ledger)
   paper = @paper()
-  drain.fall(edit @ledger)
+  drip = drain.fall(edit @ledger)
+  if drip.bulk > 0 { @cup.receive(drip) }
   landed = @stream.fall(edit @ledger, tops)
   @pool.step(edit @ledger, tops)
   @seepage.step(edit @ledger, tops, paper)

@@ -5,6 +5,7 @@ import ./cone { columns }
 import ./pool
 import ./spots
 import ../rules/ledger { Ledger, Spot, leads_to, only_moves }
+import ../rules/portion { Portion }
 
 // A drop hangs from the tip until it has grown to this many cells.
 const drop_size: F32 = 1.6
@@ -51,22 +52,23 @@ fn run_down(edit ledger: Ledger, column: Int, to: Size) {
   ledger.flow(from, to, ledger.spots[from].water.bulk.ceil_div(2))
 }
 
-// Whether the cup has gained the drip that was just above it, with its flavors, and nothing else.
-pub spec fn has_dripped(before: Ledger, after: Ledger) -> Bool {
+// Whether `now` is `was` and the drip that was about to land, with its flavors, and nothing else.
+pub spec fn has_caught(before: Ledger, was: Portion, now: Portion) -> Bool {
   lowest = before.spots.get(spots.drip(spots.drip_stages - 1)) else return false
-  (drip, was, now) = (lowest.water, before.cup.contents, after.cup.contents)
+  drip = lowest.water
   now.bulk == was.bulk + drip.bulk
     and now.sour == was.sour + drip.sour
     and now.sweet == was.sweet + drip.sweet
     and now.bitter == was.bitter + drip.bitter
 }
 
-// Moves the drips down from the tip, and the lowest into the cup.
-pub fn fall(edit ledger: Ledger) {
-  claim leads_to(old ledger, ledger) and has_dripped(old ledger, ledger)
+// Moves the drips down from the tip, and returns the lowest, which lands in the cup.
+pub fn fall(edit ledger: Ledger) -> Portion {
+  claim leads_to(old ledger, ledger) and has_caught(old ledger, old ledger.dripped, ledger.dripped)
+  claim has_caught(old ledger, Portion {}, result)
 
   last = spots.drip(spots.drip_stages - 1)
-  ledger.drip(last, ledger.spots[last].water.bulk)
+  landed = ledger.drip(last, ledger.spots[last].water.bulk)
   for stage in reverse 0..spots.drip_stages - 1 {
     from = spots.drip(stage)
     is_hanging = stage == 0 and spots.water_in(ledger, from) < drop_size
@@ -74,4 +76,6 @@ pub fn fall(edit ledger: Ledger) {
       ledger.flow(from, spots.drip(stage + 1), ledger.spots[from].water.bulk)
     }
   }
+
+  landed
 }

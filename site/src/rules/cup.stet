@@ -38,9 +38,7 @@ pub fn Cup.receive(edit self, drip: Portion) {
 pub spec fn has_only_filled(before: Cup, after: Cup) -> Bool {
   (was, now) = (before.contents, after.contents)
   (now.bulk > was.bulk or identical(after, before))
-    and now.sour >= was.sour
-    and now.sweet >= was.sweet
-    and now.bitter >= was.bitter
+    and portion.has_only_grown(was, now)
     and after.layers.size >= before.layers.size
     and every i in 0..before.layers.size - 1 { after.layers[i] == before.layers[i] }
 }

@@ -1,7 +1,6 @@
 // The ledger says where all the grounds, water, flavor and dust are. The physics decides what
 // should move, but can only move it through these methods, so the rules here hold whatever it asks
 // for.
-import ./cup { Cup }
 import ./dust { Dust }
 import ./portion { Flavor, Portion }
 
@@ -14,21 +13,23 @@ pub data Spot {
   water_seen: Size = 0,
 }
 
+// `dripped` is all that has left the cone. The ledger doesn't know which cup caught it, so nothing
+// that's done with a cup can change what happens in the cone.
 pub type Ledger {
   pub readonly kettle: Size,
   pub readonly spots: List<Spot>,
-  pub readonly cup: Cup,
+  pub readonly dripped: Portion,
   pub readonly dust: Dust,
   pub readonly full_kettle: Size,
 }
-  // Each flavor is always in the grounds, the moving water or the cup, with its total unchanged.
+  // Each flavor is always in the grounds, the water or what has dripped, with its total unchanged.
   claim every flavor: Flavor {
     @spots.sum(spot => spot.grounds.amount(flavor) + spot.water.amount(flavor))
-        + @cup.contents.amount(flavor)
+        + @dripped.amount(flavor)
       == @spots.sum(spot => spot.fresh.amount(flavor))
   }
   // No water and no grounds are made or lost either.
-  claim @kettle + @spots.sum(spot => spot.water.bulk) + @cup.contents.bulk == @full_kettle
+  claim @kettle + @spots.sum(spot => spot.water.bulk) + @dripped.bulk == @full_kettle
   claim @spots.sum(spot => spot.grounds.bulk) == @spots.sum(spot => spot.fresh.bulk)
   // Grounds that water has never reached are just as they began, and so is their dust.
   claim every spot in @spots { spot.water_seen > 0 or spot.grounds == spot.fresh }
@@ -43,7 +44,7 @@ pub type Ledger {
   claim every method { is_fair(old self, self) }
   claim every method { records_arrivals(old @spots, @spots) }
   claim every method { leads_to(old self, self) }
-  claim every method except [drip] { identical(@cup, old @cup) }
+  claim every method except [drip] { @dripped == old @dripped }
 
 // There's a spot for each portion of grounds, and an empty portion makes a spot for water alone.
 // `lodged` has the dust in the first spots, which are the only ones that can hold any.
@@ -55,13 +56,19 @@ pub fn Ledger.new(
 ) -> Ledger {
   require lodged.size <= grounds.size
 
-  claim result.kettle == kettle and result.cup.contents == Portion {}
+  claim result.kettle == kettle and result.dripped == Portion {}
   claim result.spots.map(spot => spot.fresh) == grounds
   claim every spot in result.spots { spot.water_seen == 0 }
 
   var spots = List<Spot>()
   for fresh in grounds { spots.push(Spot { grounds: fresh, fresh }) }
-  Ledger { kettle, spots, cup: Cup(), dust: Dust(lodged, paper_parts), full_kettle: kettle }
+  Ledger {
+    kettle,
+    spots,
+    dripped: Portion {},
+    dust: Dust(lodged, paper_parts),
+    full_kettle: kettle,
+  }
 }
 
 // Every change has to be fair: dry grounds give up nothing, even if they were wet before, and the
@@ -93,11 +100,11 @@ spec fn records_arrivals(before: [Spot], after: [Spot]) -> Bool {
 }
 
 // What holds between a ledger and a later one, however many changes apart. It's the same bed, the
-// kettle only empties, the cup only fills, and a dry spot is untouched unless water has come to it.
+// kettle only empties, no drip comes back, and a dry spot is untouched unless water has come to it.
 pub spec fn leads_to(before: Ledger, after: Ledger) -> Bool {
   after.full_kettle == before.full_kettle
     and after.kettle <= before.kettle
-    and cup.has_only_filled(before.cup, after.cup)
+    and portion.has_only_grown(before.dripped, after.dripped)
     and after.dust.fresh == before.dust.fresh
     and after.spots.size == before.spots.size
     and every i in 0..before.spots.size { spot_leads_to(i, before, after) }
@@ -119,7 +126,7 @@ pub proof fn steps_join_up(first: Ledger, second: Ledger, third: Ledger) {
 
 // It leads to the later one, and nothing has dripped.
 pub spec fn only_moves(before: Ledger, after: Ledger) -> Bool {
-  leads_to(before, after) and identical(after.cup, before.cup)
+  leads_to(before, after) and after.dripped == before.dripped
 }
 
 fn Spot.wet(edit self, water: Portion) {
@@ -187,16 +194,19 @@ pub fn Ledger.wash_grounds(edit self, from: Size, to: Size, bulk: Size) {
   @spots[to].grounds = @spots[to].grounds.with_added(moved)
 }
 
-// This is the only way into the cup, which gains just what the spot's water loses.
-pub fn Ledger.drip(edit self, from: Size, bulk: Size) {
-  claim @cup.contents.bulk == old @cup.contents.bulk + min(bulk, old @spots[from].water.bulk)
+// This is the only way out of the cone. It returns the drip, which is just what the spot's water
+// loses.
+pub fn Ledger.drip(edit self, from: Size, bulk: Size) -> Portion {
+  claim @dripped == (old @dripped).with_added(result)
+  claim @dripped.bulk == old @dripped.bulk + min(bulk, old @spots[from].water.bulk)
   claim every flavor: Flavor {
-    @cup.contents.amount(flavor) - (old @cup.contents).amount(flavor)
+    @dripped.amount(flavor) - (old @dripped).amount(flavor)
       == (old @spots[from]).water.amount(flavor) - @spots[from].water.amount(flavor)
   }
 
   fallen = @spots[from].water.scoop(bulk)
-  if fallen.bulk > 0 { @cup.receive(fallen) }
+  @dripped = @dripped.with_added(fallen)
+  fallen
 }
 
 // Shakes dust loose into a cell's water. Here and below, dust doesn't move where there's none.

@@ -5,10 +5,10 @@ test "flavor goes from wet grounds, through the water, to the cup" {
   ledger.pour(0, 60)
   ledger.dissolve(0, Portion { sour: 99, sweet: 12, bitter: 6 })
   ledger.flow(0, 1, 30)
-  ledger.drip(1, 10)
+  drip = ledger.drip(1, 10)
   expect ledger.kettle == 40
   expect ledger.spots[0].grounds == Portion { bulk: 10, sweet: 28, bitter: 44 }
-  expect ledger.cup.contents == Portion { bulk: 10, sour: 5, sweet: 2, bitter: 1 }
+  expect drip == Portion { bulk: 10, sour: 5, sweet: 2, bitter: 1 } and ledger.dripped == drip
 }
 
 test "grounds that have drained dry give up nothing, and can't be washed away" {
@@ -17,9 +17,9 @@ test "grounds that have drained dry give up nothing, and can't be washed away" {
   ledger.flow(0, 1, 500)
   ledger.dissolve(0, pinch)
   ledger.wash_grounds(0, 1, 5)
-  ledger.drip(0, 5)
+  _ = ledger.drip(0, 5)
   expect ledger.spots[0].grounds == pinch
-  expect ledger.cup.layers.is_empty()
+  expect ledger.dripped == Portion {}
 }
 
 test "grounds take their flavors along when they're washed away" {

@@ -30,6 +30,14 @@ pub fn Portion.with_added(self, other: Portion) -> Portion {
   }
 }
 
+// Whether some water is an earlier portion with more added. No flavor comes without water.
+pub spec fn has_only_grown(was: Portion, now: Portion) -> Bool {
+  (now.bulk > was.bulk or now == was)
+    and now.sour >= was.sour
+    and now.sweet >= was.sweet
+    and now.bitter >= was.bitter
+}
+
 // Takes out that much bulk, or all that there is, along with its fair share of each flavor.
 pub fn Portion.scoop(edit self, bulk: Size) -> Portion {
   claim result.bulk == min(bulk, old @bulk) and @bulk + result.bulk == old @bulk
