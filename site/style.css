@@ -15,7 +15,7 @@ body { margin: 0; background: #0b1d21; }
 /* On a phone, the picture is at the top and the panels follow it. */
 main {
   display: grid;
-  grid-template: "heading" auto "stage" min(68svh, 122vw) "judgment" auto "controls" auto "tasting" auto / minmax(0, 1fr);
+  grid-template: "heading" auto "stage" min(68svh, 122vw) "weighing" auto "judgment" auto "controls" auto "tasting" auto / minmax(0, 1fr);
   color: var(--ink);
   background: #0b1d21;
 }
@@ -32,7 +32,9 @@ canvas {
 }
 
 #stage { grid-area: stage; display: grid; place-items: center; pointer-events: none; }
-hgroup { grid-area: heading; padding: 1rem 1.25rem 0.5rem; }
+hgroup { grid-area: heading; padding: 0.6rem 1.25rem 0.3rem; }
+.weighing { grid-area: weighing; display: flex; flex-wrap: wrap; align-items: center; gap: 0.5rem; padding: 0.5rem 1.25rem 0; }
+.scale { flex: 1 0 12.5rem; display: grid; grid-template-columns: repeat(4, minmax(0, 1fr)); margin: 0; --figure-size: 1.05rem; }
 .controls { grid-area: controls; padding: 0.5rem 1.25rem 1rem; --gap: 1rem; }
 .judgment { grid-area: judgment; padding: 0.75rem 1.25rem 0.3rem; pointer-events: none; }
 .tasting { grid-area: tasting; padding: 0.75rem 1.25rem 1rem; --gap: 1rem; }
@@ -131,8 +133,8 @@ h2 {
     --panel: clamp(15rem, 22vw, 21rem);
     height: 100dvh;
     grid-template:
-      "heading stage judgment" auto
-      "controls stage judgment" max(0px, 55dvh - 19rem)
+      "heading stage weighing" auto
+      "controls stage judgment" auto
       "controls stage tasting" minmax(0, 1fr)
       / var(--panel) minmax(0, 1fr) var(--panel);
   }
@@ -142,7 +144,8 @@ h2 {
   h1 { font-size: clamp(1.4rem, 4.6vh, 2.6rem); }
   #hint { min-height: 4.5em; }
   .recipes { flex-direction: column; }
-  .judgment { align-self: end; }
+  .weighing { align-self: end; padding: 3.5vh 1.25rem 0.5rem; }
+  .scale { --figure-size: clamp(1.05rem, 1.6vw, 1.35rem); }
   .tasting { align-self: start; max-height: 100%; overflow-y: auto; }
   .controls { align-self: start; max-height: 100%; overflow-y: auto; }
 }

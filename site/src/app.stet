@@ -6,6 +6,7 @@ import ./page/session
 import ./page/steering
 import ./page/tags { Tags }
 import ./page/tasting { Judgment, Tasting }
+import ./page/weighing { Weighing }
 
 view Page() {
   <main class="dark">
@@ -17,6 +18,7 @@ view Page() {
       if session.has_gpu == true { <p id="keys">"Arrow keys steer. Hold Space to pour."</p> }
     </div>
     <Heading/>
+    <Weighing/>
     <Judgment/>
     <Controls/>
     <Tasting/>

@@ -1,6 +1,7 @@
 import test_tabs { BoundingBox, BrowserTab, becomes_true, css, in_row, open_tab, wait }
 import ./looking {
-  color_around, color_at, colors_across, is_clear_water, open_world, pour_at, skip_ahead, world_x,
+  color_around, color_at, colors_across, figure, grams_of, is_clear_water, open_world, pour_at,
+  skip_ahead, world_x,
 }
 import ./shelf
 
@@ -82,11 +83,6 @@ test "choosing a grind lays a dry bed, and the keys can pour on it" {
   for _ in 0..5 { tab.press("up") }
   skip_ahead(tab, 500ms)
   expect tab.has_text(css("#hint"), "A hard pour!")
-}
-
-fn figure(tab: BrowserTab, name: Str) -> Text {
-  place = tab.texts(css(".figures dt")).find(name) else panic("there's no figure named {name}")
-  tab.texts(css(".figures dd"))[place]
 }
 
 test "the lit grind takes the kettle from the tour, and then leaves a person's brew alone" {
@@ -356,9 +352,7 @@ test "in any window, each tag is whole, clear of the others and under its cup" {
 
 const cup_numbers: List<Text> = ["50 g", "100", "150", "200", "250"]
 
-fn in_the_cup(tab: BrowserTab) -> Int {
-  figure(tab, "In the cup").replace(" g", "").to_int() else panic("it's a number of grams")
-}
+fn in_the_cup(tab: BrowserTab) -> Int { grams_of(tab, "In the cup") }
 
 fn level_of(number: BoundingBox) -> F64 { number.y + number.height / 2 }
 

@@ -17,6 +17,27 @@ pub fn open_world() -> BrowserTab {
   tab
 }
 
+// For a test that only reads the panels, and so needn't wait for the picture.
+pub fn open_undrawn() -> BrowserTab {
+  tab = open_blank_tab()
+  tab.add_gpu()
+  tab.resize(1040, 552)
+  tab.visit("/")
+  tab.set_gpu_drawing(false)
+  tab.set_frame_rate(10)
+  wait(200ms)
+  tab
+}
+
+pub fn figure(tab: BrowserTab, name: Str) -> Text {
+  place = tab.texts(css(".figure dt")).find(name) else panic("there's no figure named {name}")
+  tab.texts(css(".figure dd"))[place]
+}
+
+pub fn grams_of(tab: BrowserTab, name: Str) -> Int {
+  figure(tab, name).replace(" g", "").to_int() else panic("it's a number of grams")
+}
+
 pub fn world_x(pixels: F64) -> F64 { (pixels - rim_x) / 4 }
 
 // The color at a place in the world.

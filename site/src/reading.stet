@@ -5,6 +5,7 @@ import ./physics/kettle
 import ./physics/pool
 import ./physics/recipe { Recipe }
 import ./rules/verdict { Verdict }
+import ./scale { Scale }
 import ./tally { Tally }
 import ./world { World }
 
@@ -19,6 +20,7 @@ pub data Reading {
   lens: Lens = :water,
   verdict: Verdict = :empty,
   tally: Tally = Tally {},
+  scale: Scale = Scale {},
   seconds: Int = 0,
   clogged: Int = 0,
   tags: List<Tag> = [],
@@ -27,6 +29,7 @@ pub data Reading {
 pub fn Reading.new(world: World) -> Reading {
   claim result.verdict == verdict.judge(world.brew.cup) and result.grind == world.brew.grind
   claim tally.tells_of(result.tally, world.brew.ledger)
+  claim scale.weighs(result.scale, world.brew.ledger)
 
   // The verdict is announced as final just when it is.
   claim (result.stage == :finished) == world.brew.is_finished
@@ -45,6 +48,7 @@ pub fn Reading.new(world: World) -> Reading {
     lens: world.lens,
     verdict: verdict.judge(brew.cup),
     tally: Tally(brew.ledger),
+    scale: Scale(brew.ledger),
     seconds: brew.seconds().to_int_clamped(),
     clogged: (brew.clogging() * 100).round().to_int_clamped(0, 100),
     tags: world.shelf.cups.map(kept => Tag { verdict: verdict.judge(kept.cup), grind: kept.grind }),

@@ -15,5 +15,3 @@
 .in-cup { background: var(--flavor); }
 
 .figures { display: grid; grid-template-columns: 1fr 1.3fr 1fr; gap: 0.6rem 0.4rem; margin: 0; }
-.figures dt { font-size: 0.72rem; white-space: nowrap; color: var(--faint-ink); }
-.figures dd { margin: 0; font: 500 1.35rem/1.2 var(--font-heading); font-variant-numeric: tabular-nums; }

@@ -1,4 +1,5 @@
 // The panel that tells how the cup tastes, and where the flavors are.
+import ./figure { Figure }
 import ./session
 import ../rules/cup { gram }
 import ../rules/portion { Flavor }
@@ -79,8 +80,4 @@ view Figures() {
     <Figure label="Washed bare" value="{@now.tally.bare}%"/>
     <Figure label="Clogged" value="{@now.clogged}%"/>
   </dl>
-}
-
-view Figure(label: Str, value: Str) {
-  <div><dt>{label}</dt><dd>{value}</dd></div>
 }

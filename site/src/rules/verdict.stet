@@ -3,7 +3,7 @@ import ./cup { Cup }
 import ./portion { Flavor, Portion }
 
 // Flavor is counted in finer units than water, and this many of them weigh as much as one of water.
-const flavor_units = 300
+pub const flavor_units = 300
 
 pub type Verdict = empty | water | hollow | thin | sour | bitter | heavy | balanced
 
