@@ -9,7 +9,7 @@ import ./scale { Scale }
 import ./tally { Tally }
 import ./world { World }
 
-pub type Stage = watching | waiting | gentle | hard | brimming | draining | finished
+pub type Stage = watching | waiting | gentle | hard | brimming | draining | shut | finished
 
 pub data Tag { verdict: Verdict, grind: Grind }
 
@@ -58,6 +58,7 @@ pub fn Reading.new(world: World) -> Reading {
 fn stage_of(world: World) -> Stage {
   brew = world.brew
   if brew.is_finished { return :finished }
+  if brew.ledger.is_kettle_shut { return :shut }
   if brew.ledger.kettle == 0 { return :draining }
   if pool.is_brimming(brew.ledger) { return :brimming }
   if world.recipe is not none { return :watching }

@@ -10,7 +10,7 @@ import ./rules/portion { Portion }
 import ./shelf { Shelf }
 
 // What a person can ask for, apart from pouring.
-pub type Request = fresh_bed | grind(Grind) | watch(Recipe) | look(Lens)
+pub type Request = fresh_bed | grind(Grind) | watch(Recipe) | look(Lens) | enough_water
 
 // On the tour, a finished brew stays up for this many steps.
 const admiring_steps = 10 * steps_per_second
@@ -33,6 +33,7 @@ pub type World {
   // The tour never takes the kettle back.
   claim every method { old @is_touring or not @is_touring }
   claim if @is_touring { @recipe is not none }
+  claim if @brew.ledger.is_kettle_shut { @recipe is none }
 
 // It's the same brew, with the same cups beside it.
 spec fn goes_on(before: World, after: World) -> Bool {
@@ -58,7 +59,7 @@ spec fn asks_for_a_bed(world: World, request: Request) -> Bool {
   match request {
     :fresh_bed | :watch(_) => true
     :grind(size) => size != world.brew.grind or world.recipe is not none
-    :look(_) => false
+    :look(_) | :enough_water => false
   }
 }
 
@@ -80,27 +81,34 @@ pub fn World.time(self) -> F32 { F32(@steps % (3600 * steps_per_second)) / steps
 pub fn World.obey(edit self, request: Request) {
   claim if asks_for_a_bed(old self, request) {
     starts_over(old self, self) and brew.is_fresh(@brew) and not @is_touring
+  } else if request is :enough_water and old @brew.can_shut_kettle() {
+    brew.has_shut_kettle(old @brew, @brew)
+      and identical(self, World { ..old self, brew: @brew, recipe: none, is_touring: false })
+  } else if request is :look(chosen) {
+    identical(self, World { ..old self, lens: chosen })
   } else {
-    identical(self, World { ..old self, lens: @lens })
+    identical(self, old self)
   }
 
-  claim if request is :look(chosen) { @lens == chosen }
-
-  // Unless they ask for a fresh bed, a person who ends up with the grind and the kettle that they
-  // had has lost nothing, not even their view.
+  // Unless they ask for a fresh bed or for less water, a person who ends up with the grind and the
+  // kettle that they had has lost nothing, not even their view.
   claim if (old @recipe) is none and @recipe is none and @brew.grind == old @brew.grind {
-    request is :fresh_bed | :look(_) or identical(self, old self)
+    request is :fresh_bed | :look(_) | :enough_water or identical(self, old self)
   }
 
   claim if request is :fresh_bed | :grind(_) { @recipe is none }
   claim @brew.grind == if request is :grind(size) { size } else { old @brew.grind }
 
-  if request is not :look(_) { @is_touring = false }
+  if request is :fresh_bed | :grind(_) | :watch(_) { @is_touring = false }
   match request {
     :fresh_bed => @start_over(@brew.grind, none)
     :grind(size) => if size != @brew.grind or @recipe is not none { @start_over(size, none) }
     :watch(way) => @start_over(@brew.grind, way)
     :look(chosen) => @lens = chosen
+    :enough_water => if @brew.can_shut_kettle() {
+      (@is_touring, @recipe) = (false, none)
+      @brew.shut_kettle()
+    }
   }
 }
 
@@ -121,6 +129,11 @@ pub fn World.step(edit self, hand: Hand) {
 
   // Neither time nor pouring clears away a person's own brew.
   claim if (old @recipe) is none { goes_on(old self, self) }
+
+  // After "Enough water", the kettle gives that brew nothing more, whatever is held.
+  claim if old @brew.ledger.is_kettle_shut {
+    @beds_laid == old @beds_laid and @brew.ledger.kettle == old @brew.ledger.kettle
+  }
 
   // Left alone, the tour lets each brew finish.
   claim @beds_laid == old @beds_laid or old @brew.is_finished or hand.is_pouring

@@ -1,4 +1,7 @@
 import ./physics/cone
+import ./rules/cup { gram }
+import ./rules/verdict
+import ./tally { Tally }
 
 const resting = Hand { at: vec2(0, 0), is_pouring: false }
 const pouring = Hand { at: vec2(0, 0), is_pouring: true }
@@ -125,6 +128,79 @@ test "a brew that was taken from the tour outlasts a press of its grind" {
   rest(edit world, 1)
   expect world.brew.seconds() > 6
   expect world.brew.ledger.spots[..cone.cell_count].any(spot => spot.water.bulk > 0)
+}
+
+fn poured(world: World) -> Int { world.brew.ledger.full_kettle - world.brew.ledger.kettle }
+
+fn stopped_at(size: Grind, way: Recipe, grams: Int) -> World {
+  var world = World()
+  world.obey(:grind(size))
+  world.obey(:watch(way))
+  while poured(world) < grams * gram { world.step(resting) }
+  world.obey(:enough_water)
+  world
+}
+
+test "a tilted kettle gives not one more drop after enough water, and the brew still finishes" {
+  set_time_limit(120s)
+  var world = stopped_at(:fine, :circles, 200)
+  expect world.recipe is none and world.brew.kettle.tilt == 1
+  at_the_press = poured(world)
+  while not world.brew.is_finished {
+    world.step(pouring)
+    expect poured(world) == at_the_press
+  }
+
+  expect world.lens == :map and verdict.judge(world.brew.cup) == :heavy
+}
+
+test "one spot is sweet and balanced if it's stopped at 160 grams" {
+  set_time_limit(120s)
+  var world = stopped_at(:medium, :one_spot, 160)
+  finish(edit world)
+  expect verdict.judge(world.brew.cup) == :balanced
+  expect (world.brew.cup.contents.bulk / gram - 138).abs() <= 2
+}
+
+test "enough water ends the tour for good" {
+  set_time_limit(120s)
+  var world = World()
+  rest(edit world, 2)
+  world.obey(:enough_water)
+  finish(edit world)
+  rest(edit world, 11)
+  world.step(pouring)
+  expect world.brew.is_finished and world.beds_laid == 1
+}
+
+test "enough water does nothing before the first drop, or once the kettle is empty" {
+  set_time_limit(120s)
+  var world = World()
+  if each(false, true) {
+    while world.brew.ledger.kettle > 0 { world.step(resting) }
+  }
+
+  before = copy world
+  world.obey(:enough_water)
+  expect world == before
+}
+
+test "however little was poured, and wherever, a brew finishes once it has had enough water" {
+  set_time_limit(120s)
+  var world = World()
+  world.obey(:grind(each(Grind.all)))
+  hand = Hand { at: each(vec2(0, 0), vec2(-40, 0), vec2(20, kettle.highest)), is_pouring: true }
+  for _ in 0..30 { world.step(Hand { ..hand, is_pouring: false }) }
+
+  wanted = each(1, 2 * gram, 12 * gram)
+  while poured(world) < wanted { world.step(hand) }
+  world.obey(:enough_water)
+  while not world.brew.is_finished {
+    expect world.brew.seconds() < 30
+    world.step(hand)
+  }
+
+  expect world.brew.stream.drops.is_empty() and Tally(world.brew.ledger).dry > 40
 }
 
 type Move = ask(Request) | pours | rests

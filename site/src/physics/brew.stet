@@ -37,13 +37,14 @@ pub type Brew {
   claim @cup.contents == @ledger.dripped
   claim @ledger.spots.size == spots.count
   claim welling.has_no_crowded_cell(@ledger)
-  claim if @is_finished { @ledger.kettle == 0 }
+  claim if @is_finished { @ledger.kettle == 0 or @ledger.is_kettle_shut }
   // No verdict is final while there's coffee on its way, wherever that has got to.
   claim every method {
     if @is_finished and not old @is_finished { drain.water_to_come(@ledger) < 2 * gram }
   }
   claim every method { leads_to(old @ledger, @ledger) }
   claim every pub method { continues(old self, self) }
+  claim every method except [shut_kettle] { @ledger.is_kettle_shut == old @ledger.is_kettle_shut }
 
 // A brew keeps one ledger from beginning to end, so the ledger's rules hold across its steps. Once
 // it has finished, only its kettle moves.
@@ -64,11 +65,31 @@ pub fn Brew.new(grind: Grind, seed: Int) -> Brew {
 pub spec fn is_fresh(brew: Brew) -> Bool {
   not brew.is_finished
     and brew.ledger.kettle == kettle_grams * gram
+    and not brew.ledger.is_kettle_shut
     and brew.cup.contents == Portion {}
     and every spot in brew.ledger.spots { spot.water_seen == 0 }
 }
 
 pub fn Brew.has_begun(self) -> Bool { @ledger.kettle < @ledger.full_kettle }
+
+pub fn Brew.can_shut_kettle(self) -> Bool {
+  claim result == (0 < @ledger.kettle < @ledger.full_kettle and not @ledger.is_kettle_shut)
+
+  @has_begun() and @ledger.pourable() > 0
+}
+
+// The water that has already left the kettle goes on.
+pub fn Brew.shut_kettle(edit self) {
+  proved require @can_shut_kettle()
+  claim has_shut_kettle(old self, self)
+
+  @ledger.shut_kettle()
+}
+
+pub spec fn has_shut_kettle(before: Brew, after: Brew) -> Bool {
+  identical(after, Brew { ..before, ledger: after.ledger })
+    and ledger.has_shut_kettle(before.ledger, after.ledger)
+}
 
 // The time from the first water to the end of the brew, or to now.
 pub fn Brew.seconds(self) -> F32 { F32(@steps) / steps_per_second }
@@ -118,7 +139,7 @@ fn Brew.move_water(edit self) {
 }
 
 fn Brew.pour(edit self, hand: Hand) {
-  can_pour = @ledger.kettle > 0 and not pool.is_brimming(@ledger)
+  can_pour = @ledger.pourable() > 0 and not pool.is_brimming(@ledger)
   @kettle.follow(Hand { ..hand, is_pouring: hand.is_pouring and can_pour })
   bulk = (@kettle.grams_a_second() * gram / steps_per_second).to_int_clamped(0, gram)
   @stream.add(edit @ledger, @kettle, bulk)
@@ -131,7 +152,7 @@ fn strike(edit ledger: Ledger, pores: [Pore], drop: Drop, luck: Int) {
 }
 
 fn Brew.has_drained(self) -> Bool {
-  @ledger.kettle == 0
+  @ledger.pourable() == 0
     and @stream.drops.is_empty()
     and pool.is_gone(@ledger)
     and not drain.is_dripping(@ledger)

@@ -20,7 +20,7 @@ pub type Stream { pub readonly drops: List<Drop> }
 pub fn Stream.new() -> Stream { Stream { drops: [] } }
 
 pub fn Stream.add(edit self, edit ledger: Ledger, kettle: Kettle, bulk: Size) {
-  tenth = min(bulk, ledger.kettle).ceil_div(10)
+  tenth = min(bulk, ledger.pourable()).ceil_div(10)
   if tenth == 0 { return }
   ledger.pour(spots.stream, tenth * 10)
   @drops.push(Drop { at: kettle.spout, velocity: vec2(-0.2, 0.1), tenth, force: kettle.force() })

@@ -17,6 +17,7 @@ pub data Spot {
 // that's done with a cup can change what happens in the cone.
 pub type Ledger {
   pub readonly kettle: Size,
+  pub readonly is_kettle_shut: Bool = false,
   pub readonly spots: List<Spot>,
   pub readonly dripped: Portion,
   pub readonly dust: Dust,
@@ -45,6 +46,7 @@ pub type Ledger {
   claim every method { records_arrivals(old @spots, @spots) }
   claim every method { leads_to(old self, self) }
   claim every method except [drip] { @dripped == old @dripped }
+  claim every method except [shut_kettle] { @is_kettle_shut == old @is_kettle_shut }
 
 // There's a spot for each portion of grounds, and an empty portion makes a spot for water alone.
 // `lodged` has the dust in the first spots, which are the only ones that can hold any.
@@ -56,7 +58,7 @@ pub fn Ledger.new(
 ) -> Ledger {
   require lodged.size <= grounds.size
 
-  claim result.kettle == kettle and result.dripped == Portion {}
+  claim result.kettle == kettle and not result.is_kettle_shut and result.dripped == Portion {}
   claim result.spots.map(spot => spot.fresh) == grounds
   claim every spot in result.spots { spot.water_seen == 0 }
 
@@ -100,10 +102,12 @@ spec fn records_arrivals(before: [Spot], after: [Spot]) -> Bool {
 }
 
 // What holds between a ledger and a later one, however many changes apart. It's the same bed, the
-// kettle only empties, no drip comes back, and a dry spot is untouched unless water has come to it.
+// kettle only empties and gives nothing once it's shut, no drip comes back, and a dry spot is
+// untouched unless water has come to it.
 pub spec fn leads_to(before: Ledger, after: Ledger) -> Bool {
   after.full_kettle == before.full_kettle
     and after.kettle <= before.kettle
+    and (not before.is_kettle_shut or (after.is_kettle_shut and after.kettle == before.kettle))
     and portion.has_only_grown(before.dripped, after.dripped)
     and after.dust.fresh == before.dust.fresh
     and after.spots.size == before.spots.size
@@ -124,9 +128,11 @@ pub proof fn steps_join_up(first: Ledger, second: Ledger, third: Ledger) {
   claim if leads_to(first, second) and leads_to(second, third) { leads_to(first, third) }
 }
 
-// It leads to the later one, and nothing has dripped.
+// It leads to the later one, nothing has dripped, and nobody has shut the kettle.
 pub spec fn only_moves(before: Ledger, after: Ledger) -> Bool {
-  leads_to(before, after) and after.dripped == before.dripped
+  leads_to(before, after)
+    and after.dripped == before.dripped
+    and after.is_kettle_shut == before.is_kettle_shut
 }
 
 fn Spot.wet(edit self, water: Portion) {
@@ -134,11 +140,27 @@ fn Spot.wet(edit self, water: Portion) {
   @water_seen += water.bulk
 }
 
+// The water that the kettle still has to give.
+pub fn Ledger.pourable(self) -> Size {
+  if @is_kettle_shut { 0 } else { @kettle }
+}
+
+// The kettle keeps what it has, for good.
+pub fn Ledger.shut_kettle(edit self) {
+  claim has_shut_kettle(old self, self)
+
+  @is_kettle_shut = true
+}
+
+pub spec fn has_shut_kettle(before: Ledger, after: Ledger) -> Bool {
+  identical(after, Ledger { ..before, is_kettle_shut: true })
+}
+
 // Pours plain water from the kettle. Here and below, asking for more than there is moves it all.
 pub fn Ledger.pour(edit self, to: Size, bulk: Size) {
-  claim @spots[to].water.bulk == old @spots[to].water.bulk + min(bulk, old @kettle)
+  claim @spots[to].water.bulk == old @spots[to].water.bulk + min(bulk, old @pourable())
 
-  poured = min(bulk, @kettle)
+  poured = min(bulk, @pourable())
   @kettle -= poured
   @spots[to].wet(Portion { bulk: poured })
 }

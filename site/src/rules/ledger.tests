@@ -51,3 +51,11 @@ test "dust only moves where there's water" {
   expect ledger.dust.lodged == [3, 10] and ledger.dust.adrift == [2, 1]
   expect ledger.dust.caught == [2]
 }
+
+test "a shut kettle keeps its water, and what it had poured goes on" {
+  var ledger = Ledger([pinch], 100)
+  ledger.pour(0, 30)
+  ledger.shut_kettle()
+  ledger.pour(0, 30)
+  expect ledger.kettle == 70 and ledger.drip(0, 100).bulk == 30
+}
