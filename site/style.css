@@ -35,6 +35,10 @@ canvas {
 hgroup { grid-area: heading; padding: 0.6rem 1.25rem 0.3rem; }
 .weighing { grid-area: weighing; display: flex; flex-wrap: wrap; align-items: center; gap: 0.5rem; padding: 0.5rem 1.25rem 0; }
 .scale { flex: 1 0 12.5rem; display: grid; grid-template-columns: repeat(4, minmax(0, 1fr)); margin: 0; --figure-size: 1.05rem; }
+.mid-pour { flex: 1 0 8.75rem; display: flex; gap: 0.375rem; }
+
+/* Without `touch-action`, a second finger here could be taken for a pinch, which cancels the pour. */
+.mid-pour button { flex: 1; min-width: 0; height: 2.75rem; padding: 0 0.3rem; font-size: 0.8rem; line-height: 1.1; white-space: normal; touch-action: none; user-select: none; }
 .controls { grid-area: controls; padding: 0.5rem 1.25rem 1rem; --gap: 1rem; }
 .judgment { grid-area: judgment; padding: 0.75rem 1.25rem 0.3rem; pointer-events: none; }
 .tasting { grid-area: tasting; padding: 0.75rem 1.25rem 1rem; --gap: 1rem; }

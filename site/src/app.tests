@@ -310,7 +310,7 @@ test "someone who tabs to the picture sees that they're there, and which keys to
   for (width, height) in windows {
     tab.resize(width, height)
     tab.focus("Water")
-    for _ in 0..8 {
+    for _ in 0..9 {
       expect not tab.is_visible(keys_note)
       tab.press("shift+tab")
     }

@@ -38,6 +38,17 @@ pub fn grams_of(tab: BrowserTab, name: Str) -> Int {
   figure(tab, name).replace(" g", "").to_int() else panic("it's a number of grams")
 }
 
+// Waits for a figure to read that many grams, which it mustn't skip.
+pub fn wait_for_grams(tab: BrowserTab, name: Str, grams: Int) {
+  loop {
+    short = grams - grams_of(tab, name)
+    if short <= 0 { break }
+    wait(100ms * short)
+  }
+
+  expect figure(tab, name) == "{grams} g"
+}
+
 pub fn world_x(pixels: F64) -> F64 { (pixels - rim_x) / 4 }
 
 // The color at a place in the world.

@@ -21,6 +21,7 @@ pub data Reading {
   verdict: Verdict = :empty,
   tally: Tally = Tally {},
   scale: Scale = Scale {},
+  can_shut_kettle: Bool = false,
   seconds: Int = 0,
   clogged: Int = 0,
   tags: List<Tag> = [],
@@ -30,6 +31,7 @@ pub fn Reading.new(world: World) -> Reading {
   claim result.verdict == verdict.judge(world.brew.cup) and result.grind == world.brew.grind
   claim tally.tells_of(result.tally, world.brew.ledger)
   claim scale.weighs(result.scale, world.brew.ledger)
+  claim result.can_shut_kettle == world.brew.can_shut_kettle()
 
   // The verdict is announced as final just when it is.
   claim (result.stage == :finished) == world.brew.is_finished
@@ -49,6 +51,7 @@ pub fn Reading.new(world: World) -> Reading {
     verdict: verdict.judge(brew.cup),
     tally: Tally(brew.ledger),
     scale: Scale(brew.ledger),
+    can_shut_kettle: brew.can_shut_kettle(),
     seconds: brew.seconds().to_int_clamped(),
     clogged: (brew.clogging() * 100).round().to_int_clamped(0, 100),
     tags: world.shelf.cups.map(kept => Tag { verdict: verdict.judge(kept.cup), grind: kept.grind }),

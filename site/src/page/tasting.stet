@@ -35,11 +35,19 @@ table flavor_label(flavor: Flavor) -> Str {
 }
 
 pub view Judgment() {
+  live is_final = session.latest.stage == :finished
+
   <div class="judgment" role="status">
     <h2>
-      if session.latest.stage == :finished { "The verdict" } else { "The cup so far" }
+      if @is_final { "The verdict" } else { "The cup so far" }
     </h2>
-    <p id="verdict">{headline(session.latest.verdict)}</p>
+    <p id="verdict">
+      if @is_final and session.latest.verdict == :empty {
+        "The cup is empty"
+      } else {
+        {headline(session.latest.verdict)}
+      }
+    </p>
     <p class="remark">{remark(session.latest.verdict)}</p>
   </div>
 }

@@ -1,6 +1,7 @@
-// The panel that a person watches while they pour: the scale.
+// The panel that a person watches while they pour: the scale, and the buttons that go with it.
 import ./figure { Figure }
 import ./session
+import ../world { Request }
 
 fn tenths(count: Int) -> Text { "{count / 10}.{count % 10}" }
 
@@ -14,5 +15,36 @@ pub view Weighing() {
       <Figure label="Ratio" value="1:{tenths(@scale.ratio)}"/>
       <Figure label="Extracted" value="{tenths(@scale.extracted)}%"/>
     </dl>
+    <div class="mid-pour">
+      <MidPourButton
+        label="Enough water"
+        request={:enough_water}
+        is_available={session.latest.can_shut_kettle}
+      />
+    </div>
   </section>
+}
+
+// A button that can be pressed during a pour. The picture stops pouring when it loses the focus, so
+// a press leaves the focus where it is. That rules out `disabled`, under which no handler could.
+view MidPourButton(label: Str, request: Request, is_available: Bool) {
+  fn press() {
+    if is_available { session.ask(request) }
+  }
+
+  // A finger makes no click while another is down, so it presses as it lifts. If a click does
+  // follow, the world ignores it, since either request makes itself unavailable.
+  <button
+    aria-disabled={not is_available}
+    on.mousedown={event.prevent_default()}
+    on.pointerup={if event.touch and is_inside(event) { press() }}
+    on.click={press()}
+  >
+    {label}
+  </button>
+}
+
+// A finger that has slid off a button still reports to it.
+fn is_inside(event: PointerEvent) -> Bool {
+  0 <= event.x <= event.width and 0 <= event.y <= event.height
 }

@@ -1,5 +1,5 @@
 import test_tabs { BrowserTab, css, wait }
-import ../looking { open_undrawn }
+import ../looking { figure, open_undrawn, pour_at, wait_for_grams }
 
 with test_tabs
 
@@ -12,6 +12,7 @@ test "the scale follows a whole brew, from a fresh bed to the last drip" {
   wait(200ms)
   expect tab.texts(css(".scale dt")) == ["Poured", "Left", "Ratio", "Extracted"]
   expect scale_of(tab) == ["0 g", "250 g", "1:0.0", "0.0%"]
+  expect tab.is_disabled("Enough water")
 
   tab.click("Slow circles")
   wait(70s)
@@ -20,4 +21,65 @@ test "the scale follows a whole brew, from a fresh bed to the last drip" {
   // 221 grams at 1.44% have about 3.2 grams of flavor, which is 20% of 16.
   expect tab.texts(css(".figures dd"))[1..3] == ["221 g", "1.44%"]
   expect scale_of(tab) == ["250 g", "0 g", "1:15.6", "20.0%"]
+  expect tab.is_disabled("Enough water")
+}
+
+fn lit_recipes(tab: BrowserTab) -> List<Text> { tab.texts(css(".recipes [aria-pressed=true]")) }
+
+test "enough water takes a brew from its recipe, and the kettle won't pour until there's a fresh bed" {
+  set_time_limit(480s)
+  tab = open_undrawn()
+  tab.click("Fine")
+  tab.click("Slow circles")
+  wait(200ms)
+  wait_for_grams(tab, "Poured", 200)
+  expect lit_recipes(tab) == ["Slow circles"] and tab.is_enabled("Enough water")
+
+  tab.click("Enough water")
+  wait(200ms)
+  expect lit_recipes(tab).is_empty() and tab.is_disabled("Enough water")
+  expect scale_of(tab)[..3] == ["200 g", "50 g", "1:12.5"]
+
+  pour_at(tab, 0, 20)
+  wait(3s)
+  expect tab.has_text(css("#hint"), "enough water, so the kettle won't pour.")
+  wait(27s)
+  tab.pointer_up()
+  expect scale_of(tab)[..3] == ["200 g", "50 g", "1:12.5"]
+  expect tab.is_visible("The verdict") and tab.texts(css("#verdict")) == ["Rich and syrupy"]
+  expect tab.texts(css(".figures dd"))[..3] == ["1:06", "170 g", "1.91%"]
+  expect tab.attribute("Map", "aria-selected") == "true"
+
+  finished = tab.screen()
+  tab.click("Fine")
+  wait(200ms)
+  expect tab.screen() == finished
+
+  tab.click("Fresh bed")
+  wait(200ms)
+  expect figure(tab, "Left") == "250 g"
+  pour_at(tab, 0, 20)
+  wait_for_grams(tab, "Poured", 5)
+}
+
+test "a brew that ends with nothing in its cup says so, and leaves no cup on the counter" {
+  set_time_limit(480s)
+  tab = open_undrawn()
+  tab.click("Fresh bed")
+  tab.focus(css("canvas"))
+  tab.key_down("space")
+  wait(200ms)
+  wait_for_grams(tab, "Poured", 2)
+  expect tab.texts(css("#verdict")) == ["Nothing yet"]
+
+  tab.click("Enough water")
+  tab.key_up("space")
+  wait(8s)
+  expect tab.texts(css(".judgment > *"))
+    == ["The verdict", "The cup is empty", "Not a drop has reached the cup."]
+  expect (figure(tab, "Still dry").replace("%", "").to_int() else 0) > 80
+
+  tab.click("Fresh bed")
+  wait(200ms)
+  expect tab.count(css(".tags li")) == 0
 }
