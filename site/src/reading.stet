@@ -4,6 +4,7 @@ import ./physics/grind { Grind }
 import ./physics/kettle
 import ./physics/pool
 import ./physics/recipe { Recipe }
+import ./rules/portion { Portion }
 import ./rules/verdict { Verdict }
 import ./scale { Scale }
 import ./tally { Tally }
@@ -19,6 +20,7 @@ pub data Reading {
   recipe: Recipe? = none,
   lens: Lens = :water,
   verdict: Verdict = :empty,
+  in_cup: Portion = Portion {},
   tally: Tally = Tally {},
   scale: Scale = Scale {},
   can_shut_kettle: Bool = false,
@@ -29,6 +31,7 @@ pub data Reading {
 
 pub fn Reading.new(world: World) -> Reading {
   claim result.verdict == verdict.judge(world.brew.cup) and result.grind == world.brew.grind
+  claim result.in_cup == world.brew.cup.contents
   claim tally.tells_of(result.tally, world.brew.ledger)
   claim scale.weighs(result.scale, world.brew.ledger)
   claim result.can_shut_kettle == world.brew.can_shut_kettle()
@@ -49,6 +52,7 @@ pub fn Reading.new(world: World) -> Reading {
     recipe: world.recipe,
     lens: world.lens,
     verdict: verdict.judge(brew.cup),
+    in_cup: brew.cup.contents,
     tally: Tally(brew.ledger),
     scale: Scale(brew.ledger),
     can_shut_kettle: brew.can_shut_kettle(),

@@ -6,10 +6,8 @@ import ./rules/cup { Cup, gram }
 // The x of each place on the counter, beginning with that of the latest cup.
 pub const places: [F32; _] = [-31, -47.5, 43]
 
-// A cup with less than this is poured away.
-const worth_keeping = 20 * gram
-
-pub data KeptCup { cup: Cup, grind: Grind }
+// Only the cups of a brew with a swap have numbers, which count from 1.
+pub data KeptCup { cup: Cup, grind: Grind, number: Int? = none }
 
 pub type Shelf { pub readonly cups: List<KeptCup> }
   claim @cups.size <= places.size
@@ -18,17 +16,27 @@ pub fn Shelf.new() -> Shelf { Shelf { cups: [] } }
 
 // Whether a brew's cup has gone first on the shelf if it has 20 grams, and been left off it if not.
 // The others move along unchanged, and only a fourth is lost.
-pub spec fn has_kept(before: Shelf, after: Shelf, brew: Brew) -> Bool {
+pub spec fn has_kept(before: Shelf, after: Shelf, brew: Brew, is_swap: Bool) -> Bool {
   if brew.cup.contents.bulk < 20 * gram { return identical(after, before) }
   after.cups.size == min(before.cups.size + 1, 3)
-    and identical(after.cups[0], KeptCup { cup: brew.cup, grind: brew.grind })
+    and is_cup_of(after.cups[0], brew, is_swap)
     and every place in 1..after.cups.size { identical(after.cups[place], before.cups[place - 1]) }
 }
 
-pub fn Shelf.keep(edit self, brew: Brew) {
-  claim has_kept(old self, self, brew)
+spec fn is_cup_of(kept: KeptCup, brew: Brew, is_swap: Bool) -> Bool {
+  identical(kept.cup, brew.cup) and kept.grind == brew.grind and match kept.number {
+    some(number) => (is_swap or number > 1) and number == brew.swapped_out.size + 1
+    none => not is_swap and brew.swapped_out.is_empty()
+  }
+}
 
-  if brew.cup.contents.bulk < worth_keeping { return }
-  @cups.insert(0, KeptCup { cup: brew.cup, grind: brew.grind })
+// Keeps the cup that's under the cone, which is about to be swapped, or else is the brew's last.
+pub fn Shelf.keep(edit self, brew: Brew, is_swap: Bool = false) {
+  claim has_kept(old self, self, brew, is_swap)
+
+  if not brew.cup.is_worth_keeping() { return }
+  earlier = brew.swapped_out.size
+  number: Int? = if is_swap or earlier > 0 { earlier + 1 } else { none }
+  @cups.insert(0, KeptCup { cup: brew.cup, grind: brew.grind, number })
   @cups.truncate(min(@cups.size, places.size))
 }

@@ -3,11 +3,11 @@ import ./physics/bed
 import ./rules/ledger { Ledger, Spot }
 import ./rules/portion { Flavor, Portion }
 
-// `dry` and `bare` are percentages of the grounds.
+// `in_cups` counts all of a brew's cups. `dry` and `bare` are percentages of the grounds.
 pub data Tally {
   in_grounds: Portion = Portion {},
   in_water: Portion = Portion {},
-  in_cup: Portion = Portion {},
+  in_cups: Portion = Portion {},
   dry: Int = 100,
   bare: Int = 0,
 }
@@ -15,7 +15,7 @@ pub data Tally {
 // Whether each of a tally's figures is the ledger's, with no spot left out.
 pub spec fn tells_of(tally: Tally, ledger: Ledger) -> Bool {
   adds_up(ledger.spots, tally.in_grounds, tally.in_water)
-    and tally.in_cup == ledger.dripped
+    and tally.in_cups == ledger.dripped
     and is_nearest_percent(tally.dry, dry_bulk(ledger.spots), tally.in_grounds.bulk)
     and is_nearest_percent(tally.bare, bare_bulk(ledger.spots), tally.in_grounds.bulk)
 }
@@ -36,7 +36,7 @@ spec fn bare_bulk(spots: [Spot]) -> Int {
 }
 
 spec fn total(tally: Tally, flavor: Flavor) -> Int {
-  tally.in_grounds.amount(flavor) + tally.in_water.amount(flavor) + tally.in_cup.amount(flavor)
+  tally.in_grounds.amount(flavor) + tally.in_water.amount(flavor) + tally.in_cups.amount(flavor)
 }
 
 // Fresh grounds have 240 units of flavor in 11 of bulk, and a fifth of that is 48.
@@ -70,7 +70,7 @@ pub fn Tally.new(ledger: Ledger) -> Tally {
   Tally {
     in_grounds,
     in_water,
-    in_cup: ledger.dripped,
+    in_cups: ledger.dripped,
     dry: percent(dry, in_grounds.bulk),
     bare: percent(bare, in_grounds.bulk),
   }
@@ -95,12 +95,12 @@ pub fn Tally.split(self, flavor: Flavor) -> Split {
   // Each is true to its own amount. The water's takes up the rounding, so it may be a point off.
   spec all = total(self, flavor)
   claim is_nearest_percent(result.grounds, @in_grounds.amount(flavor), all)
-  claim is_nearest_percent(result.cup, @in_cup.amount(flavor), all)
+  claim is_nearest_percent(result.cup, @in_cups.amount(flavor), all)
   claim -all <= result.water * all - 100 * @in_water.amount(flavor) <= all
 
-  dissolved = @in_cup.amount(flavor) + @in_water.amount(flavor)
+  dissolved = @in_cups.amount(flavor) + @in_water.amount(flavor)
   whole = dissolved + @in_grounds.amount(flavor)
-  (cup, out) = (percent(@in_cup.amount(flavor), whole), percent(dissolved, whole))
+  (cup, out) = (percent(@in_cups.amount(flavor), whole), percent(dissolved, whole))
   Split { grounds: 100 - out, water: out - cup, cup }
 }
 

@@ -10,7 +10,7 @@ import ./rules/portion { Portion }
 import ./shelf { Shelf }
 
 // What a person can ask for, apart from pouring.
-pub type Request = fresh_bed | grind(Grind) | watch(Recipe) | look(Lens) | enough_water
+pub type Request = fresh_bed | grind(Grind) | watch(Recipe) | look(Lens) | enough_water | swap_cup
 
 // On the tour, a finished brew stays up for this many steps.
 const admiring_steps = 10 * steps_per_second
@@ -29,7 +29,9 @@ pub type World {
   steps_since_finish: Size = 0,
 }
   claim @brew.is_finished or @steps_since_finish == 0
-  claim every pub method { goes_on(old self, self) or starts_over(old self, self) }
+  claim every pub method {
+    goes_on(old self, self) or swaps_cup(old self, self) or starts_over(old self, self)
+  }
   // The tour never takes the kettle back.
   claim every method { old @is_touring or not @is_touring }
   claim if @is_touring { @recipe is not none }
@@ -42,10 +44,22 @@ spec fn goes_on(before: World, after: World) -> Bool {
     and brew.continues(before.brew, after.brew)
 }
 
+// The cup has gone to the shelf as it was, and the tour is over. Nothing else has changed.
+spec fn swaps_cup(before: World, after: World) -> Bool {
+  brew.has_swapped_cup(before.brew, after.brew)
+    and shelf.has_kept(before.shelf, after.shelf, before.brew, true)
+    and identical(after, World {
+      ..before,
+      brew: after.brew,
+      shelf: after.shelf,
+      is_touring: false,
+    })
+}
+
 // There's a new bed and an empty cup, and the last cup has gone to the shelf as it was.
 spec fn starts_over(before: World, after: World) -> Bool {
   after.beds_laid == before.beds_laid + 1
-    and shelf.has_kept(before.shelf, after.shelf, before.brew)
+    and shelf.has_kept(before.shelf, after.shelf, before.brew, false)
     and after.brew.cup.contents == Portion {}
 }
 
@@ -59,7 +73,7 @@ spec fn asks_for_a_bed(world: World, request: Request) -> Bool {
   match request {
     :fresh_bed | :watch(_) => true
     :grind(size) => size != world.brew.grind or world.recipe is not none
-    :look(_) | :enough_water => false
+    :look(_) | :enough_water | :swap_cup => false
   }
 }
 
@@ -84,16 +98,18 @@ pub fn World.obey(edit self, request: Request) {
   } else if request is :enough_water and old @brew.can_shut_kettle() {
     brew.has_shut_kettle(old @brew, @brew)
       and identical(self, World { ..old self, brew: @brew, recipe: none, is_touring: false })
+  } else if request is :swap_cup and old @brew.can_swap_cup() {
+    swaps_cup(old self, self)
   } else if request is :look(chosen) {
     identical(self, World { ..old self, lens: chosen })
   } else {
     identical(self, old self)
   }
 
-  // Unless they ask for a fresh bed or for less water, a person who ends up with the grind and the
-  // kettle that they had has lost nothing, not even their view.
+  // Unless they ask for a fresh bed, less water or another cup, a person who ends up with the grind
+  // and the kettle that they had has lost nothing, not even their view.
   claim if (old @recipe) is none and @recipe is none and @brew.grind == old @brew.grind {
-    request is :fresh_bed | :look(_) | :enough_water or identical(self, old self)
+    request is :fresh_bed | :look(_) | :enough_water | :swap_cup or identical(self, old self)
   }
 
   claim if request is :fresh_bed | :grind(_) { @recipe is none }
@@ -108,6 +124,11 @@ pub fn World.obey(edit self, request: Request) {
     :enough_water => if @brew.can_shut_kettle() {
       (@is_touring, @recipe) = (false, none)
       @brew.shut_kettle()
+    }
+    :swap_cup => if @brew.can_swap_cup() {
+      @is_touring = false
+      @shelf.keep(@brew, is_swap: true)
+      @brew.swap_cup()
     }
   }
 }

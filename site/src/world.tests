@@ -1,5 +1,6 @@
 import ./physics/cone
 import ./rules/cup { gram }
+import ./rules/portion { Portion }
 import ./rules/verdict
 import ./tally { Tally }
 
@@ -201,6 +202,82 @@ test "however little was poured, and wherever, a brew finishes once it has had e
   }
 
   expect world.brew.stream.drops.is_empty() and Tally(world.brew.ledger).dry > 40
+}
+
+fn fill_cup(edit world: World, grams: Int, hand: Hand = resting) {
+  while world.brew.cup.contents.bulk < grams * gram { world.step(hand) }
+}
+
+fn numbers(world: World) -> List<Int?> { world.shelf.cups.map(kept => kept.number) }
+
+test "swapped cups add up to the one cup of the same pour, and the cone is none the wiser" {
+  set_time_limit(120s)
+  var world = World(), unswapped = World()
+  for grams in [60, 80] {
+    fill_cup(edit world, grams)
+    world.obey(:swap_cup)
+  }
+
+  finish(edit world)
+  finish(edit unswapped)
+  expect world.recipe == :circles
+  expect world.brew.ledger == unswapped.brew.ledger and world.brew.seepage == unswapped.brew.seepage
+  expect world.brew.seconds() == unswapped.brew.seconds()
+
+  world.obey(:fresh_bed)
+  expect numbers(world) == [3, 2, 1]
+  expect world.shelf.cups.map(kept => verdict.judge(kept.cup)) == [:hollow, :balanced, :sour]
+  var all = Portion {}
+  for kept in world.shelf.cups { all = all.with_added(kept.cup.contents) }
+  expect all == unswapped.brew.cup.contents
+}
+
+test "a cup can't be swapped a drip before it holds 20 grams, and then it can" {
+  var world = World()
+  while world.brew.cup.contents.bulk < 20 * gram {
+    world.obey(:swap_cup)
+    expect world.is_touring and world.shelf.cups.is_empty()
+    world.step(resting)
+  }
+
+  full = copy world.brew.cup
+  for _ in 0..2 { world.obey(:swap_cup) }
+  expect world.shelf.cups == [shelf.KeptCup { cup: full, grind: :medium, number: 1 }]
+  expect world.brew.cup == cup.Cup() and not world.is_touring
+}
+
+test "a finished brew's cup can't be swapped, and the tour goes on" {
+  set_time_limit(120s)
+  var world = World()
+  finish(edit world)
+  finished = copy world
+  world.obey(:swap_cup)
+  expect world == finished
+}
+
+test "each brew numbers its own cups, and a last one that's nearly empty is poured away" {
+  set_time_limit(120s)
+  var world = World()
+  for swaps in [true, false, true] {
+    world.obey(:fresh_bed)
+    fill_cup(edit world, 20, hand: pouring)
+    if swaps {
+      world.obey(:swap_cup)
+      fill_cup(edit world, 19, hand: pouring)
+    }
+  }
+
+  world.obey(:fresh_bed)
+  expect numbers(world) == [1, none, 1]
+}
+
+test "a cup can be swapped while the cone drains after enough water" {
+  set_time_limit(120s)
+  var world = stopped_at(:medium, :one_spot, 100)
+  world.obey(:swap_cup)
+  finish(edit world)
+  expect numbers(world) == [1] and world.brew.cup.contents.bulk > 0
+  expect poured(world) / gram == 100
 }
 
 type Move = ask(Request) | pours | rests

@@ -78,11 +78,11 @@ view FlavorBar(flavor: Flavor, split: Split) {
 
 view Figures() {
   live now = session.latest
-  live strength = verdict.strength(@now.tally.in_cup)
+  live strength = verdict.strength(@now.in_cup)
 
   <dl class="figures">
     <Figure label="Time" value="{@now.seconds / 60}:{(@now.seconds % 60).zero_pad(2)}"/>
-    <Figure label="In the cup" value="{@now.tally.in_cup.bulk / gram} g"/>
+    <Figure label="In the cup" value="{@now.in_cup.bulk / gram} g"/>
     <Figure label="Strength" value="{@strength / 100}.{(@strength % 100).zero_pad(2)}%"/>
     <Figure label="Still dry" value="{@now.tally.dry}%"/>
     <Figure label="Washed bare" value="{@now.tally.bare}%"/>

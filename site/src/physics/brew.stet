@@ -14,7 +14,7 @@ import ./stream { Drop, Stream }
 import ./welling
 import ../rules/cup { Cup, gram }
 import ../rules/ledger { Ledger, leads_to }
-import ../rules/portion { Portion }
+import ../rules/portion { Flavor, Portion }
 
 pub const steps_per_second = 60
 pub const kettle_grams = 250
@@ -22,10 +22,12 @@ pub const kettle_grams = 250
 // A bed drips ever more slowly, so a brew doesn't wait for this last bit of its water.
 const dregs = 2 * gram
 
+// `cup` is the one under the cone. `swapped_out` has what was in each of those before it, in order.
 pub type Brew {
   pub readonly grind: Grind,
   pub readonly ledger: Ledger,
   pub readonly cup: Cup = Cup(),
+  pub readonly swapped_out: List<Portion> = [],
   pub readonly kettle: Kettle = Kettle(),
   pub readonly stream: Stream = Stream(),
   pub readonly pool: Pool = Pool(),
@@ -33,8 +35,12 @@ pub type Brew {
   pub readonly is_finished: Bool = false,
   steps: Size = 0,
 }
-  // All that has dripped is in the cup.
-  claim @cup.contents == @ledger.dripped
+  // A brew's cups add up to all that has dripped, in water and in each flavor.
+  claim @swapped_out.sum(drink => drink.bulk) + @cup.contents.bulk == @ledger.dripped.bulk
+  claim every flavor: Flavor {
+    @swapped_out.sum(drink => drink.amount(flavor)) + @cup.contents.amount(flavor)
+      == @ledger.dripped.amount(flavor)
+  }
   claim @ledger.spots.size == spots.count
   claim welling.has_no_crowded_cell(@ledger)
   claim if @is_finished { @ledger.kettle == 0 or @ledger.is_kettle_shut }
@@ -43,7 +49,7 @@ pub type Brew {
     if @is_finished and not old @is_finished { drain.water_to_come(@ledger) < 2 * gram }
   }
   claim every method { leads_to(old @ledger, @ledger) }
-  claim every pub method { continues(old self, self) }
+  claim every pub method except [swap_cup] { continues(old self, self) }
   claim every method except [shut_kettle] { @ledger.is_kettle_shut == old @ledger.is_kettle_shut }
 
 // A brew keeps one ledger from beginning to end, so the ledger's rules hold across its steps. Once
@@ -51,6 +57,7 @@ pub type Brew {
 pub spec fn continues(before: Brew, after: Brew) -> Bool {
   leads_to(before.ledger, after.ledger)
     and cup.has_only_filled(before.cup, after.cup)
+    and after.swapped_out == before.swapped_out
     and after.grind == before.grind
     and (not before.is_finished or identical(after, Brew { ..before, kettle: after.kettle }))
 }
@@ -67,6 +74,7 @@ pub spec fn is_fresh(brew: Brew) -> Bool {
     and brew.ledger.kettle == kettle_grams * gram
     and not brew.ledger.is_kettle_shut
     and brew.cup.contents == Portion {}
+    and brew.swapped_out.is_empty()
     and every spot in brew.ledger.spots { spot.water_seen == 0 }
 }
 
@@ -89,6 +97,31 @@ pub fn Brew.shut_kettle(edit self) {
 pub spec fn has_shut_kettle(before: Brew, after: Brew) -> Bool {
   identical(after, Brew { ..before, ledger: after.ledger })
     and ledger.has_shut_kettle(before.ledger, after.ledger)
+}
+
+pub fn Brew.can_swap_cup(self) -> Bool {
+  claim result == (not @is_finished and @cup.contents.bulk >= 20 * gram)
+
+  not @is_finished and @cup.is_worth_keeping()
+}
+
+pub fn Brew.swap_cup(edit self) {
+  proved require @can_swap_cup()
+  claim has_swapped_cup(old self, self)
+
+  @swapped_out.push(@cup.contents)
+  @cup = Cup()
+}
+
+pub spec fn has_swapped_cup(before: Brew, after: Brew) -> Bool {
+  is_same_but_for_cups(before, after)
+    and after.cup.contents == Portion {}
+    and after.cup.layers.is_empty()
+    and after.swapped_out == before.swapped_out + [before.cup.contents]
+}
+
+spec fn is_same_but_for_cups(first: Brew, second: Brew) -> Bool {
+  identical(second, Brew { ..first, cup: second.cup, swapped_out: second.swapped_out })
 }
 
 // The time from the first water to the end of the brew, or to now.

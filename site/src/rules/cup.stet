@@ -17,6 +17,9 @@ pub type Cup { pub readonly layers: List<Portion>, pub readonly contents: Portio
 
 pub fn Cup.new() -> Cup { Cup { layers: [], contents: Portion {} } }
 
+// A cup with less than this can't be swapped, and is poured away when its brew is cleared.
+pub fn Cup.is_worth_keeping(self) -> Bool { @contents.bulk >= 20 * gram }
+
 pub fn Cup.receive(edit self, drip: Portion) {
   claim @contents == (old @contents).with_added(drip)
 
