@@ -15,7 +15,7 @@ view Page() {
     <Tags/>
     <div id="stage">
       if session.has_gpu == false { <p class="alert warning">"This page needs WebGPU."</p> }
-      if session.has_gpu == true { <p id="keys">"Arrow keys steer. Hold Space to pour."</p> }
+      if session.has_gpu == true { <p id="keys">"Arrow keys steer. Hold Space to pour. C swaps the cup."</p> }
     </div>
     <Heading/>
     <Weighing/>
@@ -28,7 +28,7 @@ view Page() {
 view Picture() {
   <canvas
     role="application"
-    aria-label="A kettle over a cutaway cone of coffee grounds. Steer it with the arrow keys, and hold Space to pour."
+    aria-label="A kettle over a cutaway cone of coffee grounds. Steer it with the arrow keys, hold Space to pour, and press C to swap the cup."
     tabindex="0"
     autofocus
     on.mount={await session.play(element)}

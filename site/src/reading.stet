@@ -24,6 +24,7 @@ pub data Reading {
   tally: Tally = Tally {},
   scale: Scale = Scale {},
   can_shut_kettle: Bool = false,
+  can_swap_cup: Bool = false,
   seconds: Int = 0,
   clogged: Int = 0,
   tags: List<Tag> = [],
@@ -35,6 +36,7 @@ pub fn Reading.new(world: World) -> Reading {
   claim tally.tells_of(result.tally, world.brew.ledger)
   claim scale.weighs(result.scale, world.brew.ledger)
   claim result.can_shut_kettle == world.brew.can_shut_kettle()
+  claim result.can_swap_cup == world.brew.can_swap_cup()
 
   // The verdict is announced as final just when it is.
   claim (result.stage == :finished) == world.brew.is_finished
@@ -56,6 +58,7 @@ pub fn Reading.new(world: World) -> Reading {
     tally: Tally(brew.ledger),
     scale: Scale(brew.ledger),
     can_shut_kettle: brew.can_shut_kettle(),
+    can_swap_cup: brew.can_swap_cup(),
     seconds: brew.seconds().to_int_clamped(),
     clogged: (brew.clogging() * 100).round().to_int_clamped(0, 100),
     tags: world.shelf.cups.map(kept => Tag { verdict: verdict.judge(kept.cup), grind: kept.grind }),

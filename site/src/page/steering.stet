@@ -1,5 +1,6 @@
 // The brewer's hand, which the pointer or the keys move.
 import shading { Camera2d, Vec2, vec2 }
+import ./session
 import ../physics/kettle { Hand }
 
 // Something that's being held down to pour.
@@ -42,6 +43,7 @@ pub fn press_key(event: KeyEvent) {
     "ArrowRight" => nudge(vec2(3, 0))
     "ArrowUp" => nudge(vec2(0, -3))
     "ArrowDown" => nudge(vec2(0, 3))
+    "c" | "C" => if session.latest.can_swap_cup and not event.repeat { session.ask(:swap_cup) }
     else => return
   }
 

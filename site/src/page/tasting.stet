@@ -2,7 +2,7 @@
 import ./figure { Figure }
 import ./session
 import ../rules/cup { gram }
-import ../rules/portion { Flavor }
+import ../rules/portion { Flavor, Portion }
 import ../rules/verdict { Verdict }
 import ../tally { Split }
 
@@ -32,6 +32,15 @@ table flavor_label(flavor: Flavor) -> Str {
   :sour   => "Sour"
   :sweet  => "Sweet"
   :bitter => "Bitter"
+}
+
+fn weight_text(drink: Portion) -> Text {
+  if 0 < drink.bulk < gram { "<1 g" } else { "{drink.bulk / gram} g" }
+}
+
+fn strength_text(drink: Portion) -> Text {
+  hundredths = verdict.strength(drink)
+  "{hundredths / 100}.{(hundredths % 100).zero_pad(2)}%"
 }
 
 pub view Judgment() {
@@ -78,12 +87,11 @@ view FlavorBar(flavor: Flavor, split: Split) {
 
 view Figures() {
   live now = session.latest
-  live strength = verdict.strength(@now.in_cup)
 
   <dl class="figures">
     <Figure label="Time" value="{@now.seconds / 60}:{(@now.seconds % 60).zero_pad(2)}"/>
-    <Figure label="In the cup" value="{@now.in_cup.bulk / gram} g"/>
-    <Figure label="Strength" value="{@strength / 100}.{(@strength % 100).zero_pad(2)}%"/>
+    <Figure label="In the cup" value={weight_text(@now.in_cup)}/>
+    <Figure label="Strength" value={strength_text(@now.in_cup)}/>
     <Figure label="Still dry" value="{@now.tally.dry}%"/>
     <Figure label="Washed bare" value="{@now.tally.bare}%"/>
     <Figure label="Clogged" value="{@now.clogged}%"/>

@@ -26,3 +26,8 @@ test "each verdict's reason is given for it, and for no other" {
     expect Verdict.all.filter(other => remark(other).contains(reason)) == [taste]
   }
 }
+
+test "a cup with less than a gram doesn't read as empty" {
+  bulks: List<Size> = [0, 1, gram - 1, gram, 2 * gram - 1]
+  expect bulks.map(bulk => weight_text(Portion { bulk })) == ["0 g", "<1 g", "<1 g", "1 g", "1 g"]
+}

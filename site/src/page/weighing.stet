@@ -21,6 +21,11 @@ pub view Weighing() {
         request={:enough_water}
         is_available={session.latest.can_shut_kettle}
       />
+      <MidPourButton
+        label="Swap the cup"
+        request={:swap_cup}
+        is_available={session.latest.can_swap_cup}
+      />
     </div>
   </section>
 }

@@ -1,5 +1,5 @@
 import test_tabs { BrowserTab, css, wait }
-import ../looking { figure, open_undrawn, pour_at, wait_for_grams }
+import ../looking { figure, grams_of, open_undrawn, pour_at, wait_for_grams }
 
 with test_tabs
 
@@ -12,7 +12,7 @@ test "the scale follows a whole brew, from a fresh bed to the last drip" {
   wait(200ms)
   expect tab.texts(css(".scale dt")) == ["Poured", "Left", "Ratio", "Extracted"]
   expect scale_of(tab) == ["0 g", "250 g", "1:0.0", "0.0%"]
-  expect tab.is_disabled("Enough water")
+  expect tab.is_disabled("Enough water") and tab.is_disabled("Swap the cup")
 
   tab.click("Slow circles")
   wait(70s)
@@ -21,7 +21,14 @@ test "the scale follows a whole brew, from a fresh bed to the last drip" {
   // 221 grams at 1.44% have about 3.2 grams of flavor, which is 20% of 16.
   expect tab.texts(css(".figures dd"))[1..3] == ["221 g", "1.44%"]
   expect scale_of(tab) == ["250 g", "0 g", "1:15.6", "20.0%"]
-  expect tab.is_disabled("Enough water")
+  expect tab.is_disabled("Enough water") and tab.is_disabled("Swap the cup")
+
+  // Any key brings up the note about the keys.
+  tab.press_in(css("canvas"), "x")
+  finished = tab.screen()
+  tab.press("c")
+  wait(200ms)
+  expect tab.screen() == finished
 }
 
 fn lit_recipes(tab: BrowserTab) -> List<Text> { tab.texts(css(".recipes [aria-pressed=true]")) }
@@ -82,4 +89,78 @@ test "a brew that ends with nothing in its cup says so, and leaves no cup on the
   tab.click("Fresh bed")
   wait(200ms)
   expect tab.count(css(".tags li")) == 0
+}
+
+fn is_pouring(tab: BrowserTab) -> Bool { tab.has_text(css("#hint"), "A gentle pour.") }
+
+test "neither button takes the focus from a pour that's held with Space, available or not" {
+  set_time_limit(480s)
+  tab = open_undrawn()
+  tab.click("Fresh bed")
+  tab.focus(css("canvas"))
+  wait(200ms)
+  click_anyway(tab, "Enough water")
+  tab.key_down("space")
+  wait(1s)
+  click_anyway(tab, "Swap the cup")
+  wait_for_grams(tab, "In the cup", 20)
+  expect tab.count(css(".tags li")) == 0
+
+  tab.click("Swap the cup")
+  wait(1s)
+  expect tab.count(css(".tags li")) == 1 and is_pouring(tab)
+
+  tab.click("Enough water")
+  expect tab.is_focused(css("canvas"))
+}
+
+// A test's `click` refuses a button that's unavailable, but a person can still press one.
+fn click_anyway(tab: BrowserTab, button: Str) {
+  expect tab.is_disabled(button)
+  tab.point_at(button, 10.0, 10.0)
+  tab.pointer_down()
+  tab.pointer_up()
+  tab.point_at(css("canvas"), 520.0, 300.0)
+}
+
+test "an unavailable button or key leaves the tour going" {
+  set_time_limit(480s)
+  tab = open_undrawn()
+  tab.press("c")
+  click_anyway(tab, "Swap the cup")
+  wait(52s)
+  click_anyway(tab, "Enough water")
+  wait(23s)
+  expect lit_recipes(tab) == ["One spot"]
+}
+
+test "a swap ends the tour, but its recipe pours to the end" {
+  set_time_limit(480s)
+  tab = open_undrawn()
+  wait_for_grams(tab, "In the cup", 30)
+  tab.click("Swap the cup")
+  wait(45s)
+  expect tab.is_visible("The verdict") and figure(tab, "Poured") == "250 g"
+
+  finished = tab.screen()
+  wait(60s)
+  expect tab.screen() == finished and lit_recipes(tab) == ["Slow circles"]
+  expect tab.texts(css(".tags strong")) == ["sour"]
+}
+
+test "C swaps in either case, but not by repeating, with a modifier, or away from the picture" {
+  set_time_limit(480s)
+  tab = open_undrawn()
+  tab.key_down("c")
+  wait_for_grams(tab, "In the cup", 20)
+  tab.key_repeat("c")
+  tab.key_up("c")
+  for modifier in ["alt", "ctrl", "meta"] { tab.press("{modifier}+c") }
+  tab.press_in("Fresh bed", "c")
+  wait(200ms)
+  expect tab.count(css(".tags li")) == 0
+
+  tab.press_in(css("canvas"), "shift+c")
+  wait(200ms)
+  expect tab.count(css(".tags li")) == 1 and grams_of(tab, "In the cup") < 2
 }
