@@ -64,8 +64,9 @@ hgroup { grid-area: heading; padding: 0.6rem 1.25rem 0.3rem; }
   canvas:focus-visible ~ #stage #keys { display: block; }
 }
 
-.tags, .marks { grid-area: stage; position: relative; margin: 0; padding: 0; list-style: none; pointer-events: none; }
-.tags li { position: absolute; display: grid; margin: 0; translate: -50%; text-align: center; font-size: min(clamp(0.65rem, 1.7vmin, 1rem), 2.8vw); line-height: 1.05; }
+.tags, .cup-numbers, .marks { grid-area: stage; position: relative; margin: 0; padding: 0; list-style: none; pointer-events: none; }
+.tags li, .cup-numbers li { position: absolute; display: grid; margin: 0; translate: -50%; text-align: center; font-size: min(clamp(0.65rem, 1.7vmin, 1rem), 2.8vw); line-height: 1.05; }
+.cup-numbers li { translate: -50% -100%; white-space: nowrap; }
 
 /* The first two cups stand side by side, so in a small picture their tags move apart. */
 .tags { --room: calc(var(--apart) / 2 - 1.5px); }
@@ -143,7 +144,7 @@ h2 {
       / var(--panel) minmax(0, 1fr) var(--panel);
   }
 
-  canvas, .tags, .marks { grid-area: 1 / 1 / -1 / -1; }
+  canvas, .tags, .cup-numbers, .marks { grid-area: 1 / 1 / -1 / -1; }
   hgroup { padding-top: 3.5vh; pointer-events: none; }
   h1 { font-size: clamp(1.4rem, 4.6vh, 2.6rem); }
   #hint { min-height: 4.5em; }

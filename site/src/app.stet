@@ -15,7 +15,9 @@ view Page() {
     <Tags/>
     <div id="stage">
       if session.has_gpu == false { <p class="alert warning">"This page needs WebGPU."</p> }
-      if session.has_gpu == true { <p id="keys">"Arrow keys steer. Hold Space to pour. C swaps the cup."</p> }
+      if session.has_gpu == true {
+        <p id="keys">"Arrow keys steer. Hold Space to pour. C swaps the cup."</p>
+      }
     </div>
     <Heading/>
     <Weighing/>

@@ -212,6 +212,9 @@ test "three cups each get their own verdict, and keep it on the counter" {
   expect tab.texts(css(".tags li > *"))
     == ["sour", "Coarse", "bitter", "Fine", "balanced", "Medium"]
 
+  expect tab.texts(css(".counter strong")) == ["Sharp and sour", "Bitter", "Sweet and balanced"]
+  expect tab.count(css(".cup-numbers li")) == 0
+
   // They hold about 30, 80 and 135 grams, which shows that each stands over its own tag.
   expect is_filled_to(tab, "sour", 15) and not is_filled_to(tab, "sour", 55)
   expect is_filled_to(tab, "bitter", 55) and not is_filled_to(tab, "bitter", 110)

@@ -36,7 +36,8 @@ pub fn figure(tab: BrowserTab, name: Str) -> Text {
 
 // It's rounded down.
 pub fn grams_of(tab: BrowserTab, name: Str) -> Int {
-  figure(tab, name).replace("<1", "0").replace(" g", "").to_int() else panic("it's a number of grams")
+  figure(tab, name).replace("<1", "0").replace(" g", "").to_int()
+    else panic("it's a number of grams")
 }
 
 // Waits for a figure to read that many grams, which it mustn't skip.

@@ -12,7 +12,7 @@ import ./world { World }
 
 pub type Stage = watching | waiting | gentle | hard | brimming | draining | shut | finished
 
-pub data Tag { verdict: Verdict, grind: Grind }
+pub data Tag { verdict: Verdict, grind: Grind, number: Int?, contents: Portion }
 
 pub data Reading {
   stage: Stage = :watching,
@@ -44,7 +44,10 @@ pub fn Reading.new(world: World) -> Reading {
   // Each cup on the counter has its own tag.
   claim result.tags.size == world.shelf.cups.size
   claim every place, kept in world.shelf.cups {
-    result.tags[place].verdict == verdict.judge(kept.cup) and result.tags[place].grind == kept.grind
+    result.tags[place].verdict == verdict.judge(kept.cup)
+      and result.tags[place].grind == kept.grind
+      and result.tags[place].number == kept.number
+      and result.tags[place].contents == kept.cup.contents
   }
 
   brew = world.brew
@@ -61,7 +64,12 @@ pub fn Reading.new(world: World) -> Reading {
     can_swap_cup: brew.can_swap_cup(),
     seconds: brew.seconds().to_int_clamped(),
     clogged: (brew.clogging() * 100).round().to_int_clamped(0, 100),
-    tags: world.shelf.cups.map(kept => Tag { verdict: verdict.judge(kept.cup), grind: kept.grind }),
+    tags: world.shelf.cups.map(kept => Tag {
+      verdict: verdict.judge(kept.cup),
+      grind: kept.grind,
+      number: kept.number,
+      contents: kept.cup.contents,
+    }),
   }
 }
 

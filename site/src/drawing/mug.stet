@@ -20,6 +20,10 @@ const rise_per_gram: F32 = 0.108
 pub const marks = [50, 100, 150, 200, 250]
 const marks_right: F32 = 14.1
 
+// The cups on the counter are drawn at this scale.
+pub const kept_scale: F32 = 0.29
+pub const kept_height = height * kept_scale
+
 // `ripple` is how much the surface is being stirred, from 0 to 1.
 pub data Mug { foot: Vec2 = vec2(0, kitchen.counter_y), scale: F32 = 1, ripple: F32 = 0 }
 

@@ -72,7 +72,7 @@ pub fn Scene.draw(
 
 fn draw_shelf(edit pass: RenderPass, earlier: Shelf, time: F32, blur: F32) {
   for place, kept in earlier.cups {
-    small = Mug { foot: vec2(shelf.places[place], kitchen.counter_y), scale: 0.29 }
+    small = Mug { foot: vec2(shelf.places[place], kitchen.counter_y), scale: mug.kept_scale }
     small.draw(edit pass, kept.cup, time, blur)
   }
 }

@@ -1,7 +1,8 @@
-// The labels under the earlier cups, which lie over the picture.
+// The labels under the earlier cups and the numbers above them, which lie over the picture.
 import shading { vec2 }
 import ./session
 import ../drawing/kitchen
+import ../drawing/mug
 import ../shelf
 
 pub view Tags() {
@@ -16,6 +17,14 @@ pub view Tags() {
         <strong>{tag.verdict.name}</strong>
         <small>{tag.grind.label}</small>
       </li>
+    }
+  </ul>
+  <ul class="cup-numbers" aria-hidden="true">
+    for place, tag in session.latest.tags key place {
+      number = tag.number else continue
+      rim = vec2(shelf.places[place], kitchen.counter_y - mug.kept_height - 0.6)
+      percent = (rim - session.shown.top_left) / session.shown.size * 100
+      <li style.left="{percent.x}%" style.top="{percent.y}%">"cup {number}"</li>
     }
   </ul>
 }

@@ -15,3 +15,7 @@
 .in-cup { background: var(--flavor); }
 
 .figures { display: grid; grid-template-columns: 1fr 1.3fr 1fr; gap: 0.6rem 0.4rem; margin: 0; }
+
+.counter ol { margin: 0; padding: 0; list-style: none; }
+.counter li { display: grid; margin: 0 0 0.3rem; line-height: 1.25; }
+.counter small { font-size: 0.8rem; font-variant-numeric: tabular-nums; color: var(--faint-ink); }

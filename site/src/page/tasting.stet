@@ -70,6 +70,7 @@ pub view Tasting() {
       }
     </div>
     <Figures/>
+    if not session.latest.tags.is_empty() { <Counter/> }
   </section>
 }
 
@@ -96,4 +97,24 @@ view Figures() {
     <Figure label="Washed bare" value="{@now.tally.bare}%"/>
     <Figure label="Clogged" value="{@now.clogged}%"/>
   </dl>
+}
+
+// The tags under the cups have no room for all of this.
+view Counter() {
+  <div class="counter">
+    <h2>"On the counter, latest first"</h2>
+    <ol>
+      for place, tag in session.latest.tags key place {
+        <li>
+          <strong>
+            if tag.number is some(number) { "cup {number} · " }
+            {headline(tag.verdict)}
+          </strong>
+          <small>
+            "{tag.grind.label} · {weight_text(tag.contents)} · {strength_text(tag.contents)}"
+          </small>
+        </li>
+      }
+    </ol>
+  </div>
 }

@@ -164,3 +164,84 @@ test "C swaps in either case, but not by repeating, with a modifier, or away fro
   wait(200ms)
   expect tab.count(css(".tags li")) == 1 and grams_of(tab, "In the cup") < 2
 }
+
+fn counter(tab: BrowserTab) -> List<Text> { tab.texts(css(".counter li > *")) }
+
+fn cup_shares(tab: BrowserTab) -> List<Int> {
+  tab.texts(css(".flavor small")).map(line => {
+    words = line.words().list()
+    words[words.size - 2].replace("%", "").to_int() else panic("it ends with the cup's share")
+  })
+}
+
+// All that a swap mustn't change.
+fn state_of_the_cone(tab: BrowserTab) -> List<Text> {
+  names = ["Time", "Extracted", "Still dry", "Washed bare", "Clogged"]
+  names.map(name => figure(tab, name)) + tab.texts(css(".flavor small"))
+}
+
+test "two swaps part a brew into three cups, each with its own verdict, and leave the cone as it was" {
+  set_time_limit(480s)
+  tab = open_undrawn()
+  tab.click("Slow circles")
+  wait(65s)
+  expect tab.is_visible("The verdict") and tab.count(css(".counter")) == 0
+  unswapped = state_of_the_cone(tab)
+
+  // After a reload, the same presses lay the same bed.
+  tab.reload()
+  wait(200ms)
+  tab.click("Slow circles")
+  wait(200ms)
+  for grams in [60, 80] {
+    wait_for_grams(tab, "In the cup", grams)
+    tab.click("Swap the cup")
+    wait(200ms)
+    expect lit_recipes(tab) == ["Slow circles"]
+  }
+
+  wait(30s)
+  expect tab.is_visible("The verdict") and state_of_the_cone(tab) == unswapped
+  expect tab.texts(css("#verdict")) == ["Hollow and harsh"]
+  expect tab.texts(css(".figures dd"))[1..3] == ["80 g", "0.98%"]
+  swapped: List<Text> = [
+    "cup 2 · Sweet and balanced", "Medium · 80 g · 1.37%",
+    "cup 1 · Sharp and sour", "Medium · 60 g · 2.12%",
+  ]
+
+  expect counter(tab) == swapped
+
+  tab.click("Fresh bed")
+  wait(200ms)
+  expect counter(tab)[..2] == ["cup 3 · Hollow and harsh", "Medium · 80 g · 0.98%"]
+  expect counter(tab)[2..] == swapped
+  expect figure(tab, "Extracted") == "0.0%" and cup_shares(tab) == [0, 0, 0]
+}
+
+test "five swaps by key never break the stream, and cups that are pushed off still count" {
+  set_time_limit(480s)
+  tab = open_undrawn()
+  tab.click("Fresh bed")
+  tab.focus(css("canvas"))
+  tab.key_down("space")
+  wait(500ms)
+  for _ in 0..5 {
+    wait_for_grams(tab, "In the cup", 20)
+    before = cup_shares(tab)
+    tab.press("c")
+    wait(200ms)
+    expect is_pouring(tab) and grams_of(tab, "In the cup") < 2
+    for flavor, share in cup_shares(tab) { expect share >= before[flavor] > 0 }
+  }
+
+  // A gentle pour is 5.5 grams a second, and the clock is rounded down.
+  seconds = figure(tab, "Time").replace("0:", "").to_int() else panic("it's under a minute")
+  expect grams_of(tab, "Poured") >= seconds * 11 / 2 - 1
+
+  wait_for_grams(tab, "In the cup", 19)
+  tab.press("c")
+  wait(200ms)
+  expect grams_of(tab, "In the cup") >= 19
+  expect tab.texts(css(".cup-numbers li")) == ["cup 5", "cup 4", "cup 3"]
+  expect tab.texts(css(".counter strong")).map(line => line[..5]) == ["cup 5", "cup 4", "cup 3"]
+}
