@@ -33,12 +33,15 @@ canvas {
 
 #stage { grid-area: stage; display: grid; place-items: center; pointer-events: none; }
 hgroup { grid-area: heading; padding: 0.6rem 1.25rem 0.3rem; }
+.brewing { display: contents; }
 .weighing { grid-area: weighing; display: flex; flex-wrap: wrap; align-items: center; gap: 0.5rem; padding: 0.5rem 1.25rem 0; }
 .scale { flex: 1 0 12.5rem; display: grid; grid-template-columns: repeat(4, minmax(0, 1fr)); margin: 0; --figure-size: 1.05rem; }
 .mid-pour { flex: 1 0 8.75rem; display: flex; gap: 0.375rem; }
 
 /* Without `touch-action`, a second finger here could be taken for a pinch, which cancels the pour. */
-.mid-pour button { flex: 1; min-width: 0; height: 2.75rem; padding: 0 0.3rem; font-size: 0.8rem; line-height: 1.1; white-space: normal; touch-action: none; user-select: none; }
+.mid-pour button { flex: 1; min-width: 0; height: 2.75rem; padding: 0 0.3rem; border: 1px solid transparent; font-size: 0.8rem; line-height: 1.1; white-space: normal; touch-action: none; user-select: none; }
+.mid-pour button:not([aria-disabled="true"]) { border-color: #e59a5c; }
+
 .controls { grid-area: controls; padding: 0.5rem 1.25rem 1rem; --gap: 1rem; }
 .judgment { grid-area: judgment; padding: 0.75rem 1.25rem 0.3rem; pointer-events: none; }
 .tasting { grid-area: tasting; padding: 0.75rem 1.25rem 1rem; --gap: 1rem; }
@@ -49,9 +52,9 @@ hgroup { grid-area: heading; padding: 0.6rem 1.25rem 0.3rem; }
   position: relative;
   top: 20%;
   justify-self: start;
-  width: 6.2rem;
+  width: 5.6rem;
   margin: 0 0.25rem;
-  padding: 0.3rem 0.4rem;
+  padding: 0.3rem 0.1rem;
   border: 2px solid var(--faint-ink);
   border-radius: var(--radius);
   font-size: 0.72rem;
@@ -65,8 +68,8 @@ hgroup { grid-area: heading; padding: 0.6rem 1.25rem 0.3rem; }
 }
 
 .tags, .cup-numbers, .marks { grid-area: stage; position: relative; margin: 0; padding: 0; list-style: none; pointer-events: none; }
-.tags li, .cup-numbers li { position: absolute; display: grid; margin: 0; translate: -50%; text-align: center; font-size: min(clamp(0.65rem, 1.7vmin, 1rem), 2.8vw); line-height: 1.05; }
-.cup-numbers li { translate: -50% -100%; white-space: nowrap; }
+.tags li { position: absolute; display: grid; margin: 0; translate: -50%; text-align: center; font-size: min(clamp(0.65rem, 1.7vmin, 1rem), 2.8vw); line-height: 1.05; }
+.cup-numbers li { position: absolute; margin: 0; line-height: 1.05; translate: -50% -100%; font-size: min(clamp(0.65rem, 1.7vmin, 1rem), var(--apart) / 3); white-space: nowrap; }
 
 /* The first two cups stand side by side, so in a small picture their tags move apart. */
 .tags { --room: calc(var(--apart) / 2 - 1.5px); }
@@ -138,8 +141,8 @@ h2 {
     --panel: clamp(15rem, 22vw, 21rem);
     height: 100dvh;
     grid-template:
-      "heading stage weighing" auto
-      "controls stage judgment" auto
+      "heading stage judgment" auto
+      "controls stage judgment" max(0px, 55dvh - 19rem)
       "controls stage tasting" minmax(0, 1fr)
       / var(--panel) minmax(0, 1fr) var(--panel);
   }
@@ -149,8 +152,12 @@ h2 {
   h1 { font-size: clamp(1.4rem, 4.6vh, 2.6rem); }
   #hint { min-height: 4.5em; }
   .recipes { flex-direction: column; }
-  .weighing { align-self: end; padding: 3.5vh 1.25rem 0.5rem; }
-  .scale { --figure-size: clamp(1.05rem, 1.6vw, 1.35rem); }
+  .judgment { align-self: end; }
+  .scale { --figure-size: clamp(1.05rem, 1.5vw, 1.35rem); }
   .tasting { align-self: start; max-height: 100%; overflow-y: auto; }
-  .controls { align-self: start; max-height: 100%; overflow-y: auto; }
+
+  /* The scale is on the left, where the kettle never goes, and stays put while the rest scrolls. */
+  .brewing { grid-area: controls; display: flex; flex-direction: column; align-self: start; max-height: 100%; }
+  .weighing { padding-block: 0 0.6rem; }
+  .controls { overflow-y: auto; }
 }

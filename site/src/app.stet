@@ -16,13 +16,15 @@ view Page() {
     <div id="stage">
       if session.has_gpu == false { <p class="alert warning">"This page needs WebGPU."</p> }
       if session.has_gpu == true {
-        <p id="keys">"Arrow keys steer. Hold Space to pour. C swaps the cup."</p>
+        <p id="keys">"Arrow keys steer. Hold Space to pour. C swaps cups."</p>
       }
     </div>
     <Heading/>
-    <Weighing/>
+    <div class="brewing">
+      <Weighing/>
+      <Controls/>
+    </div>
     <Judgment/>
-    <Controls/>
     <Tasting/>
   </main>
 }

@@ -1,7 +1,7 @@
 import test_tabs { BoundingBox, BrowserTab, becomes_true, css, in_row, open_tab, wait }
 import ./looking {
-  color_around, color_at, colors_across, figure, grams_of, is_clear_water, open_world, pour_at,
-  skip_ahead, world_x,
+  color_around, color_at, colors_across, figure, grams_of, is_clear_water, open_undrawn, open_world,
+  pour_at, skip_ahead, wait_for_grams, world_x,
 }
 import ./shelf
 
@@ -304,7 +304,7 @@ fn is_within(inner: BoundingBox, outer: BoundingBox) -> Bool {
     and outer.y <= inner.y <= outer.y + outer.height - inner.height
 }
 
-const keys_note = "Arrow keys steer. Hold Space to pour. C swaps the cup."
+const keys_note = "Arrow keys steer. Hold Space to pour. C swaps cups."
 
 test "someone who tabs to the picture sees that they're there, and which keys to use" {
   set_time_limit(480s)
@@ -351,6 +351,113 @@ test "in any window, each tag is whole, clear of the others and under its cup" {
       expect (tag.x + tag.width / 2 - cup_x).abs() < tag.width / 4
     }
   }
+}
+
+// Opens the page, and swaps the tour's cup three times.
+fn open_with_three_cups() -> BrowserTab {
+  tab = open_undrawn()
+  for _ in 0..3 {
+    wait_for_grams(tab, "In the cup", 20)
+    tab.press("c")
+    wait(200ms)
+  }
+
+  tab
+}
+
+fn are_apart(boxes: [BoundingBox]) -> Bool {
+  boxes.all(box => boxes.count(other => other.overlaps(box)) == 1)
+}
+
+// Where a rectangle of the world is in the window.
+fn on_screen(stage: BoundingBox, left: F64, top: F64, right: F64, bottom: F64) -> BoundingBox {
+  unit = min(stage.width / 110, stage.height / 138)
+  BoundingBox {
+    x: stage.x + stage.width / 2 + left * unit,
+    y: stage.y + stage.height / 2 + (top - 25) * unit,
+    width: (right - left) * unit,
+    height: (bottom - top) * unit,
+  }
+}
+
+test "the scale, both buttons and the whole picture fit together, with the cone and the cups clear" {
+  set_time_limit(480s)
+  tab = open_with_three_cups()
+  for (width, height) in [(1280, 760), (390, 800)] {
+    tab.resize(width, height)
+    wait(300ms)
+    window = BoundingBox { x: 0, y: 0, width: F64(width), height: F64(height) }
+    expect is_within(tab.bounding_box(css("canvas")), window)
+    panel = tab.bounding_boxes(css(".scale .figure, .mid-pour button"))
+    expect panel.size == 6 and panel.all(box => is_within(box, window))
+
+    // The cone is in four bands, and then come its collar, its cup and the three on the counter.
+    stage = tab.bounding_box(css("#stage"))
+    var kept_clear = [0.0, 15.0, 30.0, 45.0].map(
+      y => on_screen(stage, y * 0.82 - 52, y - 2, 52 - y * 0.82, y + 13)
+    )
+    kept_clear.extend([on_screen(stage, -29, 47, 29, 54), on_screen(stage, -21, 54, 33, 88)])
+    for x in shelf.places {
+      kept_clear.push(on_screen(stage, F64(x) - 6, 78.2, F64(x) + 9.5, 88))
+    }
+
+    expect tab.is_visible(keys_note)
+    covers = "hgroup, .weighing, .controls, .judgment, .tasting, #keys, .tags li, .cup-numbers li"
+    for cover in tab.bounding_boxes(css(covers)) {
+      expect not kept_clear.any(part => part.overlaps(cover))
+    }
+  }
+}
+
+test "in any window, each cup's number is above it and clear of the others, and the scale is whole" {
+  set_time_limit(480s)
+  tab = open_with_three_cups()
+  for (width, height) in windows {
+    tab.resize(width, height)
+    wait(300ms)
+    (numbers, stage) = (tab.bounding_boxes(css(".cup-numbers li")), tab.bounding_box(css("#stage")))
+    expect numbers.size == 3 and are_apart(tab.bounding_boxes(css(".tags li, .cup-numbers li")))
+    for place, number in numbers {
+      x = F64(shelf.places[place])
+      expect is_within(number, on_screen(stage, x - 8.25, 70, x + 8.25, 78.2))
+    }
+
+    expect not tab.overflows_horizontally(css(".weighing"))
+  }
+}
+
+test "on a phone, one finger pours while another swaps the cup, and then says that's enough" {
+  set_time_limit(480s)
+  tab = open_with_three_cups()
+  tab.resize(390, 800)
+  wait(200ms)
+  (swap, enough) = (tab.bounding_box("Swap the cup"), tab.bounding_box("Enough water"))
+  tab.finger_down(css("canvas"), 195.0, 250.0, finger: 1)
+  wait_for_grams(tab, "In the cup", 20)
+
+  // A finger that slides off the button has thought better of it.
+  tab.finger_down("Swap the cup", 20.0, 20.0, finger: 2)
+  tab.finger_move("Swap the cup", 20.0, 90.0, finger: 2)
+  tab.finger_up(finger: 2)
+  wait(200ms)
+  expect tab.texts(css(".cup-numbers li")) == ["cup 3", "cup 2", "cup 1"]
+
+  poured = grams_of(tab, "Poured")
+  tab.finger_down("Swap the cup", 20.0, 20.0, finger: 2)
+  tab.finger_up(finger: 2)
+  wait(2s)
+  expect tab.texts(css(".cup-numbers li")) == ["cup 4", "cup 3", "cup 2"]
+  expect tab.has_text(css("#hint"), "A gentle pour.") and grams_of(tab, "Poured") >= poured + 10
+  expect are_apart(tab.bounding_boxes(css(".tags li, .cup-numbers li")))
+
+  tab.finger_down("Enough water", 20.0, 20.0, finger: 2)
+  tab.finger_up(finger: 2)
+  wait(200ms)
+  expect tab.has_text(css("#hint"), "enough water")
+
+  // Nothing has scrolled, and the buttons are in their places, though neither is available.
+  expect tab.is_disabled("Swap the cup") and tab.bounding_box("Swap the cup") == swap
+  expect tab.is_disabled("Enough water") and tab.bounding_box("Enough water") == enough
 }
 
 const cup_numbers: List<Text> = ["50 g", "100", "150", "200", "250"]

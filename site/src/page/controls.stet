@@ -13,7 +13,7 @@ table hint(stage: Stage) -> Str {
   :hard     => "A hard pour! It digs into the bed, and shakes dust loose."
   :brimming => "The cone is full to the brim, so the kettle has to wait."
   :draining => "The kettle is empty. The last of the water is draining."
-  :shut     => "You said that's enough water, so the kettle won't pour. The rest is draining."
+  :shut     => "You said that's enough water, so the kettle won't pour any more."
   :finished => "That's the last drip. Lay a fresh bed to brew again."
 }
 

@@ -19,7 +19,7 @@ pub view Tags() {
       </li>
     }
   </ul>
-  <ul class="cup-numbers" aria-hidden="true">
+  <ul class="cup-numbers" aria-hidden="true" style.--apart="{@apart}vw">
     for place, tag in session.latest.tags key place {
       number = tag.number else continue
       rim = vec2(shelf.places[place], kitchen.counter_y - mug.kept_height - 0.6)

@@ -49,7 +49,7 @@ test "enough water takes a brew from its recipe, and the kettle won't pour until
 
   pour_at(tab, 0, 20)
   wait(3s)
-  expect tab.has_text(css("#hint"), "enough water, so the kettle won't pour.")
+  expect tab.has_text(css("#hint"), "enough water, so the kettle won't pour any more.")
   wait(27s)
   tab.pointer_up()
   expect scale_of(tab)[..3] == ["200 g", "50 g", "1:12.5"]
