@@ -13,7 +13,7 @@ import ./steeping
 import ./stream { Drop, Stream }
 import ./welling
 import ../rules/cup { Cup, gram }
-import ../rules/ledger { Ledger, leads_to }
+import ../rules/ledger { Ledger, leads_to, only_moves }
 import ../rules/portion { Flavor, Portion }
 
 pub const steps_per_second = 60
@@ -128,16 +128,18 @@ spec fn is_same_but_for_cups(first: Brew, second: Brew) -> Bool {
 pub fn Brew.seconds(self) -> F32 { F32(@steps) / steps_per_second }
 
 // The ease of the filter under each column.
-fn Brew.paper(self) -> List<F32> {
+fn ease_of_paper(ledger: Ledger) -> List<F32> {
   List.filled_by(
     cone.columns,
-    column => drain.paper_ease(column) * silting.openness(@ledger.dust, column),
+    column => drain.paper_ease(column) * silting.openness(ledger.dust, column),
   )
 }
 
 // How much of the filter's ease has been lost to dust, from 0 to 1.
 pub fn Brew.clogging(self) -> F32 {
-  1 - @paper().sum() / List.filled_by(cone.columns, column => drain.paper_ease(column)).sum()
+  1
+    - ease_of_paper(@ledger).sum()
+      / List.filled_by(cone.columns, column => drain.paper_ease(column)).sum()
 }
 
 pub fn Brew.step(edit self, hand: Hand) {
@@ -154,21 +156,61 @@ pub fn Brew.step(edit self, hand: Hand) {
   @is_finished = @has_drained()
 }
 
+// Two brews that differ only in their cups still do after a step of the same pour. A swap changes
+// only the cups, so however many there are, the cone is just as it would have been, and the cups
+// add up to the one that it would have filled.
+pub proof fn swaps_never_reach_the_cone(first: Brew, second: Brew, hand: Hand) {
+  require is_same_but_for_cups(first, second)
+  claim if stepped(first, hand) returns one and stepped(second, hand) returns other {
+    is_same_but_for_cups(one, other)
+  }
+}
+
+fn stepped(take brew: Brew, hand: Hand) -> Brew {
+  brew.step(hand)
+  brew
+}
+
 fn Brew.move_water(edit self) {
   claim drain.has_caught(old @ledger, old @cup.contents, @cup.contents)
 
-  tops = bed.top_rows(@ledger)
-  paper = @paper()
-  drip = drain.fall(edit @ledger)
+  drip = step_cone(edit @ledger, edit @stream, edit @pool, edit @seepage, @grind, @steps)
   if drip.bulk > 0 { @cup.receive(drip) }
-  landed = @stream.fall(edit @ledger, tops)
-  @pool.step(edit @ledger, tops)
-  @seepage.step(edit @ledger, tops, paper)
-  steeping.step(edit @ledger, @seepage.pores, @grind)
-  silting.step(edit @ledger, @seepage.pores, tops)
-  drain.step(edit @ledger, tops, paper)
-  for drop in landed { strike(edit @ledger, @seepage.pores, drop, @steps) }
-  welling.step(edit @ledger)
+}
+
+// Returns the drip that leaves the cone. It isn't given the cups, so they can't change what it
+// does.
+fn step_cone(
+  edit ledger: Ledger,
+  edit falling: Stream,
+  edit standing: Pool,
+  edit seeping: Seepage,
+  grind: Grind,
+  luck: Int,
+) -> Portion {
+  claim leads_to(old ledger, ledger) and ledger.is_kettle_shut == old ledger.is_kettle_shut
+  claim drain.has_caught(old ledger, old ledger.dripped, ledger.dripped)
+  claim drain.has_caught(old ledger, Portion {}, result)
+  claim welling.has_no_crowded_cell(ledger)
+
+  tops = bed.top_rows(ledger)
+  paper = ease_of_paper(ledger)
+  drip = drain.fall(edit ledger)
+  spec after_drip = ledger
+  landed = falling.fall(edit ledger, tops)
+  standing.step(edit ledger, tops)
+  seeping.step(edit ledger, tops, paper)
+  steeping.step(edit ledger, seeping.pores, grind)
+  silting.step(edit ledger, seeping.pores, tops)
+  drain.step(edit ledger, tops, paper)
+  for drop in landed {
+    invariant only_moves(after_drip, ledger)
+
+    strike(edit ledger, seeping.pores, drop, luck)
+  }
+
+  welling.step(edit ledger)
+  drip
 }
 
 fn Brew.pour(edit self, hand: Hand) {
@@ -179,6 +221,8 @@ fn Brew.pour(edit self, hand: Hand) {
 }
 
 fn strike(edit ledger: Ledger, pores: [Pore], drop: Drop, luck: Int) {
+  claim only_moves(old ledger, ledger)
+
   blow = digging.blow_from(drop, ledger, luck) else return
   blow.dig(edit ledger, pores)
   silting.shake(edit ledger, pores, blow)
