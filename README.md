@@ -2,12 +2,12 @@
 
 A kettle over a cutaway cone of coffee grounds, written in Stet and drawn by WebGPU. Water seeps between the grains and takes up three flavors, which color it: sour yellow first, then sweet orange, then bitter violet. The cup fills in layers of whatever came through, and at the last drip the bed turns into a map of where the water went. Wet grounds go on steeping during a pause, as real ones do, and may become "washed bare" that way.
 
-- **Press and hold to pour.** The higher you hold the kettle, the harder it pours. A hard pour digs craters and channels, and washes dust down to clog the paper. Dust in a cell that a crater has emptied stays there until water comes. When the picture has the focus, the arrow keys and Space work too, and a note says so, except on a touch screen.
+- **Press and hold to pour.** The higher you hold the kettle, the harder it pours. A hard pour digs craters and channels, and washes dust down to clog the paper. Dust in a cell that a crater has emptied stays there until water comes. When the picture has the focus, the arrow keys, Space and C work too, and a note says so, except on a touch screen.
 - **Choose a grind,** and try for a cup that's "Sweet and balanced". Each fresh bed has its clumps in new places, and your last three cups stay on the counter. Pressing the grind that you already have changes nothing, unless a recipe is lit, when it lays a fresh bed and hands you the kettle. Another grind, a recipe and "Fresh bed" start over without asking. Nothing is saved across a reload.
 - **Pour by the scale.** The bed counts as 16 g of coffee. Poured is the whole grams that have left the kettle, and Left is the rest of 250. Ratio is Poured over 16, and Extracted is the flavor in all of this brew's cups as a percentage of 16 g. Both are rounded down to a tenth.
 - **"Enough water"** shuts the kettle for the rest of the brew, which drains and finishes as usual. It's available from the first water until the kettle is empty or shut. A recipe's light goes out, and the brew is your own.
-- **"Swap the cup",** or C while the picture has the focus, puts the cup first on the counter and an empty one under the cone. It's available while the brew is unfinished and the cup holds 20 g. A recipe or a held pour goes on. Either button ends the tour for good, unless it's unavailable, when pressing it changes nothing.
-- **Read the cup** by its marks, which are numbered every 50 g. "In the cup", Strength, the layers and the verdict are those of the cup under the cone, while the flavor bars count every cup of the brew. A list gives the verdict, grind, grams and strength of each cup on the counter, and the cups of a brew with a swap are numbered.
+- **"Swap the cup",** or C while the picture has the focus, puts the cup first on the counter and an empty one under the cone. It's available while the brew is unfinished and the cup holds 20 g. A recipe or a held pour goes on. Either button ends the tour for good, unless it's unavailable, when pressing it changes nothing. Holding C down swaps only once.
+- **Read the cup** by its marks, which are numbered every 50 g. "In the cup", Strength, the layers and the verdict are those of the cup under the cone, while the flavor bars count every cup of the brew. A list gives the verdict, grind, grams and strength of each cup on the counter, and the cups of a brew with a swap are numbered. A brew's last cup is poured away if it has under 20 g, even after a swap.
 - **Look inside** at the water, at the flavor that's left, or at the map. Each view has a legend, and the Water view also has a key to plain, sour, sweet and bitter water, in the picture's own colors.
 - **Or just watch.** Left alone, the kettle tours three ways to pour.
 
@@ -21,16 +21,19 @@ To run it:
 
 Grounds, water, flavor and dust are counted in whole units, in a ledger. The physics asks for things to be moved, but only the ledger's methods can move them. These are **proved**, for every call that returns. They hold for whole steps of a brew and of the world, and not just for the ledger's methods.
 
-- **Each flavor is always in the grounds, the water or the cup, and its total never changes** during a brew. Nor do the totals of water, grounds and dust. Flavor that has left the grounds is never without water to carry it.
+- **Each flavor is always in the grounds, the water or the brew's cups, and its total never changes** during a brew. Nor do the totals of water, grounds and dust. Flavor that has left the grounds is never without water to carry it.
 - **Dry grounds give up nothing,** not even dust, and even if they were wet before. Nothing in a dry cell changes until water comes to it, so any dust that the last water left there stays too. Cells that water has never reached are exactly as they began.
-- **The verdict comes only from what dripped.** A cup begins empty, and in each step until the brew ends it gains just the drip that was about to land. Two cups with the same contents get the same verdict.
+- **The verdict comes only from what dripped.** Each cup begins empty, and in each step until it's swapped or the brew ends it gains just the drip that was about to land. Two cups with the same contents get the same verdict.
+- **Swapping changes nothing in the cone.** A swap changes only the cups and ends the tour, and two brews that differ only in their cups still do after any step of the same pour. A brew's cups add up exactly to all that has dripped, in water and in each flavor, so they add up to the one cup that the pour would have made. It's only tested that a recipe pours the same way after a swap.
+- **After "Enough water", the kettle gives that brew nothing more,** whatever is held. Nothing else shuts the kettle, and a fresh bed's is full and open.
+- **Each of those two requests works just when its button is available,** as set out above, and then ends the tour. Otherwise it changes nothing at all.
 - **Each verdict has its band,** in the table below. A cup that's called sour has over a third of its flavor sour, and one is only called balanced if sweetness leads.
 - **The cup's layers add up to its contents,** and a layer never changes once it's covered.
-- **A brew doesn't finish until it has drained.** Its kettle is empty, and under two grams of water are left on the way to the cup, apart from what the grounds cling to. It's only tested that they do cling to that much.
+- **A brew doesn't finish until it has drained.** Its kettle is empty or shut, and under two grams of water are left on the way to the cup, apart from what the grounds cling to. It's only tested that they do cling to that much.
 - **A finished brew never changes,** though its kettle can be moved. A brew is only cleared away on request, or on the tour, once it has finished or when you take over its empty kettle. The tour ends for good when you pour or ask for a new bed, and a pour takes the kettle from any recipe.
 - **The grind that you already have never costs you your own brew or its map.** While no recipe is lit, asking for it changes nothing at all. Only another grind, a recipe or a fresh bed clears your brew away, and each of those always does. It's only tested that the buttons ask for the right things.
-- **A cup on the counter never changes.** A cup is kept if it holds 20 grams, and stays until three newer ones push it off.
-- **The page is given the right verdicts and shares.** Each cup is judged by itself, and the verdict is marked as final just when the brew has finished. The flavor bars and the shares of dry and bare grounds count the whole ledger. Each is right to the nearest percent, except the water's part of a bar, which is within one.
+- **A cup on the counter never changes.** A cup is kept if it holds 20 grams, and stays until three newer ones push it off. If its brew had a swap, it's numbered by its place in that brew, and otherwise it has no number.
+- **The page is given the right verdicts and shares.** Each cup is judged by itself, and the verdict is marked as final just when the brew has finished. The flavor bars and the shares of dry and bare grounds count the whole ledger. Each is right to the nearest percent, except the water's part of a bar, which is within one. The scale's four figures are the ledger's, rounded as set out above.
 - **Water never overfills a cell by more than an eighth** at the end of a step.
 
 | The cup's flavor | Strength under 0.15% | From 0.15% | From 1.3% | From 1.81% |
@@ -46,11 +49,13 @@ These are **only tested**, on particular pours:
 - How water seeps, pools, wells up and drains, and how fast each flavor dissolves. A fine grind is slow and bitter, and a coarse one is quick and sour. A pour in one spot washes one side bare and leaves the other dry.
 - A hard pour digs a channel and clogs the filter, and a gentle one moves no grounds. The hint says which it is.
 - The flows that the map's rivers are traced from are just the water that seeped.
-- The kettle pours for as long as anything is held, and of several fingers the first one steers. A pour goes on through a click on the grind that you already have. Keys with Alt, Ctrl or Meta are left to the browser.
+- The kettle pours for as long as anything is held, and of several fingers the first one steers. A pour goes on through a click on the grind that you already have, and through a swap by key, mouse or a second finger. Keys with Alt, Ctrl or Meta are left to the browser.
 - The kettle stays below the top of the picture at any height or tilt, in any window. In a narrow one it may leave by the side.
 - Coffee that stands at a mark weighs what its number says. The numbers keep beside their marks, and clear of each other and the drips.
 - The figures for the time and the clogging.
-- The cone doesn't overflow, since the kettle waits when it's full and waves stop short of the paper's edge. A brew ends once the kettle has been emptied.
+- With neither button used, the three recipes on Medium make exactly the cups that they made before there were buttons.
+- At 1280 by 760 and at 390 by 800, the scale, both buttons and the whole picture are on the screen together, and nothing covers the cone or the cups.
+- The cone doesn't overflow, since the kettle waits when it's full and waves stop short of the paper's edge. A brew ends once the kettle has been emptied or shut.
 - Each verdict has the right headline and remark, each stage of a brew the right hint, and each view the right legend and key. The page shows the verdicts and figures that it's given, with each tag under its own cup and clear of the others.
 - The picture matches the ledger. The tests look for the grounds, water, kettle, stream, drips, dust, steam, foam, cups and map, on a GPU that runs in software. It hasn't been tried on a real one.
 
@@ -63,10 +68,10 @@ It's all in site/src.
 | Where | What |
 |-|-|
 | rules/ | The ledger, the cup, the dust and the verdict, with their claims. Start with ledger.stet. |
-| physics/ | What moves where, on the CPU. brew.stet calls the rest. |
+| physics/ | What moves where, on the CPU. brew.stet calls the rest, and keeps the cups, which the rest never sees. |
 | drawing/ | The shaders. scene.stet calls the rest. There are no images or meshes. |
 | world.stet, shelf.stet | The brew, the tour and the earlier cups. |
-| reading.stet, tally.stet | The verdicts and figures that the page is given. |
+| reading.stet, tally.stet, scale.stet | The verdicts and figures that the page is given. |
 | app.stet, page/ | The frame loop, the input and the panels. |
 
-The page uses Stet's look, icons and tabs. It leaves widgets/shortcuts, which runs a command at each press, because pouring needs to know how long a key is held.
+The page uses Stet's look, icons and tabs. It leaves widgets/shortcuts, which runs a command at each press, because pouring needs to know how long a key is held, and C belongs with those keys. It leaves extra/data_table too, since the counter's list is three short entries in a narrow panel, with nothing to sort or filter.
