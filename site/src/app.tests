@@ -221,6 +221,19 @@ test "three cups each get their own verdict, and keep it on the counter" {
   expect is_filled_to(tab, "balanced", 110) and not is_filled_to(tab, "balanced", 160)
 }
 
+test "a swapped cup stands on the counter with its coffee, and an empty one is under the cone" {
+  set_time_limit(480s)
+  tab = open_undrawn()
+  wait_for_grams(tab, "In the cup", 80)
+  skip_ahead(tab, 0ms)
+  expect color_at(tab, -6, 82).r > 180
+
+  tab.click("Swap the cup")
+  skip_ahead(tab, 0ms)
+  expect color_at(tab, -6, 82).r < 110
+  expect is_filled_to(tab, "sour", 55) and not is_filled_to(tab, "sour", 110)
+}
+
 test "a hard pour leaves a crater full of water, glints in the current, and black dust on the paper" {
   set_time_limit(480s)
   tab = open_world()

@@ -156,6 +156,9 @@ pub fn World.step(edit self, hand: Hand) {
     @beds_laid == old @beds_laid and @brew.ledger.kettle == old @brew.ledger.kettle
   }
 
+  // Neither time nor pouring shuts a kettle.
+  claim @brew.ledger.is_kettle_shut == old @brew.ledger.is_kettle_shut
+
   // Left alone, the tour lets each brew finish.
   claim @beds_laid == old @beds_laid or old @brew.is_finished or hand.is_pouring
 

@@ -158,7 +158,8 @@ pub spec fn has_shut_kettle(before: Ledger, after: Ledger) -> Bool {
 
 // Pours plain water from the kettle. Here and below, asking for more than there is moves it all.
 pub fn Ledger.pour(edit self, to: Size, bulk: Size) {
-  claim @spots[to].water.bulk == old @spots[to].water.bulk + min(bulk, old @pourable())
+  spec given = if old @is_kettle_shut { 0 } else { min(bulk, old @kettle) }
+  claim @spots[to].water.bulk == old @spots[to].water.bulk + given
 
   poured = min(bulk, @pourable())
   @kettle -= poured
