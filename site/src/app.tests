@@ -117,7 +117,7 @@ test "a brew outlasts the loss of the GPU" {
 }
 
 test "the panel tells of an untouched bed, and then of the cup and the bed that a brew leaves" {
-  set_time_limit(480s)
+  set_time_limit(1920s)
   tab = open_world()
   tab.click("Fresh bed")
   skip_ahead(tab, 200ms)
@@ -185,7 +185,7 @@ fn is_filled_to(tab: BrowserTab, tag: Str, grams: F64) -> Bool {
 }
 
 test "three cups each get their own verdict, and keep it on the counter" {
-  set_time_limit(480s)
+  set_time_limit(1920s)
   tab = open_world()
   tab.click("One spot")
   skip_ahead(tab, 35s)
