@@ -2,14 +2,17 @@
 
 A kettle over a cutaway cone of coffee grounds, written in Stet and drawn by WebGPU. Water seeps between the grains and takes up three flavors, which color it: sour yellow first, then sweet orange, then bitter violet. The cup fills in layers of whatever came through, and at the last drip the bed turns into a map of where the water went. Wet grounds go on steeping during a pause, as real ones do, and may become "washed bare" that way.
 
-- **Press and hold to pour.** The higher you hold the kettle, the harder it pours. A hard pour digs craters and channels, and washes dust down to clog the paper. Dust in a cell that a crater has emptied stays there until water comes. When the picture has the focus, the arrow keys, Space and C work too, and a note says so, except on a touch screen.
+- **Press and hold to pour.** The higher you hold the kettle, the harder it pours. A hard pour digs craters and channels, and washes dust down to clog the paper. Dust in a cell that a crater has emptied stays there until water comes. When the picture has the focus, the arrow keys, Space, C and B work too, and a note says so, except on a touch screen.
 - **Choose a grind,** and try for a cup that's "Sweet and balanced". Each fresh bed has its clumps in new places, and your last three cups stay on the counter. Pressing the grind that you already have changes nothing, unless a recipe is lit, when it lays a fresh bed and hands you the kettle. Another grind, a recipe and "Fresh bed" start over without asking. Nothing is saved across a reload.
 - **Pour by the scale.** The bed counts as 16 g of coffee. Poured is the whole grams that have left the kettle, and Left is the rest of 250. Ratio is Poured over 16, and Extracted is the flavor in all of this brew's cups as a percentage of 16 g. Both are rounded down to a tenth.
 - **"Enough water"** shuts the kettle for the rest of the brew, which drains and finishes as usual. It's available from the first water until the kettle is empty or shut. A recipe's light goes out, and the brew is your own.
 - **"Swap the cup",** or C while the picture has the focus, puts the cup first on the counter and an empty one under the cone. It's available while the brew is unfinished and the cup holds 20 g. A recipe or a held pour goes on. Either button ends the tour for good, unless it's unavailable, when pressing it changes nothing. Holding C down swaps only once.
-- **Read the cup** by its marks, which are numbered every 50 g. "In the cup", Strength, the layers and the verdict are those of the cup under the cone, while the flavor bars count every cup of the brew. A list gives the verdict, grind, grams and strength of each cup on the counter, and the cups of a brew with a swap are numbered. A brew's last cup is poured away if it has under 20 g, even after a swap.
+- **"Bring it back",** or B while the picture has the focus, makes the first cup on the counter and the cup under the cone trade places, each just as it is. New drips land on top of what the returned cup holds. It's available while the brew is unfinished, the cup under the cone holds 20 g, and the first cup on the counter is one of this brew's. Otherwise pressing it changes nothing. A recipe or a held pour goes on, and each press trades once, however long it's held.
+- **Read the cup** by its marks, which are numbered every 50 g. "In the cup", Strength, the layers and the verdict are those of the cup under the cone, while the flavor bars count every cup of the brew. A list gives the verdict, grind, grams and strength of each cup on the counter, and the cups of a brew with a swap are numbered, including the one under the cone. A cup keeps its number wherever it stands, and a swap's new cup gets the next unused one. A brew's last cup is poured away if it has under 20 g, even after a swap.
 - **Look inside** at the water, at the flavor that's left, or at the map. Each view has a legend, and the Water view also has a key to plain, sour, sweet and bitter water, in the picture's own colors.
 - **Or just watch.** Left alone, the kettle tours three ways to pour.
+
+**An open question:** should an earlier brew's cup be able to come back? The ticket for "Bring it back" asks only for "a cup on the counter". But that cup would bring in coffee that this bed never gave, and perhaps a second "cup 1", while a brew's cups must add up exactly to what has dripped. That rule is kept, so the button is unavailable until this brew has had a swap.
 
 To run it:
 
