@@ -20,7 +20,7 @@ table headline(taste: Verdict) -> Str {
 table remark(taste: Verdict) -> Str {
   :empty    => "Not a drop has reached the cup."
   :water    => "This has hardly met the coffee."
-  :hollow   => "Weak, yet bitter. That comes of a few grounds doing all the work."
+  :hollow   => "Weak, yet bitter. It came through grounds that had little else left to give."
   :thin     => "Pleasant, but faint. It wants more time in more of the bed."
   :sour     => "Sourness comes out first, and sweetness hasn't caught up."
   :bitter   => "The sweetness is buried. Pour lower and wider, or grind coarser."

@@ -13,7 +13,7 @@ test "each verdict's reason is given for it, and for no other" {
   reasons: List<(Verdict, Str)> = [
     (:empty, "Not a drop"),
     (:water, "hardly met the coffee"),
-    (:hollow, "Weak, yet bitter"),
+    (:hollow, "Weak, yet bitter. It came through grounds that had little else left to give."),
     (:thin, "faint"),
     (:sour, "Sourness"),
     (:bitter, "sweetness is buried"),
