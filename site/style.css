@@ -67,9 +67,11 @@ hgroup { grid-area: heading; padding: 0.6rem 1.25rem 0.3rem; }
   canvas:focus-visible ~ #stage #keys { display: block; }
 }
 
-.tags, .cup-numbers, .marks { grid-area: stage; position: relative; margin: 0; padding: 0; list-style: none; pointer-events: none; }
+.tags, .cup-numbers, .under-cone, .marks { grid-area: stage; position: relative; margin: 0; padding: 0; list-style: none; pointer-events: none; }
 .tags li { position: absolute; display: grid; margin: 0; translate: -50%; text-align: center; font-size: min(clamp(0.65rem, 1.7vmin, 1rem), 2.8vw); line-height: 1.05; }
 .cup-numbers li { position: absolute; margin: 0; line-height: 1.05; translate: -50% -100%; font-size: min(clamp(0.65rem, 1.7vmin, 1rem), var(--apart) / 3); white-space: nowrap; }
+.under-cone { container-type: size; }
+.under-cone strong { position: absolute; translate: -50%; font-size: min(clamp(0.75rem, 2.2vmin, 1.2rem), 4cqh); font-weight: 600; line-height: 1.05; white-space: nowrap; }
 
 /* The first two cups stand side by side, so in a small picture their tags move apart. */
 .tags { --room: calc(var(--apart) / 2 - 1.5px); }
@@ -147,7 +149,7 @@ h2 {
       / var(--panel) minmax(0, 1fr) var(--panel);
   }
 
-  canvas, .tags, .cup-numbers, .marks { grid-area: 1 / 1 / -1 / -1; }
+  canvas, .tags, .cup-numbers, .under-cone, .marks { grid-area: 1 / 1 / -1 / -1; }
   hgroup { padding-top: 3.5vh; pointer-events: none; }
   h1 { font-size: clamp(1.4rem, 4.6vh, 2.6rem); }
   #hint { min-height: 4.5em; }

@@ -378,6 +378,8 @@ fn open_with_three_cups() -> BrowserTab {
   tab
 }
 
+const labels = ".tags li, .cup-numbers li, .under-cone strong"
+
 fn are_apart(boxes: [BoundingBox]) -> Bool {
   boxes.all(box => boxes.count(other => other.overlaps(box)) == 1)
 }
@@ -415,26 +417,27 @@ test "the scale, both buttons and the whole picture fit together, with the cone 
     }
 
     expect tab.is_visible(keys_note)
-    covers = "hgroup, .weighing, .controls, .judgment, .tasting, #keys, .tags li, .cup-numbers li"
-    for cover in tab.bounding_boxes(css(covers)) {
+    panels = "hgroup, .weighing, .controls, .judgment, .tasting"
+    for cover in tab.bounding_boxes(css("{panels}, #keys, {labels}")) {
       expect not kept_clear.any(part => part.overlaps(cover))
     }
   }
 }
 
-test "in any window, each cup's number is above it and clear of the others, and the scale is whole" {
+test "in any window, each cup's number is by it and clear of the others, and the scale is whole" {
   set_time_limit(480s)
   tab = open_with_three_cups()
   for (width, height) in windows {
     tab.resize(width, height)
     wait(300ms)
     (numbers, stage) = (tab.bounding_boxes(css(".cup-numbers li")), tab.bounding_box(css("#stage")))
-    expect numbers.size == 3 and are_apart(tab.bounding_boxes(css(".tags li, .cup-numbers li")))
+    expect numbers.size == 3 and are_apart(tab.bounding_boxes(css(labels)))
     for place, number in numbers {
       x = F64(shelf.places[place])
       expect is_within(number, on_screen(stage, x - 8.25, 70, x + 8.25, 78.2))
     }
 
+    expect is_within(tab.bounding_box(css(".under-cone strong")), on_screen(stage, -12, 88, 12, 95))
     expect not tab.overflows_horizontally(css(".weighing"))
   }
 }

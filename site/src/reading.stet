@@ -21,6 +21,7 @@ pub data Reading {
   lens: Lens = :water,
   verdict: Verdict = :empty,
   in_cup: Portion = Portion {},
+  cup_number: Int? = none,
   tally: Tally = Tally {},
   scale: Scale = Scale {},
   can_shut_kettle: Bool = false,
@@ -33,6 +34,11 @@ pub data Reading {
 pub fn Reading.new(world: World) -> Reading {
   claim result.verdict == verdict.judge(world.brew.cup) and result.grind == world.brew.grind
   claim result.in_cup == world.brew.cup.contents
+  claim match result.cup_number {
+    some(number) => world.brew.swapped_out.size > 0 and number == world.brew.cup_number
+    none => world.brew.swapped_out.is_empty()
+  }
+
   claim tally.tells_of(result.tally, world.brew.ledger)
   claim scale.weighs(result.scale, world.brew.ledger)
   claim result.can_shut_kettle == world.brew.can_shut_kettle()
@@ -58,6 +64,7 @@ pub fn Reading.new(world: World) -> Reading {
     lens: world.lens,
     verdict: verdict.judge(brew.cup),
     in_cup: brew.cup.contents,
+    cup_number: if brew.has_had_a_swap() { brew.cup_number } else { none },
     tally: Tally(brew.ledger),
     scale: Scale(brew.ledger),
     can_shut_kettle: brew.can_shut_kettle(),

@@ -25,7 +25,7 @@ pub spec fn has_kept(before: Shelf, after: Shelf, brew: Brew, is_swap: Bool) -> 
 
 spec fn is_cup_of(kept: KeptCup, brew: Brew, is_swap: Bool) -> Bool {
   identical(kept.cup, brew.cup) and kept.grind == brew.grind and match kept.number {
-    some(number) => (is_swap or number > 1) and number == brew.swapped_out.size + 1
+    some(number) => (is_swap or brew.swapped_out.size > 0) and number == brew.cup_number
     none => not is_swap and brew.swapped_out.is_empty()
   }
 }
@@ -35,8 +35,7 @@ pub fn Shelf.keep(edit self, brew: Brew, is_swap: Bool = false) {
   claim has_kept(old self, self, brew, is_swap)
 
   if not brew.cup.is_worth_keeping() { return }
-  earlier = brew.swapped_out.size
-  number: Int? = if is_swap or earlier > 0 { earlier + 1 } else { none }
+  number: Int? = if is_swap or brew.has_had_a_swap() { brew.cup_number } else { none }
   @cups.insert(0, KeptCup { cup: brew.cup, grind: brew.grind, number })
   @cups.truncate(min(@cups.size, places.size))
 }

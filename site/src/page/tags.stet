@@ -1,4 +1,4 @@
-// The labels under the earlier cups and the numbers above them, which lie over the picture.
+// The labels of the cups and their numbers, which lie over the picture.
 import shading { vec2 }
 import ./session
 import ../drawing/kitchen
@@ -27,4 +27,15 @@ pub view Tags() {
       <li style.left="{percent.x}%" style.top="{percent.y}%">"cup {number}"</li>
     }
   </ul>
+  if session.latest.cup_number is some(number) { <NumberUnderTheCone number={number}/> }
+}
+
+// The cone is above this cup, so its number goes below it.
+view NumberUnderTheCone(number: Int) {
+  foot = vec2(0, kitchen.counter_y + 0.6)
+  percent = (foot - session.shown.top_left) / session.shown.size * 100
+
+  <div class="under-cone" role="group" aria-label="Under the cone">
+    <strong style.left="{percent.x}%" style.top="{percent.y}%">"cup {number}"</strong>
+  </div>
 }

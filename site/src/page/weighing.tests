@@ -167,6 +167,23 @@ test "C swaps in either case, but not by repeating, with a modifier, or away fro
 
 fn counter(tab: BrowserTab) -> List<Text> { tab.texts(css(".counter li > *")) }
 
+fn under_the_cone(tab: BrowserTab) -> List<Text> { tab.texts(css(".under-cone")) }
+
+test "the cup under the cone has a number from a brew's first swap until the next bed" {
+  set_time_limit(480s)
+  tab = open_undrawn()
+  wait_for_grams(tab, "In the cup", 20)
+  expect under_the_cone(tab).is_empty()
+
+  tab.click("Swap the cup")
+  wait(200ms)
+  expect under_the_cone(tab) == ["cup 2"]
+
+  tab.click("Fresh bed")
+  wait(200ms)
+  expect under_the_cone(tab).is_empty() and tab.texts(css(".cup-numbers li")) == ["cup 1"]
+}
+
 fn cup_shares(tab: BrowserTab) -> List<Int> {
   tab.texts(css(".flavor small")).map(line => {
     words = line.words().list()
@@ -242,6 +259,7 @@ test "five swaps by key never break the stream, and cups that are pushed off sti
   tab.press("c")
   wait(200ms)
   expect grams_of(tab, "In the cup") >= 19
+  expect under_the_cone(tab) == ["cup 6"]
   expect tab.texts(css(".cup-numbers li")) == ["cup 5", "cup 4", "cup 3"]
   expect tab.texts(css(".counter strong")).map(line => line[..5]) == ["cup 5", "cup 4", "cup 3"]
 }

@@ -22,12 +22,17 @@ pub const kettle_grams = 250
 // A bed drips ever more slowly, so a brew doesn't wait for this last bit of its water.
 const dregs = 2 * gram
 
-// `cup` is the one under the cone. `swapped_out` has what was in each of those before it, in order.
+// What a brew remembers of a cup that has left the cone, even once it's off the counter.
+pub data SwappedCup { number: Int, contents: Portion }
+
+// `cup` is the one under the cone. `swapped_out` has the brew's others, in the order that they
+// left.
 pub type Brew {
   pub readonly grind: Grind,
   pub readonly ledger: Ledger,
   pub readonly cup: Cup = Cup(),
-  pub readonly swapped_out: List<Portion> = [],
+  pub readonly cup_number: Int = 1,
+  pub readonly swapped_out: List<SwappedCup> = [],
   pub readonly kettle: Kettle = Kettle(),
   pub readonly stream: Stream = Stream(),
   pub readonly pool: Pool = Pool(),
@@ -36,11 +41,18 @@ pub type Brew {
   steps: Size = 0,
 }
   // A brew's cups add up to all that has dripped, in water and in each flavor.
-  claim @swapped_out.sum(drink => drink.bulk) + @cup.contents.bulk == @ledger.dripped.bulk
+  claim @swapped_out.sum(other => other.contents.bulk) + @cup.contents.bulk == @ledger.dripped.bulk
   claim every flavor: Flavor {
-    @swapped_out.sum(drink => drink.amount(flavor)) + @cup.contents.amount(flavor)
+    @swapped_out.sum(other => other.contents.amount(flavor)) + @cup.contents.amount(flavor)
       == @ledger.dripped.amount(flavor)
   }
+  // No two of its cups have the same number, and no number is skipped.
+  claim every at, other in @swapped_out {
+    other.number != @cup_number
+      and every earlier in 0..at { @swapped_out[earlier].number != other.number }
+  }
+  claim 1 <= @cup_number <= @swapped_out.size + 1
+  claim every other in @swapped_out { 1 <= other.number <= @swapped_out.size + 1 }
   claim @ledger.spots.size == spots.count
   claim welling.has_no_crowded_cell(@ledger)
   claim if @is_finished { @ledger.kettle == 0 or @ledger.is_kettle_shut }
@@ -57,6 +69,7 @@ pub type Brew {
 pub spec fn continues(before: Brew, after: Brew) -> Bool {
   leads_to(before.ledger, after.ledger)
     and cup.has_only_filled(before.cup, after.cup)
+    and after.cup_number == before.cup_number
     and after.swapped_out == before.swapped_out
     and after.grind == before.grind
     and (not before.is_finished or identical(after, Brew { ..before, kettle: after.kettle }))
@@ -99,6 +112,8 @@ pub spec fn has_shut_kettle(before: Brew, after: Brew) -> Bool {
     and ledger.has_shut_kettle(before.ledger, after.ledger)
 }
 
+pub fn Brew.has_had_a_swap(self) -> Bool { not @swapped_out.is_empty() }
+
 pub fn Brew.can_swap_cup(self) -> Bool {
   claim result == (not @is_finished and @cup.contents.bulk >= 20 * gram)
 
@@ -109,19 +124,28 @@ pub fn Brew.swap_cup(edit self) {
   proved require @can_swap_cup()
   claim has_swapped_cup(old self, self)
 
-  @swapped_out.push(@cup.contents)
+  @swapped_out.push(SwappedCup { number: @cup_number, contents: @cup.contents })
   @cup = Cup()
+  @cup_number = @swapped_out.size + 1
 }
 
 pub spec fn has_swapped_cup(before: Brew, after: Brew) -> Bool {
   is_same_but_for_cups(before, after)
     and after.cup.contents == Portion {}
     and after.cup.layers.is_empty()
-    and after.swapped_out == before.swapped_out + [before.cup.contents]
+    and after.cup_number == before.swapped_out.size + 2
+    and after.swapped_out
+      == before.swapped_out
+        + [SwappedCup { number: before.cup_number, contents: before.cup.contents }]
 }
 
 spec fn is_same_but_for_cups(first: Brew, second: Brew) -> Bool {
-  identical(second, Brew { ..first, cup: second.cup, swapped_out: second.swapped_out })
+  identical(second, Brew {
+    ..first,
+    cup: second.cup,
+    cup_number: second.cup_number,
+    swapped_out: second.swapped_out,
+  })
 }
 
 // The time from the first water to the end of the brew, or to now.
