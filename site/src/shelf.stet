@@ -39,3 +39,18 @@ pub fn Shelf.keep(edit self, brew: Brew, is_swap: Bool = false) {
   @cups.insert(0, KeptCup { cup: brew.cup, grind: brew.grind, number })
   @cups.truncate(min(@cups.size, places.size))
 }
+
+// Whether a brew's cup has taken the first place on the shelf, and the others have stayed put.
+pub spec fn has_traded(before: Shelf, after: Shelf, brew: Brew) -> Bool {
+  after.cups.size == before.cups.size > 0
+    and is_cup_of(after.cups[0], brew, true)
+    and every place in 1..after.cups.size { identical(after.cups[place], before.cups[place]) }
+}
+
+// Gives up the first cup, and keeps the one that's under the cone in its place.
+pub fn Shelf.trade(edit self, brew: Brew) -> Cup {
+  proved require not @cups.is_empty()
+  claim has_traded(old self, self, brew) and identical(result, (old @cups)[0].cup)
+
+  replace(edit @cups[0], KeptCup { cup: brew.cup, grind: brew.grind, number: brew.cup_number }).cup
+}

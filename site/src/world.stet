@@ -10,7 +10,14 @@ import ./rules/portion { Portion }
 import ./shelf { Shelf }
 
 // What a person can ask for, apart from pouring.
-pub type Request = fresh_bed | grind(Grind) | watch(Recipe) | look(Lens) | enough_water | swap_cup
+pub type Request =
+  | fresh_bed
+  | grind(Grind)
+  | watch(Recipe)
+  | look(Lens)
+  | enough_water
+  | swap_cup
+  | bring_back
 
 // On the tour, a finished brew stays up for this many steps.
 const admiring_steps = 10 * steps_per_second
@@ -30,12 +37,28 @@ pub type World {
 }
   claim @brew.is_finished or @steps_since_finish == 0
   claim every pub method {
-    goes_on(old self, self) or swaps_cup(old self, self) or starts_over(old self, self)
+    goes_on(old self, self)
+      or swaps_cup(old self, self)
+      or trades_cups(old self, self)
+      or starts_over(old self, self)
   }
   // The tour never takes the kettle back.
   claim every method { old @is_touring or not @is_touring }
   claim if @is_touring { @recipe is not none }
   claim if @brew.ledger.is_kettle_shut { @recipe is none }
+  claim if @is_touring { @brew.swapped_out.is_empty() }
+  claim has_the_brews_cups_first(@shelf, @brew)
+
+// The first cups on the shelf are the last to have left this brew's cone, with the numbers and the
+// contents that the brew counts them as having.
+spec fn has_the_brews_cups_first(counter: Shelf, brewing: Brew) -> Bool {
+  count = brewing.swapped_out.size
+  counter.cups.size >= min(count, 3) and every place in 0..min(count, 3) {
+    counter.cups[place].number == brewing.swapped_out[count - 1 - place].number
+      and counter.cups[place].cup.contents == brewing.swapped_out[count - 1 - place].contents
+      and counter.cups[place].grind == brewing.grind
+  }
+}
 
 // It's the same brew, with the same cups beside it.
 spec fn goes_on(before: World, after: World) -> Bool {
@@ -56,6 +79,15 @@ spec fn swaps_cup(before: World, after: World) -> Bool {
     })
 }
 
+// The first cup on the shelf and the one under the cone have traded places, each just as it was and
+// with its own number. Nothing else has changed.
+spec fn trades_cups(before: World, after: World) -> Bool {
+  shelf.has_traded(before.shelf, after.shelf, before.brew)
+    and brew.has_brought_back(before.brew, after.brew, before.shelf.cups[0].cup)
+    and before.shelf.cups[0].number == after.brew.cup_number
+    and identical(after, World { ..before, brew: after.brew, shelf: after.shelf })
+}
+
 // There's a new bed and an empty cup, and the last cup has gone to the shelf as it was.
 spec fn starts_over(before: World, after: World) -> Bool {
   after.beds_laid == before.beds_laid + 1
@@ -73,7 +105,7 @@ spec fn asks_for_a_bed(world: World, request: Request) -> Bool {
   match request {
     :fresh_bed | :watch(_) => true
     :grind(size) => size != world.brew.grind or world.recipe is not none
-    :look(_) | :enough_water | :swap_cup => false
+    :look(_) | :enough_water | :swap_cup | :bring_back => false
   }
 }
 
@@ -100,6 +132,8 @@ pub fn World.obey(edit self, request: Request) {
       and identical(self, World { ..old self, brew: @brew, recipe: none, is_touring: false })
   } else if request is :swap_cup and old @brew.can_swap_cup() {
     swaps_cup(old self, self)
+  } else if request is :bring_back and old @brew.can_bring_back() {
+    trades_cups(old self, self)
   } else if request is :look(chosen) {
     identical(self, World { ..old self, lens: chosen })
   } else {
@@ -109,7 +143,8 @@ pub fn World.obey(edit self, request: Request) {
   // Unless they ask for a fresh bed, less water or another cup, a person who ends up with the grind
   // and the kettle that they had has lost nothing, not even their view.
   claim if (old @recipe) is none and @recipe is none and @brew.grind == old @brew.grind {
-    request is :fresh_bed | :look(_) | :enough_water | :swap_cup or identical(self, old self)
+    request is :fresh_bed | :look(_) | :enough_water | :swap_cup | :bring_back
+      or identical(self, old self)
   }
 
   claim if request is :fresh_bed | :grind(_) { @recipe is none }
@@ -129,6 +164,10 @@ pub fn World.obey(edit self, request: Request) {
       @is_touring = false
       @shelf.keep(@brew, is_swap: true)
       @brew.swap_cup()
+    }
+    :bring_back => if @brew.can_bring_back() {
+      returned = @shelf.trade(@brew)
+      @brew.bring_back(returned)
     }
   }
 }

@@ -1,4 +1,6 @@
+import random
 import ./physics/cone
+import ./physics/spots
 import ./rules/cup { gram }
 import ./rules/portion { Portion }
 import ./rules/verdict
@@ -278,6 +280,107 @@ test "a cup can be swapped while the cone drains after enough water" {
   finish(edit world)
   expect numbers(world) == [1] and world.brew.cup.contents.bulk > 0
   expect poured(world) / gram == 100
+}
+
+fn swap_at(edit world: World, grams: Int) {
+  fill_cup(edit world, grams)
+  world.obey(:swap_cup)
+}
+
+test "a cup comes back just as it was, and new drips land on top of it" {
+  set_time_limit(120s)
+  var world = World(), unswapped = World()
+  swap_at(edit world, 50)
+  fill_cup(edit world, 110)
+  (first, second) = (copy world.shelf.cups[0].cup, copy world.brew.cup)
+  world.obey(:bring_back)
+  expect world.brew.cup == first and world.brew.cup_number == 1
+  expect world.shelf.cups == [shelf.KeptCup { cup: second, grind: :medium, number: 2 }]
+
+  finish(edit world)
+  finish(edit unswapped)
+  covered = first.layers.size - 1
+  expect world.brew.cup.layers[..covered] == first.layers[..covered]
+  expect world.brew.cup.contents.with_added(second.contents) == unswapped.brew.cup.contents
+  expect world.recipe == :circles and world.brew.ledger == unswapped.brew.ledger
+
+  finished = copy world
+  world.obey(:bring_back)
+  expect world == finished
+}
+
+test "no cup comes back a drip before the one under the cone holds 20 grams, and then one does" {
+  set_time_limit(120s)
+  var world = World()
+  swap_at(edit world, 30)
+  while world.brew.cup.contents.bulk < 20 * gram {
+    world.obey(:bring_back)
+    expect numbers(world) == [1]
+    world.step(resting)
+  }
+
+  before = copy world
+  world.obey(:bring_back)
+  expect numbers(world) == [2]
+  world.obey(:bring_back)
+  expect world == before
+}
+
+test "an earlier brew's cup stays on the counter, whether or not it has a number" {
+  set_time_limit(120s)
+  var world = World()
+  fill_cup(edit world, 20)
+  if each(false, true) { world.obey(:swap_cup) }
+  world.obey(:watch(:circles))
+  fill_cup(edit world, 30)
+  before = copy world
+  world.obey(:bring_back)
+  expect world == before and world.shelf.cups.size == 1
+
+  // It stays put, too, while this brew's own cups trade places.
+  world.obey(:swap_cup)
+  fill_cup(edit world, 20)
+  world.obey(:bring_back)
+  expect world.brew.cup_number == 1 and world.shelf.cups[0].number == 2
+  expect world.shelf.cups[1..] == before.shelf.cups
+}
+
+// The model is a row of all the cups by number, and a pile of those that aren't under the cone.
+test "cups that are swapped and traded keep their numbers, and hold just what dripped into each" {
+  set_time_limit(240s)
+  var world = World(), dice = random.new(each(1..=6))
+  var drinks: List<Portion> = [Portion {}], under = 1, pile = List<Int>()
+  while not world.brew.is_finished {
+    is_full = drinks[under - 1].bulk >= 20 * gram
+    match dice.below(120) {
+      0 => {
+        world.obey(:swap_cup)
+        if is_full {
+          pile.insert(0, under)
+          drinks.push(Portion {})
+          under = drinks.size
+        }
+      }
+      1 | 2 => {
+        world.obey(:bring_back)
+        if is_full and not pile.is_empty() { (under, pile[0]) = (pile[0], under) }
+      }
+      else => {
+        drip = world.brew.ledger.spots[spots.drip(spots.drip_stages - 1)].water
+        drinks[under - 1] = drinks[under - 1].with_added(drip)
+        world.step(resting)
+      }
+    }
+
+    expect (world.brew.cup_number, world.brew.cup.contents) == (under, drinks[under - 1])
+    expect world.shelf.cups.size == min(pile.size, 3)
+    for place, kept in world.shelf.cups {
+      expect kept.number == pile[place] and kept.cup.contents == drinks[pile[place] - 1]
+    }
+  }
+
+  // Some cups were pushed off the counter, and some came back.
+  expect pile.size > 3 and pile != pile.sorted().reversed()
 }
 
 type Move = ask(Request) | pours | rests

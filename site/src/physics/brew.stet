@@ -61,7 +61,7 @@ pub type Brew {
     if @is_finished and not old @is_finished { drain.water_to_come(@ledger) < 2 * gram }
   }
   claim every method { leads_to(old @ledger, @ledger) }
-  claim every pub method except [swap_cup] { continues(old self, self) }
+  claim every pub method except [swap_cup, bring_back] { continues(old self, self) }
   claim every method except [shut_kettle] { @ledger.is_kettle_shut == old @ledger.is_kettle_shut }
 
 // A brew keeps one ledger from beginning to end, so the ledger's rules hold across its steps. Once
@@ -139,6 +139,37 @@ pub spec fn has_swapped_cup(before: Brew, after: Brew) -> Bool {
         + [SwappedCup { number: before.cup_number, contents: before.cup.contents }]
 }
 
+// An earlier brew's cup can't come back, since this brew's cups would no longer add up to what has
+// dripped.
+pub fn Brew.can_bring_back(self) -> Bool {
+  claim result == (not @is_finished and @cup.contents.bulk >= 20 * gram and @swapped_out.size > 0)
+
+  @can_swap_cup() and @has_had_a_swap()
+}
+
+// `returned` is the last cup to have left the cone, which trades places with the one that's there.
+pub fn Brew.bring_back(edit self, take returned: Cup) {
+  proved require @can_bring_back()
+  proved require returned.contents == @swapped_out[@swapped_out.size - 1].contents
+  claim has_brought_back(old self, self, returned)
+
+  last = @swapped_out.size - 1
+  leaving = SwappedCup { number: @cup_number, contents: @cup.contents }
+  @cup_number = replace(edit @swapped_out[last], leaving).number
+  @cup = returned
+}
+
+pub spec fn has_brought_back(before: Brew, after: Brew, returned: Cup) -> Bool {
+  last = before.swapped_out.size - 1
+  is_same_but_for_cups(before, after)
+    and last >= 0
+    and identical(after.cup, returned)
+    and after.cup_number == before.swapped_out[last].number
+    and after.swapped_out.size == before.swapped_out.size
+    and after.swapped_out[last] == SwappedCup { number: before.cup_number, contents: before.cup.contents }
+    and every at in 0..last { after.swapped_out[at] == before.swapped_out[at] }
+}
+
 spec fn is_same_but_for_cups(first: Brew, second: Brew) -> Bool {
   identical(second, Brew {
     ..first,
@@ -180,9 +211,9 @@ pub fn Brew.step(edit self, hand: Hand) {
   @is_finished = @has_drained()
 }
 
-// Two brews that differ only in their cups still do after a step of the same pour. A swap changes
-// only the cups, so however many there are, the cone is just as it would have been, and the cups
-// add up to the one that it would have filled.
+// Two brews that differ only in their cups still do after a step of the same pour. A swap or a
+// trade changes only the cups, so however many there are, the cone is just as it would have been,
+// and the cups add up to the one that it would have filled.
 pub proof fn swaps_never_reach_the_cone(first: Brew, second: Brew, hand: Hand) {
   require is_same_but_for_cups(first, second)
   claim if stepped(first, hand) returns one and stepped(second, hand) returns other {
