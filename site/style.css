@@ -35,11 +35,11 @@ canvas {
 hgroup { grid-area: heading; padding: 0.6rem 1.25rem 0.3rem; }
 .brewing { display: contents; }
 .weighing { grid-area: weighing; display: flex; flex-wrap: wrap; align-items: center; gap: 0.5rem; padding: 0.5rem 1.25rem 0; }
-.scale { flex: 1 0 12.5rem; display: grid; grid-template-columns: repeat(4, minmax(0, 1fr)); margin: 0; --figure-size: 1.05rem; }
-.mid-pour { flex: 1 0 8.75rem; display: flex; gap: 0.375rem; }
+.scale { flex: 1 0 11.75rem; display: grid; grid-template-columns: repeat(4, minmax(0, 1fr)); margin: 0; --figure-size: 1rem; }
+.mid-pour { flex: 1 0 9.5rem; display: flex; gap: 0.25rem; }
 
 /* Without `touch-action`, a second finger here could be taken for a pinch, which cancels the pour. */
-.mid-pour button { flex: 1; min-width: 0; height: 2.75rem; padding: 0 0.3rem; border: 1px solid transparent; font-size: 0.8rem; line-height: 1.1; white-space: normal; touch-action: none; user-select: none; }
+.mid-pour button { flex: 1; min-width: 0; height: 2.75rem; padding: 0; border: 1px solid transparent; font-size: 0.72rem; line-height: 1.1; white-space: normal; touch-action: none; user-select: none; }
 .mid-pour button:not([aria-disabled="true"]) { border-color: #e59a5c; }
 
 .controls { grid-area: controls; padding: 0.5rem 1.25rem 1rem; --gap: 1rem; }
@@ -161,5 +161,6 @@ h2 {
   /* The scale is on the left, where the kettle never goes, and stays put while the rest scrolls. */
   .brewing { grid-area: controls; display: flex; flex-direction: column; align-self: start; max-height: 100%; }
   .weighing { padding-block: 0 0.6rem; }
+  .mid-pour button { padding: 0 0.3rem; font-size: 0.8rem; }
   .controls { overflow-y: auto; }
 }

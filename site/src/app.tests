@@ -234,6 +234,26 @@ test "a swapped cup stands on the counter with its coffee, and an empty one is u
   expect is_filled_to(tab, "sour", 55) and not is_filled_to(tab, "sour", 110)
 }
 
+test "a cup that's brought back has its yellow layers, and then violet ones on top of them" {
+  set_time_limit(480s)
+  tab = open_undrawn()
+  for (grams, button) in [(50, "Swap the cup"), (110, "Bring it back")] {
+    wait_for_grams(tab, "In the cup", grams)
+    tab.click(button)
+    wait(200ms)
+  }
+
+  // This is about 80 grams up.
+  skip_ahead(tab, 0ms)
+  expect color_at(tab, -6, 77).r < 110 and color_at(tab, -6, 77).b < 110
+  expect is_filled_to(tab, "balanced", 80)
+
+  skip_ahead(tab, 25s)
+  (first, last) = (color_at(tab, -6, 84), color_at(tab, -6, 75))
+  expect first.g > 180 and first.g > first.b + 70
+  expect last.b > 180 and last.b > last.g + 70
+}
+
 test "a hard pour leaves a crater full of water, glints in the current, and black dust on the paper" {
   set_time_limit(480s)
   tab = open_world()
@@ -395,7 +415,7 @@ fn on_screen(stage: BoundingBox, left: F64, top: F64, right: F64, bottom: F64) -
   }
 }
 
-test "the scale, both buttons and the whole picture fit together, with the cone and the cups clear" {
+test "the scale, all three buttons and the whole picture fit together, with the cone and the cups clear" {
   set_time_limit(480s)
   tab = open_with_three_cups()
   for (width, height) in [(1280, 760), (390, 800)] {
@@ -404,7 +424,7 @@ test "the scale, both buttons and the whole picture fit together, with the cone 
     window = BoundingBox { x: 0, y: 0, width: F64(width), height: F64(height) }
     expect is_within(tab.bounding_box(css("canvas")), window)
     panel = tab.bounding_boxes(css(".scale .figure, .mid-pour button"))
-    expect panel.size == 6 and panel.all(box => is_within(box, window))
+    expect panel.size == 7 and panel.all(box => is_within(box, window))
 
     // The cone is in four bands, and then come its collar, its cup and the three on the counter.
     stage = tab.bounding_box(css("#stage"))

@@ -26,6 +26,7 @@ pub data Reading {
   scale: Scale = Scale {},
   can_shut_kettle: Bool = false,
   can_swap_cup: Bool = false,
+  can_bring_back: Bool = false,
   seconds: Int = 0,
   clogged: Int = 0,
   tags: List<Tag> = [],
@@ -43,6 +44,7 @@ pub fn Reading.new(world: World) -> Reading {
   claim scale.weighs(result.scale, world.brew.ledger)
   claim result.can_shut_kettle == world.brew.can_shut_kettle()
   claim result.can_swap_cup == world.brew.can_swap_cup()
+  claim result.can_bring_back == world.brew.can_bring_back()
 
   // The verdict is announced as final just when it is.
   claim (result.stage == :finished) == world.brew.is_finished
@@ -69,6 +71,7 @@ pub fn Reading.new(world: World) -> Reading {
     scale: Scale(brew.ledger),
     can_shut_kettle: brew.can_shut_kettle(),
     can_swap_cup: brew.can_swap_cup(),
+    can_bring_back: brew.can_bring_back(),
     seconds: brew.seconds().to_int_clamped(),
     clogged: (brew.clogging() * 100).round().to_int_clamped(0, 100),
     tags: world.shelf.cups.map(kept => Tag {

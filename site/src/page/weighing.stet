@@ -26,24 +26,37 @@ pub view Weighing() {
         request={:swap_cup}
         is_available={session.latest.can_swap_cup}
       />
+      // An Enter that's held down would keep clicking, and the cups would flicker to and fro.
+      <MidPourButton
+        label="Bring it back"
+        request={:bring_back}
+        is_available={session.latest.can_bring_back}
+        on.keydown.enter={if event.repeat { event.prevent_default() }}
+      />
     </div>
   </section>
 }
 
 // A button that can be pressed during a pour. The picture stops pouring when it loses the focus, so
 // a press leaves the focus where it is. That rules out `disabled`, under which no handler could.
-view MidPourButton(label: Str, request: Request, is_available: Bool) {
+view MidPourButton(label: Str, request: Request, is_available: Bool, ...button) {
+  var has_finger_pressed = false
+
   fn press() {
     if is_available { session.ask(request) }
   }
 
   // A finger makes no click while another is down, so it presses as it lifts. If a click does
-  // follow, the world ignores it, since either request makes itself unavailable.
+  // follow, it mustn't press again, or a trade would be undone. A key's click has a count of 0.
   <button
+    ...
     aria-disabled={not is_available}
     on.mousedown={event.prevent_default()}
-    on.pointerup={if event.touch and is_inside(event) { press() }}
-    on.click={press()}
+    on.pointerup={
+      @has_finger_pressed = event.touch and is_inside(event)
+      if @has_finger_pressed { press() }
+    }
+    on.click={if not @has_finger_pressed or event.click_count == 0 { press() }}
   >
     {label}
   </button>

@@ -93,7 +93,7 @@ test "a brew that ends with nothing in its cup says so, and leaves no cup on the
 
 fn is_pouring(tab: BrowserTab) -> Bool { tab.has_text(css("#hint"), "A gentle pour.") }
 
-test "neither button takes the focus from a pour that's held with Space, available or not" {
+test "no button takes the focus from a pour that's held with Space, available or not" {
   set_time_limit(480s)
   tab = open_undrawn()
   tab.click("Fresh bed")
@@ -109,6 +109,11 @@ test "neither button takes the focus from a pour that's held with Space, availab
   tab.click("Swap the cup")
   wait(1s)
   expect tab.count(css(".tags li")) == 1 and is_pouring(tab)
+
+  click_anyway(tab, "Bring it back")
+  click_at(tab, 20, "Bring it back")
+  wait(1s)
+  expect under_the_cone(tab) == ["cup 1"] and is_pouring(tab)
 
   tab.click("Enough water")
   expect tab.is_focused(css("canvas"))
@@ -130,6 +135,7 @@ test "an unavailable button or key leaves the tour going" {
   click_anyway(tab, "Swap the cup")
   wait(52s)
   click_anyway(tab, "Enough water")
+  click_anyway(tab, "Bring it back")
   wait(23s)
   expect lit_recipes(tab) == ["One spot"]
 }
@@ -262,4 +268,127 @@ test "five swaps by key never break the stream, and cups that are pushed off sti
   expect under_the_cone(tab) == ["cup 6"]
   expect tab.texts(css(".cup-numbers li")) == ["cup 5", "cup 4", "cup 3"]
   expect tab.texts(css(".counter strong")).map(line => line[..5]) == ["cup 5", "cup 4", "cup 3"]
+}
+
+// Opens the page, and watches "Slow circles" on Medium until its first cup has been swapped.
+fn open_and_swap_at(grams: Int) -> BrowserTab {
+  tab = open_undrawn()
+  tab.click("Slow circles")
+  wait(200ms)
+  click_at(tab, grams, "Swap the cup")
+  tab
+}
+
+fn click_at(tab: BrowserTab, grams: Int, button: Str) {
+  wait_for_grams(tab, "In the cup", grams)
+  tab.click(button)
+  wait(200ms)
+}
+
+fn on_the_counter(tab: BrowserTab) -> List<Text> { tab.texts(css(".cup-numbers li")) }
+
+test "the first cup comes back for the tail of a brew, and both cups end up balanced" {
+  set_time_limit(480s)
+  tab = open_and_swap_at(50)
+  click_at(tab, 110, "Bring it back")
+  expect under_the_cone(tab) == ["cup 1"] and 50 <= grams_of(tab, "In the cup") <= 51
+  expect tab.texts(css("#verdict")) == ["Sharp and sour"] and lit_recipes(tab) == ["Slow circles"]
+
+  wait(30s)
+  expect tab.is_visible("The verdict") and tab.texts(css("#verdict")) == ["Sweet and balanced"]
+  expect tab.texts(css(".figures dd"))[1..3] == ["111 g", "1.51%"]
+  second: List<Text> = ["cup 2 · Sweet and balanced", "Medium · 110 g · 1.36%"]
+  expect counter(tab) == second and tab.is_disabled("Bring it back")
+
+  tab.click("Fresh bed")
+  wait(200ms)
+  expect counter(tab)[..2] == ["cup 1 · Sweet and balanced", "Medium · 111 g · 1.51%"]
+  expect counter(tab)[2..] == second
+}
+
+test "a cup keeps its number wherever it stands, and a new one gets the next that's unused" {
+  set_time_limit(480s)
+  tab = open_and_swap_at(30)
+  click_at(tab, 40, "Swap the cup")
+  click_at(tab, 50, "Bring it back")
+  expect on_the_counter(tab) == ["cup 3", "cup 1"] and under_the_cone(tab) == ["cup 2"]
+
+  click_at(tab, 60, "Swap the cup")
+  expect on_the_counter(tab) == ["cup 2", "cup 3", "cup 1"] and under_the_cone(tab) == ["cup 4"]
+
+  wait(30s)
+  expect figure(tab, "In the cup") == "80 g"
+  expect tab.texts(css(".judgment > *")) == [
+    "The verdict",
+    "Hollow and harsh",
+    "Weak, yet bitter. It came through grounds that had little else left to give.",
+  ]
+}
+
+test "a cup can only be brought back after a swap in this brew, and with 20 grams under the cone" {
+  set_time_limit(480s)
+  tab = open_undrawn()
+  tab.click("Slow circles")
+  wait(200ms)
+  wait_for_grams(tab, "In the cup", 30)
+  expect tab.is_disabled("Bring it back")
+
+  click_at(tab, 30, "Swap the cup")
+  wait_for_grams(tab, "In the cup", 19)
+  click_anyway(tab, "Bring it back")
+  wait_for_grams(tab, "In the cup", 20)
+  expect under_the_cone(tab) == ["cup 2"] and tab.is_enabled("Bring it back")
+
+  tab.click("Slow circles")
+  wait(200ms)
+  wait_for_grams(tab, "In the cup", 20)
+  expect on_the_counter(tab) == ["cup 2", "cup 1"] and tab.is_disabled("Bring it back")
+}
+
+test "a cup that's brought back after enough water catches the rest" {
+  set_time_limit(480s)
+  tab = open_and_swap_at(50)
+  wait_for_grams(tab, "Poured", 160)
+  tab.click("Enough water")
+  tab.click("Bring it back")
+  wait(200ms)
+  second = counter(tab)
+  wait(30s)
+  expect tab.is_visible("The verdict") and tab.attribute("Map", "aria-selected") == "true"
+  expect under_the_cone(tab) == ["cup 1"] and figure(tab, "In the cup") == "85 g"
+  expect figure(tab, "Poured") == "160 g" and counter(tab) == second
+}
+
+test "the cups trade places once for each press of the button, however it's pressed" {
+  set_time_limit(480s)
+  tab = open_and_swap_at(30)
+  tab.resize(390, 800)
+  wait_for_grams(tab, "In the cup", 30)
+  button = tab.bounding_box("Bring it back")
+  tab.tap("Bring it back")
+  wait(500ms)
+  expect under_the_cone(tab) == ["cup 1"] and on_the_counter(tab) == ["cup 2"]
+
+  poured = grams_of(tab, "Poured")
+  tab.finger_down(css("canvas"), 195.0, 250.0, finger: 1)
+  wait(500ms)
+  tab.finger_down("Bring it back", 20.0, 20.0, finger: 2)
+  tab.finger_up(finger: 2)
+  wait(2s)
+  expect under_the_cone(tab) == ["cup 2"] and on_the_counter(tab) == ["cup 1"]
+  expect is_pouring(tab) and grams_of(tab, "Poured") >= poured + 12
+  expect tab.bounding_box("Bring it back") == button
+  tab.finger_up(finger: 1)
+
+  // That finger made no click, and neither a key's nor the mouse's is mistaken for one.
+  tab.focus("Bring it back")
+  tab.key_down("enter")
+  tab.key_repeat("enter")
+  tab.key_up("enter")
+  wait(200ms)
+  expect under_the_cone(tab) == ["cup 1"]
+
+  tab.click("Bring it back")
+  wait(200ms)
+  expect under_the_cone(tab) == ["cup 2"]
 }

@@ -166,7 +166,8 @@ pub spec fn has_brought_back(before: Brew, after: Brew, returned: Cup) -> Bool {
     and identical(after.cup, returned)
     and after.cup_number == before.swapped_out[last].number
     and after.swapped_out.size == before.swapped_out.size
-    and after.swapped_out[last] == SwappedCup { number: before.cup_number, contents: before.cup.contents }
+    and after.swapped_out[last]
+      == SwappedCup { number: before.cup_number, contents: before.cup.contents }
     and every at in 0..last { after.swapped_out[at] == before.swapped_out[at] }
 }
 
