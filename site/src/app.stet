@@ -16,7 +16,7 @@ view Page() {
     <div id="stage">
       if session.has_gpu == false { <p class="alert warning">"This page needs WebGPU."</p> }
       if session.has_gpu == true {
-        <p id="keys">"Arrow keys steer. Hold Space to pour. C swaps cups."</p>
+        <p id="keys">"Arrow keys steer. Hold Space to pour. C swaps cups. B brings one back."</p>
       }
     </div>
     <Heading/>
@@ -32,7 +32,7 @@ view Page() {
 view Picture() {
   <canvas
     role="application"
-    aria-label="A kettle over a cutaway cone of coffee grounds. Steer it with the arrow keys, hold Space to pour, and press C to swap the cup."
+    aria-label="A kettle over a cutaway cone of coffee grounds. Steer it with the arrow keys, hold Space to pour, press C to swap the cup, and press B to bring one back."
     tabindex="0"
     autofocus
     on.mount={await session.play(element)}

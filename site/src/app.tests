@@ -337,7 +337,7 @@ fn is_within(inner: BoundingBox, outer: BoundingBox) -> Bool {
     and outer.y <= inner.y <= outer.y + outer.height - inner.height
 }
 
-const keys_note = "Arrow keys steer. Hold Space to pour. C swaps cups."
+const keys_note = "Arrow keys steer. Hold Space to pour. C swaps cups. B brings one back."
 
 test "someone who tabs to the picture sees that they're there, and which keys to use" {
   set_time_limit(480s)
@@ -346,7 +346,7 @@ test "someone who tabs to the picture sees that they're there, and which keys to
   for (width, height) in windows {
     tab.resize(width, height)
     tab.focus("Water")
-    for _ in 0..10 {
+    for _ in 0..11 {
       expect not tab.is_visible(keys_note)
       tab.press("shift+tab")
     }

@@ -44,6 +44,7 @@ pub fn press_key(event: KeyEvent) {
     "ArrowUp" => nudge(vec2(0, -3))
     "ArrowDown" => nudge(vec2(0, 3))
     "c" | "C" => if session.latest.can_swap_cup and not event.repeat { session.ask(:swap_cup) }
+    "b" | "B" => if session.latest.can_bring_back and not event.repeat { session.ask(:bring_back) }
     else => return
   }
 

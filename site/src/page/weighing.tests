@@ -132,6 +132,7 @@ test "an unavailable button or key leaves the tour going" {
   set_time_limit(480s)
   tab = open_undrawn()
   tab.press("c")
+  tab.press("b")
   click_anyway(tab, "Swap the cup")
   wait(52s)
   click_anyway(tab, "Enough water")
@@ -300,6 +301,12 @@ test "the first cup comes back for the tail of a brew, and both cups end up bala
   second: List<Text> = ["cup 2 · Sweet and balanced", "Medium · 110 g · 1.36%"]
   expect counter(tab) == second and tab.is_disabled("Bring it back")
 
+  tab.press_in(css("canvas"), "x")
+  finished = tab.screen()
+  tab.press("b")
+  wait(200ms)
+  expect tab.screen() == finished
+
   tab.click("Fresh bed")
   wait(200ms)
   expect counter(tab)[..2] == ["cup 1 · Sweet and balanced", "Medium · 111 g · 1.51%"]
@@ -336,6 +343,7 @@ test "a cup can only be brought back after a swap in this brew, and with 20 gram
   click_at(tab, 30, "Swap the cup")
   wait_for_grams(tab, "In the cup", 19)
   click_anyway(tab, "Bring it back")
+  tab.press_in(css("canvas"), "b")
   wait_for_grams(tab, "In the cup", 20)
   expect under_the_cone(tab) == ["cup 2"] and tab.is_enabled("Bring it back")
 
@@ -391,4 +399,44 @@ test "the cups trade places once for each press of the button, however it's pres
   tab.click("Bring it back")
   wait(200ms)
   expect under_the_cone(tab) == ["cup 2"]
+}
+
+test "B trades once for each press, in either case, and never breaks the stream" {
+  set_time_limit(480s)
+  tab = open_undrawn()
+  tab.click("Fresh bed")
+  tab.focus(css("canvas"))
+  tab.key_down("space")
+  wait(500ms)
+  for (grams, key) in [(30, "c"), (20, "b")] {
+    wait_for_grams(tab, "In the cup", grams)
+    tab.press(key)
+    wait(200ms)
+  }
+
+  expect under_the_cone(tab) == ["cup 1"] and is_pouring(tab)
+
+  tab.key_down("b")
+  for _ in 0..10 {
+    wait(200ms)
+    expect under_the_cone(tab) == ["cup 2"] and is_pouring(tab)
+    tab.key_repeat("b")
+  }
+
+  tab.key_up("b")
+  tab.press("shift+b")
+  wait(200ms)
+  expect under_the_cone(tab) == ["cup 1"]
+
+  // A gentle pour is 5.5 grams a second, and the clock is rounded down.
+  seconds = figure(tab, "Time").replace("0:", "").to_int() else panic("it's under a minute")
+  expect grams_of(tab, "Poured") >= seconds * 11 / 2 - 1
+
+  // With a modifier, or away from the picture, it does nothing.
+  for modifier in ["alt", "ctrl", "meta"] { tab.press("{modifier}+b") }
+  wait(200ms)
+  expect under_the_cone(tab) == ["cup 1"]
+  tab.press_in("Fresh bed", "b")
+  wait(200ms)
+  expect under_the_cone(tab) == ["cup 1"]
 }
