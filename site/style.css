@@ -50,7 +50,7 @@ hgroup { grid-area: heading; padding: 0.6rem 1.25rem 0.3rem; }
 #keys {
   display: none;
   position: relative;
-  top: 20%;
+  top: calc(20% - 0.5rem);
   justify-self: start;
   width: 5.6rem;
   margin: 0 0.25rem;

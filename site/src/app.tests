@@ -451,7 +451,8 @@ test "in any window, each cup's number is by it and clear of the others, and the
     tab.resize(width, height)
     wait(300ms)
     (numbers, stage) = (tab.bounding_boxes(css(".cup-numbers li")), tab.bounding_box(css("#stage")))
-    expect numbers.size == 3 and are_apart(tab.bounding_boxes(css(labels)))
+    expect numbers.size == 3 and tab.is_visible(keys_note)
+    expect are_apart(tab.bounding_boxes(css("#keys, {labels}")))
     for place, number in numbers {
       x = F64(shelf.places[place])
       expect is_within(number, on_screen(stage, x - 8.25, 70, x + 8.25, 78.2))
