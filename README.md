@@ -6,9 +6,9 @@ A kettle over a cutaway cone of coffee grounds, written in Stet and drawn by Web
 - **Choose a grind,** and try for a cup that's "Sweet and balanced". Each fresh bed has its clumps in new places, and your last three cups stay on the counter. Pressing the grind that you already have changes nothing, unless a recipe is lit, when it lays a fresh bed and hands you the kettle. Another grind, a recipe and "Fresh bed" start over without asking. Nothing is saved across a reload.
 - **Pour by the scale.** The bed counts as 16 g of coffee. Poured is the whole grams that have left the kettle, and Left is the rest of 250. Ratio is Poured over 16, and Extracted is the flavor in all of this brew's cups as a percentage of 16 g. Both are rounded down to a tenth.
 - **"Enough water"** shuts the kettle for the rest of the brew, which drains and finishes as usual. It's available from the first water until the kettle is empty or shut. A recipe's light goes out, and the brew is your own.
-- **"Swap the cup",** or C while the picture has the focus, puts the cup first on the counter and an empty one under the cone. It's available while the brew is unfinished and the cup holds 20 g. A recipe or a held pour goes on. Either button ends the tour for good, unless it's unavailable, when pressing it changes nothing. Holding C down swaps only once.
+- **"Swap the cup",** or C while the picture has the focus, puts the cup first on the counter and an empty one under the cone. It's available while the brew is unfinished and the cup holds 20 g. A recipe or a held pour goes on. Either of these two buttons ends the tour for good, unless it's unavailable, when pressing it changes nothing. Holding C down swaps only once.
 - **"Bring it back",** or B while the picture has the focus, makes the first cup on the counter and the cup under the cone trade places, each just as it is. New drips land on top of what the returned cup holds. It's available while the brew is unfinished, the cup under the cone holds 20 g, and the first cup on the counter is one of this brew's. Otherwise pressing it changes nothing. A recipe or a held pour goes on, and each press trades once, however long it's held.
-- **Read the cup** by its marks, which are numbered every 50 g. "In the cup", Strength, the layers and the verdict are those of the cup under the cone, while the flavor bars count every cup of the brew. A list gives the verdict, grind, grams and strength of each cup on the counter, and the cups of a brew with a swap are numbered, including the one under the cone. A cup keeps its number wherever it stands, and a swap's new cup gets the next unused one. A brew's last cup is poured away if it has under 20 g, even after a swap.
+- **Read the cup** by its marks, which are numbered every 50 g. "In the cup", Strength, the layers and the verdict are those of the cup under the cone, while the flavor bars count every cup of the brew. A list gives the verdict, grind, grams and strength of each cup on the counter, and the cups of a brew with a swap are numbered, including the one under the cone, whose number is below it. A cup keeps its number wherever it stands, and a swap's new cup gets the next unused one. A brew's last cup is poured away if it has under 20 g, even after a swap.
 - **Look inside** at the water, at the flavor that's left, or at the map. Each view has a legend, and the Water view also has a key to plain, sour, sweet and bitter water, in the picture's own colors.
 - **Or just watch.** Left alone, the kettle tours three ways to pour.
 
@@ -26,17 +26,19 @@ Grounds, water, flavor and dust are counted in whole units, in a ledger. The phy
 
 - **Each flavor is always in the grounds, the water or the brew's cups, and its total never changes** during a brew. Nor do the totals of water, grounds and dust. Flavor that has left the grounds is never without water to carry it.
 - **Dry grounds give up nothing,** not even dust, and even if they were wet before. Nothing in a dry cell changes until water comes to it, so any dust that the last water left there stays too. Cells that water has never reached are exactly as they began.
-- **The verdict comes only from what dripped.** Each cup begins empty, and in each step until it's swapped or the brew ends it gains just the drip that was about to land. Two cups with the same contents get the same verdict.
-- **Swapping changes nothing in the cone.** A swap changes only the cups and ends the tour, and two brews that differ only in their cups still do after any step of the same pour. A brew's cups add up exactly to all that has dripped, in water and in each flavor, so they add up to the one cup that the pour would have made. It's only tested that a recipe pours the same way after a swap.
+- **The verdict comes only from what dripped.** Each cup begins empty, and in each step that it's under the cone, until the brew ends, it gains just the drip that was about to land. Two cups with the same contents get the same verdict.
+- **Swapping and trading change nothing in the cone.** A swap changes only the cups and ends the tour, a trade changes only the cups, and two brews that differ only in their cups still do after any step of the same pour. A brew's cups add up exactly to all that has dripped, in water and in each flavor, so they add up to the one cup that the pour would have made. It's only tested that a recipe pours the same way after a swap or a trade.
+- **Trading two cups spills nothing, and pours nothing from one into the other.** Each has exactly the layers and the number that it had, and the other cups stay put.
+- **No two cups of a brew have the same number,** counting those that have been pushed off the counter. A swap's new cup gets the next unused one.
 - **After "Enough water", the kettle gives that brew nothing more,** whatever is held. Nothing else shuts the kettle, and a fresh bed's is full and open.
-- **Each of those two requests works just when its button is available,** as set out above, and then ends the tour. Otherwise it changes nothing at all.
+- **Each of those three requests works just when its button is available,** as set out above, and the tour is then over. Otherwise it changes nothing at all.
 - **Each verdict has its band,** in the table below. A cup that's called sour has over a third of its flavor sour, and one is only called balanced if sweetness leads.
 - **The cup's layers add up to its contents,** and a layer never changes once it's covered.
 - **A brew doesn't finish until it has drained.** Its kettle is empty or shut, and under two grams of water are left on the way to the cup, apart from what the grounds cling to. It's only tested that they do cling to that much.
 - **A finished brew never changes,** though its kettle can be moved. A brew is only cleared away on request, or on the tour, once it has finished or when you take over its empty kettle. The tour ends for good when you pour or ask for a new bed, and a pour takes the kettle from any recipe.
 - **The grind that you already have never costs you your own brew or its map.** While no recipe is lit, asking for it changes nothing at all. Only another grind, a recipe or a fresh bed clears your brew away, and each of those always does. It's only tested that the buttons ask for the right things.
-- **A cup on the counter never changes.** A cup is kept if it holds 20 grams, and stays until three newer ones push it off. If its brew had a swap, it's numbered by its place in that brew, and otherwise it has no number.
-- **The page is given the right verdicts and shares.** Each cup is judged by itself, and the verdict is marked as final just when the brew has finished. The flavor bars and the shares of dry and bare grounds count the whole ledger. Each is right to the nearest percent, except the water's part of a bar, which is within one. The scale's four figures are the ledger's, rounded as set out above.
+- **A cup on the counter never changes.** A cup is kept if it holds 20 grams, and stays until it's brought back, or three newer ones push it off. If its brew had a swap, it has the number that it had under the cone, and otherwise it has none.
+- **The page is given the right verdicts and shares.** Each cup is judged by itself and has its own number, and the verdict is marked as final just when the brew has finished. The flavor bars and the shares of dry and bare grounds count the whole ledger. Each is right to the nearest percent, except the water's part of a bar, which is within one. The scale's four figures are the ledger's, rounded as set out above.
 - **Water never overfills a cell by more than an eighth** at the end of a step.
 
 | The cup's flavor | Strength under 0.15% | From 0.15% | From 1.3% | From 1.81% |
@@ -52,12 +54,12 @@ These are **only tested**, on particular pours:
 - How water seeps, pools, wells up and drains, and how fast each flavor dissolves. A fine grind is slow and bitter, and a coarse one is quick and sour. A pour in one spot washes one side bare and leaves the other dry.
 - A hard pour digs a channel and clogs the filter, and a gentle one moves no grounds. The hint says which it is.
 - The flows that the map's rivers are traced from are just the water that seeped.
-- The kettle pours for as long as anything is held, and of several fingers the first one steers. A pour goes on through a click on the grind that you already have, and through a swap by key, mouse or a second finger. Keys with Alt, Ctrl or Meta are left to the browser.
+- The kettle pours for as long as anything is held, and of several fingers the first one steers. A pour goes on through a click on the grind that you already have, and through a swap or a trade by key, mouse or a second finger. Each tap, click or press of a key trades just once. Keys with Alt, Ctrl or Meta are left to the browser.
 - The kettle stays below the top of the picture at any height or tilt, in any window. In a narrow one it may leave by the side.
 - Coffee that stands at a mark weighs what its number says. The numbers keep beside their marks, and clear of each other and the drips.
 - The figures for the time and the clogging.
-- With neither button used, the three recipes on Medium make exactly the cups that they made before there were buttons.
-- At 1280 by 760 and at 390 by 800, the scale, both buttons and the whole picture are on the screen together, and nothing covers the cone or the cups.
+- With none of the three buttons used, the three recipes on Medium make exactly the cups that they made before there were buttons.
+- At 1280 by 760 and at 390 by 800, the scale, all three buttons and the whole picture are on the screen together, and nothing covers the cone or the cups.
 - The cone doesn't overflow, since the kettle waits when it's full and waves stop short of the paper's edge. A brew ends once the kettle has been emptied or shut.
 - Each verdict has the right headline and remark, each stage of a brew the right hint, and each view the right legend and key. The page shows the verdicts and figures that it's given, with each tag under its own cup and clear of the others.
 - The picture matches the ledger. The tests look for the grounds, water, kettle, stream, drips, dust, steam, foam, cups and map, on a GPU that runs in software. It hasn't been tried on a real one.
@@ -77,4 +79,4 @@ It's all in site/src.
 | reading.stet, tally.stet, scale.stet | The verdicts and figures that the page is given. |
 | app.stet, page/ | The frame loop, the input and the panels. |
 
-The page uses Stet's look, icons and tabs. It leaves widgets/shortcuts, which runs a command at each press, because pouring needs to know how long a key is held, and C belongs with those keys. It leaves extra/data_table too, since the counter's list is three short entries in a narrow panel, with nothing to sort or filter.
+The page uses Stet's look, icons and tabs. It leaves widgets/shortcuts, which runs a command at each press, because pouring needs to know how long a key is held, and C and B belong with those keys. It leaves extra/data_table too, since the counter's list is three short entries in a narrow panel, with nothing to sort or filter.
