@@ -22,24 +22,40 @@ To run it:
 
 ## The rules
 
-Grounds, water, flavor and dust are counted in whole units, in a ledger. The physics asks for things to be moved, but only the ledger's methods can move them. These are **proved**, for every call that returns. They hold for whole steps of a brew and of the world, and not just for the ledger's methods.
+Grounds, water, flavor and dust are counted in whole units, in a ledger. The physics asks for things to be moved, but only the ledger can move them. These rules are **proved**, through every step of a brew. "A brew's cups" means all that it has filled, even those that have been pushed off the counter.
 
-- **Each flavor is always in the grounds, the water or the brew's cups, and its total never changes** during a brew. Nor do the totals of water, grounds and dust. Flavor that has left the grounds is never without water to carry it.
-- **Dry grounds give up nothing,** not even dust, and even if they were wet before. Nothing in a dry cell changes until water comes to it, so any dust that the last water left there stays too. Cells that water has never reached are exactly as they began.
-- **The verdict comes only from what dripped.** Each cup begins empty, and in each step that it's under the cone, until the brew ends, it gains just the drip that was about to land. Two cups with the same contents get the same verdict.
-- **Swapping and trading change nothing in the cone.** A swap changes only the cups and ends the tour, a trade changes only the cups, and two brews that differ only in their cups still do after any step of the same pour. A brew's cups add up exactly to all that has dripped, in water and in each flavor, so they add up to the one cup that the pour would have made. It's only tested that a recipe pours the same way after a swap or a trade.
-- **Trading two cups spills nothing, and pours nothing from one into the other.** Each has exactly the layers and the number that it had, and the other cups stay put.
-- **No two cups of a brew have the same number,** counting those that have been pushed off the counter. A swap's new cup gets the next unused one.
-- **After "Enough water", the kettle gives that brew nothing more,** whatever is held. Nothing else shuts the kettle, and a fresh bed's is full and open.
-- **Each of those three requests works just when its button is available,** as set out above, and the tour is then over. Otherwise it changes nothing at all.
-- **Each verdict has its band,** in the table below. A cup that's called sour has over a third of its flavor sour, and one is only called balanced if sweetness leads.
-- **The cup's layers add up to its contents,** and a layer never changes once it's covered.
-- **A brew doesn't finish until it has drained.** Its kettle is empty or shut, and under two grams of water are left on the way to the cup, apart from what the grounds cling to. It's only tested that they do cling to that much.
-- **A finished brew never changes,** though its kettle can be moved. A brew is only cleared away on request, or on the tour, once it has finished or when you take over its empty kettle. The tour ends for good when you pour or ask for a new bed, and a pour takes the kettle from any recipe.
-- **The grind that you already have never costs you your own brew or its map.** While no recipe is lit, asking for it changes nothing at all. Only another grind, a recipe or a fresh bed clears your brew away, and each of those always does. It's only tested that the buttons ask for the right things.
-- **A cup on the counter never changes.** A cup is kept if it holds 20 grams, and stays until it's brought back, or three newer ones push it off. If its brew had a swap, it has the number that it had under the cone, and otherwise it has none.
-- **The page is given the right verdicts and shares.** Each cup is judged by itself and has its own number, and the verdict is marked as final just when the brew has finished. The flavor bars and the shares of dry and bare grounds count the whole ledger. Each is right to the nearest percent, except the water's part of a bar, which is within one. The scale's four figures are the ledger's, rounded as set out above.
+The coffee:
+
+- **Each flavor is always in the grounds, the water or the brew's cups, and its total never changes** during a brew. Nor do the totals of water, grounds and dust. Flavor that has left the grounds always has water to carry it.
+- **Dry grounds give up nothing,** not even dust, and even if they were wet before. Nothing in a dry cell of the bed changes until water comes to it, and cells that water has never reached are exactly as they began.
 - **Water never overfills a cell by more than an eighth** at the end of a step.
+- **A brew doesn't finish until it has drained.** Its kettle is empty or shut, and under two grams of loose water are left, which is water that the grounds don't cling to. Measuring that water is only tested. It isn't proved that a brew ever finishes, and a few don't (see REVIEWS.md).
+- **A finished brew never changes,** though its kettle can be moved.
+
+The cups:
+
+- **The verdict comes only from what dripped.** Each cup begins empty, and gains only the drips that land while it's under the cone. Two cups with the same contents get the same verdict.
+- **Each verdict has its band,** in the table below. A cup that's called sour has over a third of its flavor sour, and one is only called balanced if sweetness leads.
+- **A cup's layers add up to its contents,** and a layer never changes once it's covered.
+- **A brew's cups add up exactly to all that has dripped,** in water and in each flavor.
+- **Swapping and trading cups change nothing in the cone.** The same pour gives the same drips, whichever cups catch them. It's only tested that the pour itself goes on as before, from a recipe or by hand.
+- **Trading two cups spills nothing, and pours nothing from one into the other.** Each has exactly the layers and the number that it had, and the other cups stay put.
+- **No two cups of a brew have the same number.** A swap's new cup gets the next unused one.
+- **A cup on the counter never changes.** A cup is kept if it holds 20 grams, and stays until it's brought back, or pushed off by three cups in front of it. It keeps its number if its brew had a swap, and otherwise has none.
+
+The controls:
+
+- **"Enough water", "Swap the cup" and "Bring it back" each work just when they're available,** as set out above. Otherwise they change nothing at all.
+- **After "Enough water", the kettle gives that brew nothing more,** whatever is held. Nothing else shuts the kettle, and a fresh bed's is full and open.
+- **While no recipe is lit, only another grind, a recipe or "Fresh bed" clears your brew away,** and each of those always does. The grind that you already have changes nothing. While a recipe is lit, even after a swap or the last drip, that grind clears the brew away too.
+- **Only the tour clears a brew away unasked.** It does so once the brew has finished, or when you pour after its kettle is empty.
+- **The tour ends for good** when you pour, ask for a new bed, shut the kettle or swap a cup. A pour takes the kettle from any recipe.
+
+The figures:
+
+- **The page is given each cup's own verdict and number.** The verdict is marked as final just when the brew has finished.
+- **The flavor bars, "Still dry" and "Washed bare" are right to the nearest percent,** except the water's part of a bar, which is within one. Grounds are still dry if water has never reached them, and bare if under a fifth of their flavor is left.
+- **The scale's four figures are right,** and rounded as set out above.
 
 | The cup's flavor | Strength under 0.15% | From 0.15% | From 1.3% | From 1.81% |
 |-|-|-|-|-|
@@ -47,7 +63,9 @@ Grounds, water, flavor and dust are counted in whole units, in a ledger. The phy
 | Otherwise, at least as sour as it's sweet | water | sour | sour | sour |
 | Otherwise | water | thin | balanced | heavy |
 
-The proofs stop at the values that the page is given, so they don't cover the frame loop, the input, the words or the picture. Nor do they say that the physics moves things to sensible places, or that nothing panics. Indexes and sums are **checked at run time**.
+The table uses the words on the cups' tags, so "heavy" is the verdict "Rich and syrupy", and "water" is "Hot water".
+
+The proofs stop short of the page itself. It's only tested that each button and key asks for the right thing, that the page runs the brew, and that the words, the figures and the picture show it truly. Nor do the proofs say that the physics moves things to sensible places, or that nothing panics. Indexes and sums are **checked at run time**.
 
 These are **only tested**, on particular pours:
 
