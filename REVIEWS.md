@@ -46,3 +46,52 @@ Each of these was seen. They look deliberate or arguable, so they aren't counted
 - **Does the remark for "Thin" mislead, as the one for "Hollow and harsh" did?** Watch "Slow circles" on Medium, and swap every 30 g. Cup 4 is told that it "wants more time in more of the bed", while "Still dry" is 0%.
 - **Should the buttons keep still in a low window?** At 800 by 480, "Bring it back" moved by up to 25 pixels during a brew. It kept still in the other five windows.
 - **Should anything survive a reload?** The brew and all the cups are lost, as README.md says.
+
+## 2027-01-08, a second look, of 4e115f5
+
+One bug was found, and it may be the one above in a wider form. No proved rule was seen to break.
+
+### What was tried
+
+- **Without the page:** 300 recipe brews on up to 60 beds, 108 pours held still from rim to rim at four heights, 24 brews split into 50 g cups with pauses of up to ten minutes, and about 2,600 brews whose last few grams fell on dry grounds. Nothing panicked, and all but two of the last kind finished. Each recipe and grind gave the same verdict on every bed.
+- **The site that `stet build` makes,** in Chromium on a real clock, with a GPU in software and mostly with drawing off: a five-minute tour, in which the GPU's memory stayed level, a killed GPU process, windows from 1 by 1 to 5120 by 1440, two mouse buttons at once, Enter and Space on the buttons, and taps that were long, slid or just missed.
+- **Pictures** of three finished maps, and of a full counter in five windows. It still hasn't been tried on a real GPU or phone.
+
+### Bugs
+
+**1. A brew can also fail to finish with an empty kettle, without "Enough water".** The review above saw no such case, so a cure for that button alone won't do.
+
+- **Input.** On Fine, pour gently in pulses at the left, which leaves the right dry. Then pour the last 3 g hard, just right of the middle. The timing matters, so here it is as a page test, with the helper from looking.tests. It takes over two minutes.
+
+      set_time_limit(9m)
+      tab = open_undrawn()
+      tab.click("Fine")
+      tab.point_at(css("canvas"), 384.0, 200.0)
+      wait(1s)
+      for pulse in 0..56 {
+        tab.pointer_down()
+        wait(if pulse < 55 { 1s } else { 800ms })
+        tab.pointer_up()
+        wait(if pulse < 55 { 2s } else { 15s })
+      }
+      tab.point_at(css("canvas"), 548.0, 116.0)
+      wait(1s)
+      tab.pointer_down()
+      wait(2s)
+      tab.pointer_up()
+      wait(60s)
+      expect tab.is_visible("The verdict")
+
+- **The right answer.** The verdict becomes final, and the bed turns into the map. README.md says that "A brew ends once the kettle has been emptied or shut". With 552 in place of 548, it finishes at 3:07.
+- **What it did.** At 11:05 the heading was still "The cup so far", and the hint still said "The last of the water is draining". The cup had read 236 g for seven minutes.
+- **How often.** It's rare: 2 of about 2,300 such endings on Fine, on two different beds, and none of 280 on Medium. No recipe stuck.
+
+### For the owner to decide
+
+Each of these was seen. They look deliberate or arguable, so they aren't counted as bugs.
+
+- **Should a swipe press "Enough water"?** At 390 by 800, a finger that lands low on that button and moves up 35 pixels, as if to scroll, shuts the kettle for the rest of the brew.
+- **Should a wave count as a full cone?** At 1040 by 552, press "Fine" and hold the pointer down at (360, 50). From about 0:10, the hint says "The cone is full to the brim" over a dozen times, for under a second each, and the stream stutters. Twice it said "Press and hold to pour" while the pointer was down.
+- **Should a hard pour beside the bed be rewarded?** On the first fresh bed of Medium, the hardest pour, held still at either rim, ends "Sweet and balanced". The gentlest, held still in the middle, ends "Bitter" and is told to "Pour lower and wider".
+- **Should the map's "Fair share" go by the water that was poured?** Stop "Slow circles" on Medium at 49 g. The pour was even and "Still dry" is 2%, but most of the map is paler than "Fair share".
+- **Should C work on a keyboard that isn't Latin?** With a Russian layout, the key in C's place does nothing.
