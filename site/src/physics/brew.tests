@@ -239,3 +239,45 @@ test "a wild pour never overflows the paper, and its brew ends once it has drain
 
   expect_a_tidy_end(Grind.all[dice.below(3)], moves)
 }
+
+// Heaps some of the grounds of every few columns on the next, and leaves a puddle in each pit.
+fn scatter_puddles(edit ledger: Ledger, edit dice: random.Rng) {
+  for column in 16..80 by 2 + dice.below(3) {
+    top = cone.cell_at(column, bed.fresh_top)
+    ledger.pour(top, 1)
+    ledger.wash_grounds(top, top - cone.columns, 1 + dice.below(500))
+  }
+
+  for column in 0..cone.columns { ledger.pour(spots.pool(column), dice.below(3000)) }
+}
+
+// Wets the bed a little more than it clings to, and puts all of its dust on the paper.
+fn dampen_and_clog(edit ledger: Ledger, edit dice: random.Rng) {
+  for cell in 0..cone.cell_count {
+    if ledger.spots[cell].grounds.bulk == 0 { continue }
+    ledger.pour(cell, 2025 + dice.below(400))
+    ledger.stir_dust(cell, ledger.dust.lodged[cell])
+    ledger.trap_dust(cell, cell % cone.columns, ledger.dust.adrift[cell])
+  }
+}
+
+// Pours seldom leave water where it's slowest to move, so this puts it there.
+test "wherever the last of its water lies, a brew finishes, and not until that has drained" {
+  set_time_limit(240s)
+  seed = each(1..=4)
+  var dice = random.new(seed), brew = Brew(each(Grind.all), seed)
+  if each(false, true) {
+    dampen_and_clog(edit brew.ledger, edit dice)
+  } else {
+    scatter_puddles(edit brew.ledger, edit dice)
+  }
+
+  brew.shut_kettle()
+  while not brew.is_finished {
+    expect brew.seconds() < 90
+    brew.step(Hand { at: vec2(0, 0), is_pouring: false })
+  }
+
+  expect drain.water_to_come(brew.ledger) < 2 * gram
+  for column in 0..cone.columns { expect pool.depth(brew.ledger, column) < 0.1 }
+}
