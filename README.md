@@ -29,7 +29,7 @@ The coffee:
 - **Each flavor is always in the grounds, the water or the brew's cups, and its total never changes** during a brew. Nor do the totals of water, grounds and dust. Flavor that has left the grounds always has water to carry it.
 - **Dry grounds give up nothing,** not even dust, and even if they were wet before. Nothing in a dry cell of the bed changes until water comes to it, and cells that water has never reached are exactly as they began.
 - **Water never overfills a cell by more than an eighth** at the end of a step.
-- **A brew doesn't finish until it has drained.** Its kettle is empty or shut, and under two grams of loose water are left, which is water that the grounds don't cling to. Measuring that water is only tested. It isn't proved that a brew ever finishes, and a few don't (see REVIEWS.md).
+- **A brew doesn't finish until it has drained.** Its kettle is empty or shut, and under two grams of loose water are left, which is water that the grounds don't cling to. Measuring that water is only tested. That every brew does finish is only tested too.
 - **A finished brew never changes,** though its kettle can be moved.
 
 The cups:
@@ -78,7 +78,8 @@ These are **only tested**, on particular pours:
 - The figures for the time and the clogging.
 - With none of the three buttons used, the three recipes on Medium make exactly the cups that they made before there were buttons.
 - At 1280 by 760 and at 390 by 800, the scale, all three buttons and the whole picture are on the screen together, and nothing covers the cone or the cups.
-- The cone doesn't overflow, since the kettle waits when it's full and waves stop short of the paper's edge. A brew ends once the kettle has been emptied or shut.
+- The cone doesn't overflow, since the kettle waits when it's full and waves stop short of the paper's edge.
+- Every brew finishes by itself once its kettle is empty or shut, wherever the last of its water lies, and with no puddle left on the bed. One that's trapped on dry grounds soaks in once the rest has drained.
 - Each verdict has the right headline and remark, each stage of a brew the right hint, and each view the right legend and key. The page shows the verdicts and figures that it's given, with each tag under its own cup and clear of the others.
 - The picture matches the ledger. The tests look for the grounds, water, kettle, stream, drips, dust, steam, foam, cups and map, on a GPU that runs in software. It hasn't been tried on a real one.
 

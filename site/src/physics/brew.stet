@@ -22,6 +22,9 @@ pub const kettle_grams = 250
 // A bed drips ever more slowly, so a brew doesn't wait for this last bit of its water.
 const dregs = 2 * gram
 
+// A puddle that can't seep loses this much in a step, so that it's gone in a few seconds.
+const soaking_bulk = 5
+
 // What a brew remembers of a cup that has left the cone, even once it's off the counter.
 pub data SwappedCup { number: Int, contents: Portion }
 
@@ -256,6 +259,7 @@ fn step_cone(
   landed = falling.fall(edit ledger, tops)
   standing.step(edit ledger, tops)
   seeping.step(edit ledger, tops, paper)
+  soak_in_last_puddles(edit ledger, seeping.pores, tops)
   steeping.step(edit ledger, seeping.pores, grind)
   silting.step(edit ledger, seeping.pores, tops)
   drain.step(edit ledger, tops, paper)
@@ -267,6 +271,22 @@ fn step_cone(
 
   welling.step(edit ledger)
   drip
+}
+
+// A tight clump that's dry takes in under half a unit of a shallow puddle in a step, which rounds
+// to nothing. The end of a brew waits for its puddles, so once the rest has drained, they soak in
+// anyway.
+fn soak_in_last_puddles(edit ledger: Ledger, pores: [Pore], tops: [Int]) {
+  claim only_moves(old ledger, ledger)
+
+  if ledger.pourable() > 0 { return }
+  for column, top in tops {
+    if top == cone.depths[column] or not pool.has_puddle(ledger, column) { continue }
+    is_stuck = pores[cone.cell_at(column, top - 1)].flow.y == 0
+    if is_stuck and drain.water_to_come(ledger) < dregs {
+      ledger.flow(spots.pool(column), cone.cell_at(column, top), soaking_bulk)
+    }
+  }
 }
 
 fn Brew.pour(edit self, hand: Hand) {

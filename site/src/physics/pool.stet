@@ -34,10 +34,17 @@ pub fn is_brimming(ledger: Ledger) -> Bool {
   false
 }
 
+// Anything shallower is too thin to see.
+pub fn has_puddle(ledger: Ledger, column: Int) -> Bool {
+  ledger.spots[spots.pool(column)].water.bulk >= cone.cell_bulk / 10
+}
+
 pub fn is_gone(ledger: Ledger) -> Bool {
-  ledger.spots[spots.pool(0)..spots.pool(columns)].all(
-    spot => spot.water.bulk < cone.cell_bulk / 10
-  )
+  for column in 0..columns {
+    if has_puddle(ledger, column) { return false }
+  }
+
+  true
 }
 
 pub fn Pool.step(edit self, edit ledger: Ledger, tops: [Int]) {
