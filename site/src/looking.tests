@@ -51,6 +51,8 @@ pub fn wait_for_grams(tab: BrowserTab, name: Str, grams: Int) {
   expect figure(tab, name) == "{grams} g"
 }
 
+pub fn lit_recipes(tab: BrowserTab) -> List<Text> { tab.texts(css(".recipes [aria-pressed=true]")) }
+
 pub fn world_x(pixels: F64) -> F64 { (pixels - rim_x) / 4 }
 
 // The color at a place in the world.

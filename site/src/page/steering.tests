@@ -1,6 +1,9 @@
 import random
 import test_tabs { BrowserTab, css, wait }
-import ../looking { colors_across, is_clear_water, open_world, pour_at, skip_ahead, touch_at }
+import ../looking {
+  colors_across, grams_of, is_clear_water, lit_recipes, open_undrawn, open_world, pour_at,
+  skip_ahead, touch_at, wait_for_grams,
+}
 
 with test_tabs
 
@@ -118,4 +121,75 @@ test "a key with Alt, Ctrl or Meta is left to the browser" {
   skip_ahead(tab, 1s)
   expect tab.has_text(css("#hint"), "A gentle pour.")
   expect colors_across(tab, -2, 2, 6).any(is_clear_water)
+}
+
+// Whether more water leaves the kettle in the next second. A kettle takes a moment to tip back.
+fn goes_on_pouring(tab: BrowserTab) -> Bool {
+  wait(300ms)
+  before = grams_of(tab, "Poured")
+  wait(1s)
+  grams_of(tab, "Poured") > before
+}
+
+test "after clicks on a recipe and on Swap the cup, B brings the cup back and Space takes the kettle" {
+  set_time_limit(480s)
+  tab = open_undrawn()
+  tab.click("Slow circles")
+  wait(200ms)
+  wait_for_grams(tab, "In the cup", 30)
+  tab.click("Swap the cup")
+  wait(200ms)
+  wait_for_grams(tab, "In the cup", 30)
+  tab.press("b")
+  wait(200ms)
+  expect tab.texts(css(".under-cone")) == ["cup 1"]
+
+  poured = grams_of(tab, "Poured")
+  tab.key_down("space")
+  expect 120 <= poured <= 130 and goes_on_pouring(tab)
+  tab.key_up("space")
+  wait(200ms)
+  expect lit_recipes(tab).is_empty() and grams_of(tab, "Poured") >= poured + 5
+}
+
+test "after clicks on a recipe and on Enough water, Space leaves the brew to finish" {
+  set_time_limit(480s)
+  tab = open_undrawn()
+  tab.click("Slow circles")
+  wait(200ms)
+  wait_for_grams(tab, "Poured", 49)
+  tab.click("Enough water")
+  tab.press("space")
+  wait(20s)
+  expect grams_of(tab, "Poured") == 49 and tab.is_visible("The verdict")
+}
+
+test "a held Space pours through a change of view, but not onto a new bed" {
+  set_time_limit(480s)
+  tab = open_undrawn()
+  tab.click("Fine")
+  tab.key_down("space")
+  wait(2s)
+  expect grams_of(tab, "Poured") >= 9
+
+  tab.click("Flavor")
+  expect goes_on_pouring(tab) and tab.attribute("Flavor", "aria-selected") == "true"
+
+  tab.click("Fresh bed")
+  for _ in 0..10 {
+    wait(200ms)
+    tab.key_repeat("space")
+  }
+
+  expect grams_of(tab, "Poured") == 0
+  tab.key_up("space")
+  tab.key_down("space")
+  expect goes_on_pouring(tab)
+  tab.key_up("space")
+
+  // It comes after the three buttons by the scale and the three grinds.
+  for _ in 0..7 { tab.press("tab") }
+  tab.press("space")
+  wait(200ms)
+  expect grams_of(tab, "Poured") == 0 and tab.is_focused("Fresh bed")
 }

@@ -1,5 +1,5 @@
 import test_tabs { BrowserTab, css, wait }
-import ../looking { figure, grams_of, open_undrawn, pour_at, wait_for_grams }
+import ../looking { figure, grams_of, lit_recipes, open_undrawn, pour_at, wait_for_grams }
 
 with test_tabs
 
@@ -30,8 +30,6 @@ test "the scale follows a whole brew, from a fresh bed to the last drip" {
   wait(200ms)
   expect tab.screen() == finished
 }
-
-fn lit_recipes(tab: BrowserTab) -> List<Text> { tab.texts(css(".recipes [aria-pressed=true]")) }
 
 test "enough water takes a brew from its recipe, and the kettle won't pour until there's a fresh bed" {
   set_time_limit(480s)
