@@ -193,3 +193,78 @@ test "a held Space pours through a change of view, but not onto a new bed" {
   wait(200ms)
   expect grams_of(tab, "Poured") == 0 and tab.is_focused("Fresh bed")
 }
+
+// Unlike a test's `click` and `tap`, this also presses a button that's unavailable.
+fn press_button(tab: BrowserTab, label: Str, by_finger: Bool) {
+  if by_finger {
+    tab.finger_down(label, 10.0, 10.0)
+    tab.finger_up()
+  } else {
+    tab.point_at(label, 10.0, 10.0)
+    tab.pointer_down()
+    tab.pointer_up()
+  }
+}
+
+// These two take their buttons from the page, so they cover any that's added later.
+fn all_buttons(tab: BrowserTab) -> List<Text> {
+  labels = tab.texts(css("button, [role=tab]"))
+  expect labels.size >= 13
+  labels
+}
+
+test "a click or a tap on any button leaves the keys with the picture, wherever they were" {
+  set_time_limit(480s)
+  tab = open_undrawn()
+  tab.resize(1280, 760)
+  for label in all_buttons(tab) {
+    for by_finger in [false, true] {
+      for focused in [label[..], "One spot"] {
+        tab.focus(focused)
+        press_button(tab, label, by_finger)
+        wait(100ms)
+        expect tab.is_focused(css("canvas"))
+      }
+    }
+  }
+}
+
+test "a click or a tap on any button ends a held pour just if it lays a bed or shuts the kettle" {
+  set_time_limit(480s)
+  tab = open_undrawn()
+  tab.resize(1280, 760)
+  for label in all_buttons(tab) {
+    // A grind is another one the first time, and the same one the second.
+    for by_finger in [false, true] {
+      tab.click("Fresh bed")
+      tab.key_down("space")
+      wait(700ms)
+      poured = grams_of(tab, "Poured")
+      expect poured >= 2
+
+      press_button(tab, label, by_finger)
+      wait(100ms)
+      is_over = grams_of(tab, "Poured") < poured or label == "Enough water"
+      tab.key_repeat("space")
+      wait(500ms)
+      expect tab.has_text(css("#hint"), "A gentle pour.") == not is_over
+      tab.key_up("space")
+    }
+  }
+}
+
+test "someone who uses a button or a view by its keys keeps their place" {
+  set_time_limit(480s)
+  tab = open_undrawn()
+  for label in all_buttons(tab) {
+    for key in ["space", "enter"] {
+      tab.press_in(label, key)
+      wait(100ms)
+      expect tab.is_focused(label)
+    }
+  }
+
+  tab.press("left")
+  wait(100ms)
+  expect tab.is_focused("Flavor") and tab.attribute("Flavor", "aria-selected") == "true"
+}
