@@ -3,6 +3,7 @@
 A kettle over a cutaway cone of coffee grounds, written in Stet and drawn by WebGPU. Water seeps between the grains and takes up three flavors, which color it: sour yellow first, then sweet orange, then bitter violet. The cup fills in layers of whatever came through, and at the last drip the bed turns into a map of where the water went. Wet grounds go on steeping during a pause, as real ones do, and may become "washed bare" that way.
 
 - **Press and hold to pour.** The higher you hold the kettle, the harder it pours. A hard pour digs craters and channels, and washes dust down to clog the paper. Dust in a cell that a crater has emptied stays there until water comes. When the picture has the focus, the arrow keys, Space, C and B work too, and a note says so, except on a touch screen.
+- **Mix clicks and keys.** A click or a tap on any button or view, or elsewhere in their panels, leaves the focus with the picture, so Space never presses what you last clicked. A held pour goes on through it, unless it lays a new bed, when it takes a new press to pour again. A control that you reach with Tab works by its keys, and keeps the focus.
 - **Choose a grind,** and try for a cup that's "Sweet and balanced". Each fresh bed has its clumps in new places, and your last three cups stay on the counter. Pressing the grind that you already have changes nothing, unless a recipe is lit, when it lays a fresh bed and hands you the kettle. Another grind, a recipe and "Fresh bed" start over without asking. Nothing is saved across a reload.
 - **Pour by the scale.** The bed counts as 16 g of coffee. Poured is the whole grams that have left the kettle, and Left is the rest of 250. Ratio is Poured over 16, and Extracted is the flavor in all of this brew's cups as a percentage of 16 g. Both are rounded down to a tenth.
 - **"Enough water"** shuts the kettle for the rest of the brew, which drains and finishes as usual. It's available from the first water until the kettle is empty or shut. A recipe's light goes out, and the brew is your own.
@@ -72,7 +73,7 @@ These are **only tested**, on particular pours:
 - How water seeps, pools, wells up and drains, and how fast each flavor dissolves. A fine grind is slow and bitter, and a coarse one is quick and sour. A pour in one spot washes one side bare and leaves the other dry.
 - A hard pour digs a channel and clogs the filter, and a gentle one moves no grounds. The hint says which it is.
 - The flows that the map's rivers are traced from are just the water that seeped.
-- The kettle pours for as long as anything is held, and of several fingers the first one steers. A pour goes on through a click on the grind that you already have, and through a swap or a trade by key, mouse or a second finger. Each tap, click or press of a key trades just once. Keys with Alt, Ctrl or Meta are left to the browser.
+- The kettle pours for as long as anything is held, and of several fingers the first one steers. Every button and view leaves the focus and a held pour as set out above, by mouse, finger or key. A pour goes on through a swap or a trade by a second finger too. Each tap, click or press of a key trades just once. Keys with Alt, Ctrl or Meta are left to the browser.
 - The kettle stays below the top of the picture at any height or tilt, in any window. In a narrow one it may leave by the side.
 - Coffee that stands at a mark weighs what its number says. The numbers keep beside their marks, and clear of each other and the drips.
 - The figures for the time and the clogging.

@@ -20,13 +20,21 @@ view Page() {
       }
     </div>
     <Heading/>
-    <div class="brewing">
+    // A click or a tap here leaves the keys with the picture, or Space would press that button
+    // again. The picture stops pouring when it loses the focus, so it mustn't even for a moment.
+    <div class="brewing" on.mousedown={event.prevent_default()} on.pointerup={focus_picture()}>
       <Weighing/>
       <Controls/>
     </div>
     <Judgment/>
     <Tasting/>
   </main>
+}
+
+// On a phone the picture may be off the screen, and the page mustn't jump to it.
+fn focus_picture() {
+  picture = document.query_selector("canvas") else panic("the picture is always there")
+  picture.focus(prevent_scroll: true)
 }
 
 view Picture() {

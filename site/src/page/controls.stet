@@ -24,22 +24,13 @@ pub view Heading() {
   </hgroup>
 }
 
-// Such a press mustn't even take the focus, since the picture stops pouring when it loses that.
-fn changes_nothing(size: Grind) -> Bool {
-  size == session.latest.grind and session.latest.recipe is none
-}
-
 pub view Controls() {
   <section class="controls stack" aria-label="Controls">
     <div>
       <h2>"Grind"</h2>
       <div class="segmented" role="group" aria-label="Grind">
         for size in Grind.all {
-          <button
-            aria-pressed={session.latest.grind == size}
-            on.mousedown={if changes_nothing(size) { event.prevent_default() }}
-            on.click={session.ask(:grind(size))}
-          >
+          <button aria-pressed={session.latest.grind == size} on.click={session.ask(:grind(size))}>
             {size.label}
           </button>
         }

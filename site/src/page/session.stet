@@ -22,9 +22,20 @@ pub var shown = camera.framing(1, 1)
 
 // Losses are counted, since a hidden tab may lose a GPU and find another between two frames.
 var gpus_lost = 0
-var requests: List<Request> = []
 
-pub fn ask(request: Request) { @requests.push(request) }
+// Each waits for the next frame, with the number of the latest press to pour that came before it.
+var requests: List<(Request, Int)> = []
+
+pub fn ask(request: Request) { @requests.push((request, steering.presses)) }
+
+// A new bed ends a pour that was held when it was asked for, but not one that has begun since.
+fn obey_requests(edit world: World) {
+  for (request, press) in replace(edit @requests, []) {
+    beds_before = world.beds_laid
+    world.obey(request)
+    if world.beds_laid > beds_before { steering.let_go_up_to(press) }
+  }
+}
 
 // A browser may take its GPU away, as after a long sleep, and then have none for a while.
 task find_gpu {
@@ -58,7 +69,7 @@ fn play_on_this_gpu(edit world: World, canvas: HTMLCanvasElement) {
   loop {
     now = await Window.next_frame()
     if @gpus_lost > lost_before { return }
-    for request in replace(edit @requests, []) { world.obey(request) }
+    obey_requests(edit world)
 
     // Steps are all the same length. A hidden tab gets no frames, so the gap is limited.
     unspent = min(unspent + (now - last_frame) / 1000.0, 6.25 * step_seconds)

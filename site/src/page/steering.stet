@@ -8,14 +8,18 @@ pub type Grip = space | pointer(id: Int)
 
 var aim = vec2(0, kettle.lowest)
 
-// The oldest is first.
-var grips: List<Grip> = []
+// How many presses to pour there have been.
+pub var presses = 0
+
+// Each has the number of its press, and the oldest is first.
+var grips = Map<Grip, Int>()
 
 pub live hand = Hand { at: @aim, is_pouring: not @grips.is_empty() }
 
 // Of the pointers that are down, only the first steers.
 pub fn point(event: PointerEvent, camera: Camera2d) {
-  if @grips.first_where(grip => grip != :space) is some(:pointer(id)) and id != event.id { return }
+  first = @grips.keys().first_where(grip => grip != :space)
+  if first is some(:pointer(id)) and id != event.id { return }
   across = vec2(F32(event.x / max(event.width, 1.0)), F32(event.y / max(event.height, 1.0)))
   @aim = camera.top_left + across * camera.size
 }
@@ -26,10 +30,14 @@ pub fn press_pointer(event: PointerEvent, camera: Camera2d) {
 }
 
 fn hold(grip: Grip) {
-  if not @grips.has(grip) { @grips.push(grip) }
+  if @grips.has(grip) { return }
+  @presses += 1
+  @grips[grip] = @presses
 }
 
-pub fn let_go(grip: Grip) { @grips.retain(other => other != grip) }
+pub fn let_go(grip: Grip) { @grips.retain((other, _) => other != grip) }
+
+pub fn let_go_up_to(last_press: Int) { @grips.retain((_, press) => press > last_press) }
 
 // Once the picture has lost the focus, it may never hear of a release.
 pub fn let_go_of_all() { @grips.clear() }
@@ -38,7 +46,7 @@ pub fn press_key(event: KeyEvent) {
   // These are the browser's shortcuts, such as Back.
   if event.alt or event.ctrl or event.meta { return }
   match event.key {
-    " " => hold(:space)
+    " " => if not event.repeat { hold(:space) }
     "ArrowLeft" => nudge(vec2(-3, 0))
     "ArrowRight" => nudge(vec2(3, 0))
     "ArrowUp" => nudge(vec2(0, -3))

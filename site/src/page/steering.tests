@@ -268,3 +268,29 @@ test "someone who uses a button or a view by its keys keeps their place" {
   wait(100ms)
   expect tab.is_focused("Flavor") and tab.attribute("Flavor", "aria-selected") == "true"
 }
+
+test "on a phone, a tap on a view that's far below the picture doesn't scroll the page" {
+  set_time_limit(480s)
+  tab = open_undrawn()
+  tab.resize(390, 500)
+  tab.focus("Water")
+  view = tab.bounding_box("Map")
+  expect tab.bounding_box(css("canvas")).y < -100
+
+  tab.tap("Map")
+  wait(200ms)
+  expect tab.attribute("Map", "aria-selected") == "true" and tab.is_focused(css("canvas"))
+  expect tab.bounding_box("Map") == view
+}
+
+test "a new bed ends a pour that's held with a finger, though the finger stays down" {
+  set_time_limit(480s)
+  tab = open_undrawn()
+  touch_at(tab, 0, 20)
+  expect goes_on_pouring(tab)
+
+  tab.click("Coarse")
+  tab.finger_move(css("canvas"), 500.0, 250.0)
+  wait(1s)
+  expect grams_of(tab, "Poured") == 0
+}

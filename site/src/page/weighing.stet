@@ -37,8 +37,8 @@ pub view Weighing() {
   </section>
 }
 
-// A button that can be pressed during a pour. The picture stops pouring when it loses the focus, so
-// a press leaves the focus where it is. That rules out `disabled`, under which no handler could.
+// A button that can be pressed during a pour. It's never `disabled`, since no handler could then
+// keep a press from taking the picture's focus.
 view MidPourButton(label: Str, request: Request, is_available: Bool, ...button) {
   var has_finger_pressed = false
 
@@ -51,7 +51,6 @@ view MidPourButton(label: Str, request: Request, is_available: Bool, ...button) 
   <button
     ...
     aria-disabled={not is_available}
-    on.mousedown={event.prevent_default()}
     on.pointerup={
       @has_finger_pressed = event.touch and is_inside(event)
       if @has_finger_pressed { press() }
