@@ -18,10 +18,16 @@ pub fn open_world() -> BrowserTab {
 }
 
 // For a test that only reads the panels, and so needn't wait for the picture.
-pub fn open_undrawn() -> BrowserTab {
+pub fn open_undrawn(on_a_phone: Bool = false) -> BrowserTab {
   tab = open_blank_tab()
   tab.add_gpu()
-  tab.resize(1040, 552)
+  if on_a_phone {
+    tab.add_touch_screen()
+    tab.resize(390, 800)
+  } else {
+    tab.resize(1040, 552)
+  }
+
   tab.visit("/")
   tab.set_gpu_drawing(false)
   tab.set_frame_rate(10)
