@@ -9,6 +9,7 @@ A kettle over a cutaway cone of coffee grounds, written in Stet and drawn by Web
 - **"Enough water"** shuts the kettle for the rest of the brew, which drains and finishes as usual. It's available from the first water until the kettle is empty or shut. A recipe's light goes out, and the brew is your own.
 - **"Swap the cup",** or C while the picture has the focus, puts the cup first on the counter and an empty one under the cone. It's available while the brew is unfinished and the cup holds 20 g. A recipe or a held pour goes on. Either of these two buttons ends the tour for good, unless it's unavailable, when pressing it changes nothing. Holding C down swaps only once.
 - **"Bring it back",** or B while the picture has the focus, makes the first cup on the counter and the cup under the cone trade places, each just as it is. New drips land on top of what the returned cup holds. It's available while the brew is unfinished, the cup under the cone holds 20 g, and the first cup on the counter is one of this brew's. Otherwise pressing it changes nothing. A recipe or a held pour goes on, and each press trades once, however long it's held.
+- **A swipe presses none of those three buttons.** A finger that has strayed over 15 pixels from where it landed is swiping, even if it comes back, and it doesn't scroll the page either. Any other finger presses once, as it lifts.
 - **Read the cup** by its marks, which are numbered every 50 g. "In the cup", Strength, the layers and the verdict are those of the cup under the cone, while the flavor bars count every cup of the brew. A list gives the verdict, grind, grams and strength of each cup on the counter, and the cups of a brew with a swap are numbered, including the one under the cone, whose number is below it. A cup keeps its number wherever it stands, and a swap's new cup gets the next unused one. A brew's last cup is poured away if it has under 20 g, even after a swap.
 - **Look inside** at the water, at the flavor that's left, or at the map. Each view has a legend, and the Water view also has a key to plain, sour, sweet and bitter water, in the picture's own colors.
 - **Or just watch.** Left alone, the kettle tours three ways to pour.
@@ -73,7 +74,7 @@ These are **only tested**, on particular pours:
 - How water seeps, pools, wells up and drains, and how fast each flavor dissolves. A fine grind is slow and bitter, and a coarse one is quick and sour. A pour in one spot washes one side bare and leaves the other dry.
 - A hard pour digs a channel and clogs the filter, and a gentle one moves no grounds. The hint says which it is.
 - The flows that the map's rivers are traced from are just the water that seeped.
-- The kettle pours for as long as anything is held, and of several fingers the first one steers. Every button and view leaves the focus and a held pour as set out above, by mouse, finger or key. A pour goes on through a swap or a trade by a second finger too. Each tap, click or press of a key trades just once. Keys with Alt, Ctrl or Meta are left to the browser.
+- The kettle pours for as long as anything is held, and of several fingers the first one steers. Every button and view leaves the focus and a held pour as set out above, by mouse, finger or key. A pour goes on through a swap or a trade by a second finger too. Each tap, click or press of a key trades just once, and a swipe presses none of the three buttons. Keys with Alt, Ctrl or Meta are left to the browser.
 - The kettle stays below the top of the picture at any height or tilt, in any window. In a narrow one it may leave by the side.
 - Coffee that stands at a mark weighs what its number says. The numbers keep beside their marks, and clear of each other and the drips.
 - The figures for the time and the clogging.

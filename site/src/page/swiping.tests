@@ -59,6 +59,9 @@ fn any_stray(edit dice: random.Rng) -> (F64, F64) {
 test "a finger presses a button once, unless it has ever been over 15 pixels from where it landed" {
   set_time_limit(480s)
   tab = open_with_two_cups()
+
+  // This leaves room for a finger to stray to the right of the last button.
+  tab.resize(600, 900)
   finger = each(1, 2)
   if finger == 2 { tab.finger_down(css("canvas"), 195.0, 250.0, finger: 1) }
 

@@ -3,6 +3,12 @@ import ./figure { Figure }
 import ./session
 import ../world { Request }
 
+// A finger that goes more pixels than this from where it landed is swiping.
+const tap_reach = 15.0
+
+// Where each finger that's on a button landed, by its id, for as long as it may be a tap.
+var landings = Map<Int, (F64, F64)>()
+
 fn tenths(count: Int) -> Text { "{count / 10}.{count % 10}" }
 
 pub view Weighing() {
@@ -15,7 +21,12 @@ pub view Weighing() {
       <Figure label="Ratio" value="1:{tenths(@scale.ratio)}"/>
       <Figure label="Extracted" value="{tenths(@scale.extracted)}%"/>
     </dl>
-    <div class="mid-pour">
+    // A button that heard its own moves would keep a mouse that had left it, and be clicked.
+    <div
+      class="mid-pour"
+      on.pointermove={if not is_tapping(event) { forget_landing(event) }}
+      on.pointercancel={forget_landing(event)}
+    >
       <MidPourButton
         label="Enough water"
         request={:enough_water}
@@ -40,28 +51,33 @@ pub view Weighing() {
 // A button that can be pressed during a pour. It's never `disabled`, since no handler could then
 // keep a press from taking the picture's focus.
 view MidPourButton(label: Str, request: Request, is_available: Bool, ...button) {
-  var has_finger_pressed = false
+  var was_touched = false
 
   fn press() {
     if is_available { session.ask(request) }
   }
 
   // A finger makes no click while another is down, so it presses as it lifts. If a click does
-  // follow, it mustn't press again, or a trade would be undone. A key's click has a count of 0.
+  // follow, it mustn't press too, or a trade would be undone. A key's click has a count of 0.
   <button
     ...
     aria-disabled={not is_available}
+    on.pointerdown={if event.touch { @landings[event.id] = (event.client_x, event.client_y) }}
     on.pointerup={
-      @has_finger_pressed = event.touch and is_inside(event)
-      if @has_finger_pressed { press() }
+      @was_touched = event.touch
+      if is_tapping(event) { press() }
+      forget_landing(event)
     }
-    on.click={if not @has_finger_pressed or event.click_count == 0 { press() }}
+    on.click={if not @was_touched or event.click_count == 0 { press() }}
   >
     {label}
   </button>
 }
 
-// A finger that has slid off a button still reports to it.
-fn is_inside(event: PointerEvent) -> Bool {
-  0 <= event.x <= event.width and 0 <= event.y <= event.height
+fn is_tapping(event: PointerEvent) -> Bool {
+  (x, y) = @landings.get(event.id) else return false
+  (across, down) = (event.client_x - x, event.client_y - y)
+  across * across + down * down <= tap_reach * tap_reach
 }
+
+fn forget_landing(event: PointerEvent) { _ = @landings.swap_remove(event.id) }
