@@ -1,4 +1,6 @@
 import shading { vec2 }
+import test_tabs { css, wait }
+import ../looking { grams_of, open_undrawn }
 import ../physics/kettle { Hand }
 import ../reading { Reading }
 import ../world { World }
@@ -60,4 +62,27 @@ test "from any height, a pour is called hard just if it digs and shakes dust loo
   dust = played.brew.ledger.dust
   is_shaken = 1000 * dust.lodged.sum() < 999 * dust.fresh.sum()
   expect is_shaken == (stage == :hard)
+}
+
+const near_the_rim = "The water is near the rim, so the kettle pours only when there's room."
+
+test "the hint is steady and true through a hard pour at the edge of a fine grind" with test_tabs {
+  set_time_limit(480s)
+  tab = open_undrawn()
+  tab.click("Fine")
+  tab.point_at(css("canvas"), 360.0, 50.0)
+  tab.pointer_down()
+
+  // Each new hint, with the grams that had been poured when it came up.
+  var hints = List<(Text, Int)>()
+  while grams_of(tab, "Poured") < 250 {
+    wait(100ms)
+    shown = tab.texts(css("#hint"))[0]
+    if hints.last()?.0 != shown { hints.push((shown, grams_of(tab, "Poured"))) }
+  }
+
+  expect hints.size - 1 <= 5
+  expect hints[0].0.starts_with("A hard pour!")
+  expect hints[1].0 == near_the_rim and 70 <= hints[1].1 <= 80
+  expect not hints.any(((shown, _)) => shown.starts_with("Press and hold to pour"))
 }
