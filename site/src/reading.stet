@@ -32,7 +32,8 @@ pub data Reading {
   tags: List<Tag> = [],
 }
 
-pub fn Reading.new(world: World) -> Reading {
+// `is_held` is whether the person is holding anything down to pour.
+pub fn Reading.new(world: World, is_held: Bool = false) -> Reading {
   claim result.verdict == verdict.judge(world.brew.cup) and result.grind == world.brew.grind
   claim result.in_cup == world.brew.cup.contents
   claim match result.cup_number {
@@ -48,6 +49,9 @@ pub fn Reading.new(world: World) -> Reading {
 
   // The verdict is announced as final just when it is.
   claim (result.stage == :finished) == world.brew.is_finished
+
+  // Nobody is told to press and hold while they're doing so.
+  claim if is_held { result.stage != :waiting }
 
   // Each cup on the counter has its own tag.
   claim result.tags.size == world.shelf.cups.size

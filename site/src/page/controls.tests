@@ -1,9 +1,11 @@
+import random
 import shading { vec2 }
 import test_tabs { css, wait }
 import ../looking { grams_of, open_undrawn }
 import ../physics/kettle { Hand }
+import ../physics/pool
 import ../reading { Reading }
-import ../world { World }
+import ../world { Request, World }
 
 test "the hints follow a brew from the tour, through a flood, to its last drip" {
   set_time_limit(120s)
@@ -85,4 +87,31 @@ test "the hint is steady and true through a hard pour at the edge of a fine grin
   expect hints[0].0.starts_with("A hard pour!")
   expect hints[1].0 == near_the_rim and 70 <= hints[1].1 <= 80
   expect not hints.any(((shown, _)) => shown.starts_with("Press and hold to pour"))
+}
+
+// The model counts the steps since the water was last near the rim.
+test "the rim's hint is up just while there's water to pour, until the rim has been clear for three seconds" {
+  set_time_limit(240s)
+  var dice = random.new(each(1..=4)), played = World()
+  ending = each(none, some(Request.enough_water), some(Request.fresh_bed))
+  played.obey(:grind(:fine))
+  var clear_for = 999, warnings = 0
+  while played.brew.ledger.pourable() > 0 and played.beds_laid == 2 {
+    at = vec2(F32((dice.below(2) * 2 - 1) * (35 + dice.below(6))), kettle.highest)
+    is_held = dice.below(4) > 0
+    for _ in 0..dice.below(400) {
+      // A frame may be read between a press and the next step.
+      shown = hint(Reading(played, is_held: is_held).stage)
+      expect (shown == near_the_rim) == (clear_for <= 3 * 60 and played.brew.ledger.pourable() > 0)
+      expect not (is_held and shown.starts_with("Press and hold to pour"))
+
+      played.step(Hand { at, is_pouring: is_held })
+      clear_for = if pool.is_brimming(played.brew.ledger) { 0 } else { clear_for + 1 }
+      if clear_for == 1 { warnings += 1 }
+    }
+
+    if warnings > 3 and clear_for < 3 * 60 and ending is some(request) { played.obey(request) }
+  }
+
+  expect warnings > 3 and hint(Reading(played).stage) != near_the_rim
 }

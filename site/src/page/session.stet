@@ -82,7 +82,7 @@ fn play_on_this_gpu(edit world: World, canvas: HTMLCanvasElement) {
     picture.draw(canvas, @shown, world, steps)
     @is_drawn = true
     if now - last_reading >= reading_milliseconds {
-      (@latest, last_reading) = (Reading(world), now)
+      (@latest, last_reading) = (Reading(world, is_held: steering.hand.is_pouring), now)
     }
   }
 }
