@@ -3,6 +3,7 @@
 A kettle over a cutaway cone of coffee grounds, written in Stet and drawn by WebGPU. Water seeps between the grains and takes up three flavors, which color it: sour yellow first, then sweet orange, then bitter violet. The cup fills in layers of whatever came through, and at the last drip the bed turns into a map of where the water went. Wet grounds go on steeping during a pause, as real ones do, and may become "washed bare" that way.
 
 - **Press and hold to pour.** The higher you hold the kettle, the harder it pours. A hard pour digs craters and channels, and washes dust down to clog the paper. Dust in a cell that a crater has emptied stays there until water comes. When the picture has the focus, the arrow keys, Space, C and B work too, and a note says so, except on a touch screen.
+- **The kettle waits while any wave is near the rim.** The hint says so until the water has been clear of the rim for three seconds, unless the kettle is emptied or shut, or there's a new bed.
 - **Mix clicks and keys.** A click or a tap on any button or view, or elsewhere in their panels, leaves the focus with the picture, so Space never presses what you last clicked. A held pour goes on through it, unless it lays a new bed, when it takes a new press to pour again. A control that you reach with Tab works by its keys, and keeps the focus.
 - **Choose a grind,** and try for a cup that's "Sweet and balanced". Each fresh bed has its clumps in new places, and your last three cups stay on the counter. Pressing the grind that you already have changes nothing, unless a recipe is lit, when it lays a fresh bed and hands you the kettle. Another grind, a recipe and "Fresh bed" start over without asking. Nothing is saved across a reload.
 - **Pour by the scale.** The bed counts as 16 g of coffee. Poured is the whole grams that have left the kettle, and Left is the rest of 250. Ratio is Poured over 16, and Extracted is the flavor in all of this brew's cups as a percentage of 16 g. Both are rounded down to a tenth.
@@ -57,6 +58,7 @@ The figures:
 
 - **The page is given each cup's own verdict and number.** The verdict is marked as final just when the brew has finished.
 - **The flavor bars, "Still dry" and "Washed bare" are right to the nearest percent,** except the water's part of a bar, which is within one. Grounds are still dry if water has never reached them, and bare if under a fifth of their flavor is left.
+- **The hint is never "Press and hold to pour" while a pour is held.** Knowing that one is held is only tested.
 - **The scale's four figures are right,** and rounded as set out above.
 
 | The cup's flavor | Strength under 0.15% | From 0.15% | From 1.3% | From 1.81% |
@@ -82,7 +84,7 @@ These are **only tested**, on particular pours:
 - At 1280 by 760 and at 390 by 800, the scale, all three buttons and the whole picture are on the screen together, and nothing covers the cone or the cups.
 - The cone doesn't overflow, since the kettle waits when it's full and waves stop short of the paper's edge.
 - Every brew finishes by itself once its kettle is empty or shut, wherever the last of its water lies, and with no puddle left on the bed. One that's trapped on dry grounds soaks in once the rest has drained.
-- Each verdict has the right headline and remark, each stage of a brew the right hint, and each view the right legend and key. The page shows the verdicts and figures that it's given, with each tag under its own cup and clear of the others.
+- Each verdict has the right headline and remark, each stage of a brew the right hint (with the rim's up for just as long as it should be), and each view the right legend and key. The page shows the verdicts and figures that it's given, with each tag under its own cup and clear of the others.
 - The picture matches the ledger. The tests look for the grounds, water, kettle, stream, drips, dust, steam, foam, cups and map, on a GPU that runs in software. It hasn't been tried on a real one.
 
 It's a toy and not a brewing guide. Its numbers were chosen so that a brew takes about a minute, or two if the filter clogs, and a real cup wouldn't stay in layers. Its allowances are two grams for the loose water that a brew may end with, and an eighth for how far a cell may be overfilled. Steam and splashes are only for show, and take nothing from the ledger.

@@ -1,14 +1,17 @@
 // The figures that the page shows beside the picture.
 import ./lens { Lens }
+import ./physics/brew { steps_per_second }
 import ./physics/grind { Grind }
 import ./physics/kettle
-import ./physics/pool
 import ./physics/recipe { Recipe }
 import ./rules/portion { Portion }
 import ./rules/verdict { Verdict }
 import ./scale { Scale }
 import ./tally { Tally }
 import ./world { World }
+
+// Waves come and go at the rim, so its hint outlasts each by this long, or it would flicker.
+const rim_hint_steps = 3 * steps_per_second
 
 pub type Stage = watching | waiting | gentle | hard | brimming | draining | shut | finished
 
@@ -64,7 +67,7 @@ pub fn Reading.new(world: World, is_held: Bool = false) -> Reading {
 
   brew = world.brew
   Reading {
-    stage: stage_of(world),
+    stage: stage_of(world, is_held),
     grind: brew.grind,
     recipe: world.recipe,
     lens: world.lens,
@@ -87,13 +90,13 @@ pub fn Reading.new(world: World, is_held: Bool = false) -> Reading {
   }
 }
 
-fn stage_of(world: World) -> Stage {
+fn stage_of(world: World, is_held: Bool) -> Stage {
   brew = world.brew
   if brew.is_finished { return :finished }
   if brew.ledger.is_kettle_shut { return :shut }
   if brew.ledger.kettle == 0 { return :draining }
-  if pool.is_brimming(brew.ledger) { return :brimming }
+  if brew.has_brimmed_within(rim_hint_steps) { return :brimming }
   if world.recipe is not none { return :watching }
-  if brew.kettle.tilt == 0 { return :waiting }
+  if brew.kettle.tilt == 0 and not is_held { return :waiting }
   if kettle.is_hard(brew.kettle.force()) { :hard } else { :gentle }
 }

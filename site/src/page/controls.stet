@@ -11,7 +11,7 @@ table hint(stage: Stage) -> Str {
   :waiting  => "Press and hold to pour. The higher you hold the kettle, the harder it pours."
   :gentle   => "A gentle pour. Try to wet every part of the bed evenly."
   :hard     => "A hard pour! It digs into the bed, and shakes dust loose."
-  :brimming => "The cone is full to the brim, so the kettle has to wait."
+  :brimming => "The water is near the rim, so the kettle pours only when there's room."
   :draining => "The kettle is empty. The last of the water is draining."
   :shut     => "You said that's enough water, so the kettle won't pour any more."
   :finished => "That's the last drip. Lay a fresh bed to brew again."

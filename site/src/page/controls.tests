@@ -27,7 +27,7 @@ test "the hints follow a brew from the tour, through a flood, to its last drip" 
     "Press and hold to pour.",
     "A gentle pour.",
     "A hard pour!",
-    "The cone is full to the brim",
+    "The water is near the rim",
     "The kettle is empty.",
     "That's the last drip.",
   ]

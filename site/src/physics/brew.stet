@@ -42,6 +42,8 @@ pub type Brew {
   pub readonly seepage: Seepage,
   pub readonly is_finished: Bool = false,
   steps: Size = 0,
+  // The last step that left water near the rim.
+  brimmed_at: Size? = none,
 }
   // A brew's cups add up to all that has dripped, in water and in each flavor.
   claim @swapped_out.sum(other => other.contents.bulk) + @cup.contents.bulk == @ledger.dripped.bulk
@@ -186,6 +188,11 @@ spec fn is_same_but_for_cups(first: Brew, second: Brew) -> Bool {
 // The time from the first water to the end of the brew, or to now.
 pub fn Brew.seconds(self) -> F32 { F32(@steps) / steps_per_second }
 
+// Whether water is near the rim now, or was at most that many steps ago.
+pub fn Brew.has_brimmed_within(self, steps: Int) -> Bool {
+  @brimmed_at is some(step) and @steps - step <= steps
+}
+
 // The ease of the filter under each column.
 fn ease_of_paper(ledger: Ledger) -> List<F32> {
   List.filled_by(
@@ -212,6 +219,7 @@ pub fn Brew.step(edit self, hand: Hand) {
   if @is_finished or not @has_begun() { return }
   @steps += 1
   @move_water()
+  if pool.is_brimming(@ledger) { @brimmed_at = @steps }
   @is_finished = @has_drained()
 }
 
@@ -290,7 +298,7 @@ fn soak_in_last_puddles(edit ledger: Ledger, pores: [Pore], tops: [Int]) {
 }
 
 fn Brew.pour(edit self, hand: Hand) {
-  can_pour = @ledger.pourable() > 0 and not pool.is_brimming(@ledger)
+  can_pour = @ledger.pourable() > 0 and not @has_brimmed_within(0)
   @kettle.follow(Hand { ..hand, is_pouring: hand.is_pouring and can_pour })
   bulk = (@kettle.grams_a_second() * gram / steps_per_second).to_int_clamped(0, gram)
   @stream.add(edit @ledger, @kettle, bulk)
