@@ -1,6 +1,8 @@
 // The three buttons by the scale keep still, whatever the words around them say.
 import test_tabs { BoundingBox, BrowserTab, css, wait }
 import ../looking { figure, open_undrawn }
+import ../reading { Stage }
+import ../rules/verdict { Verdict }
 
 with test_tabs
 
@@ -33,4 +35,68 @@ test "in a low window, Bring it back stays under the pointer through three trade
   }
 
   expect cups == ["cup 1", "cup 2", "cup 1"]
+}
+
+// Those at the start of the wide layout have the least room, and a zoomed phone wraps the most.
+const windows = [
+  (800, 480), (800, 600), (1040, 552), (1280, 760), (1920, 1080), (240, 520), (320, 568),
+  (390, 800), (667, 330),
+]
+
+fn buttons_in_every_window(tab: BrowserTab) -> List<List<BoundingBox>> {
+  var places = List<List<BoundingBox>>()
+  for (width, height) in windows {
+    tab.resize(width, height)
+    places.push(buttons(tab))
+  }
+
+  tab.resize(1040, 552)
+  places
+}
+
+data Watch {
+  places: List<List<BoundingBox>>,
+  hints: Set<Text> = Set(),
+  verdicts: Set<Text> = Set(),
+}
+
+// Lets time pass, and measures the buttons whenever there's a hint or a verdict that's new.
+fn Watch.keep(edit self, tab: BrowserTab, seconds: Int) {
+  for _ in 0..seconds * 2 {
+    wait(500ms)
+    (hint, headline) = (tab.texts(css("#hint"))[0], tab.texts(css("#verdict"))[0])
+    if @hints.has(hint) and @verdicts.has(headline) { continue }
+    @hints.add(hint)
+    @verdicts.add(headline)
+    for k, places in buttons_in_every_window(tab) {
+      expect (windows[k], places) == (windows[k], @places[k])
+    }
+  }
+}
+
+test "in any window, no hint and no verdict moves the buttons" {
+  set_time_limit(1920s)
+  tab = open_undrawn()
+  var watch = Watch { places: buttons_in_every_window(tab) }
+
+  // The tour, in small cups.
+  for _ in 0..13 {
+    watch.keep(tab, 5)
+    tab.press("c")
+  }
+
+  // A gentle pour and then a hard one, at the edge of a fine grind.
+  tab.click("Fine")
+  watch.keep(tab, 1)
+  for _ in 0..13 { tab.press("left") }
+  tab.key_down("space")
+  watch.keep(tab, 1)
+  for _ in 0..5 { tab.press("up") }
+  watch.keep(tab, 25)
+  tab.click("Enough water")
+  watch.keep(tab, 10)
+
+  tab.click("From a height")
+  watch.keep(tab, 28)
+  expect watch.hints.size == Stage.all.size and watch.verdicts.size == Verdict.all.size
 }
