@@ -82,6 +82,7 @@ These are **only tested**, on particular pours:
 - The figures for the time and the clogging.
 - With none of the three buttons used, the three recipes on Medium make exactly the cups that they made before there were buttons.
 - At 1280 by 760 and at 390 by 800, the scale, all three buttons and the whole picture are on the screen together, and nothing covers the cone or the cups.
+- No change of hint or verdict moves the three buttons, in windows from 240 to 1920 pixels wide.
 - The cone doesn't overflow, since the kettle waits when it's full and waves stop short of the paper's edge.
 - Every brew finishes by itself once its kettle is empty or shut, wherever the last of its water lies, and with no puddle left on the bed. One that's trapped on dry grounds soaks in once the rest has drained.
 - Each verdict has the right headline and remark, each stage of a brew the right hint (with the rim's up for just as long as it should be), and each view the right legend and key. The page shows the verdicts and figures that it's given, with each tag under its own cup and clear of the others.

@@ -99,7 +99,12 @@ hgroup { grid-area: heading; padding: 0.6rem 1.25rem 0.3rem; }
 }
 
 h1 { font-size: 1.6rem; font-weight: 500; line-height: 1.1; }
-#hint { min-height: 3em; margin-top: 0.5rem; color: var(--faint-ink); }
+
+/* Every hint lies unseen under the one that shows, so there's always room for the longest. */
+.hints { display: grid; min-height: 3em; margin-top: 0.5rem; color: var(--faint-ink); }
+.hints p { grid-area: 1 / 1; margin: 0; }
+.hints [data-unseen] { visibility: hidden; }
+.hints [data-unseen]::before { content: attr(data-unseen); }
 
 h2 {
   margin: 0 0 0.4rem;
@@ -142,9 +147,12 @@ h2 {
   main {
     --panel: clamp(15rem, 22vw, 21rem);
     height: 100dvh;
+
+    /* The third row grows for a tall verdict, or the heading's would, and push the buttons down. */
     grid-template:
       "heading stage judgment" auto
       "controls stage judgment" max(0px, 55dvh - 19rem)
+      "controls stage judgment" auto
       "controls stage tasting" minmax(0, 1fr)
       / var(--panel) minmax(0, 1fr) var(--panel);
   }
@@ -152,7 +160,7 @@ h2 {
   canvas, .tags, .cup-numbers, .under-cone, .marks { grid-area: 1 / 1 / -1 / -1; }
   hgroup { padding-top: 3.5vh; pointer-events: none; }
   h1 { font-size: clamp(1.4rem, 4.6vh, 2.6rem); }
-  #hint { min-height: 4.5em; }
+  .hints { min-height: 4.5em; }
   .recipes { flex-direction: column; }
   .judgment { align-self: end; }
   .scale { --figure-size: clamp(1.05rem, 1.5vw, 1.35rem); }

@@ -20,7 +20,10 @@ table hint(stage: Stage) -> Str {
 pub view Heading() {
   <hgroup>
     <h1>"Pouring Over Coffee"</h1>
-    <p id="hint">{hint(session.latest.stage)}</p>
+    <div class="hints">
+      <p id="hint">{hint(session.latest.stage)}</p>
+      for stage in Stage.all { <p data-unseen={hint(stage)}></p> }
+    </div>
   </hgroup>
 }
 
