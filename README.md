@@ -15,8 +15,6 @@ A kettle over a cutaway cone of coffee grounds, written in Stet and drawn by Web
 - **Look inside** at the water, at the flavor that's left, or at the map. Each view has a legend, and the Water view also has a key to plain, sour, sweet and bitter water, in the picture's own colors.
 - **Or just watch.** Left alone, the kettle tours three ways to pour.
 
-**An open question:** should an earlier brew's cup be able to come back? The ticket for "Bring it back" asks only for "a cup on the counter". But that cup would bring in coffee that this bed never gave, and perhaps a second "cup 1", while a brew's cups must add up exactly to what has dripped. That rule is kept, so the button is unavailable until this brew has had a swap.
-
 To run it:
 
     stet run      # serves it at http://127.0.0.1:8080
@@ -43,6 +41,7 @@ The cups:
 - **A brew's cups add up exactly to all that has dripped,** in water and in each flavor.
 - **Swapping and trading cups change nothing in the cone.** The same pour gives the same drips, whichever cups catch them. It's only tested that the pour itself goes on as before, from a recipe or by hand.
 - **Trading two cups spills nothing, and pours nothing from one into the other.** Each has exactly the layers and the number that it had, and the other cups stay put.
+- **An earlier brew's cup never comes back,** since it would bring in coffee that this bed never gave. "Bring it back" does nothing until this brew has had a swap.
 - **No two cups of a brew have the same number.** A swap's new cup gets the next unused one.
 - **A cup on the counter never changes.** A cup is kept if it holds 20 grams, and stays until it's brought back, or pushed off by three cups in front of it. It keeps its number if its brew had a swap, and otherwise has none.
 
