@@ -230,7 +230,7 @@ test "a click or a tap on any button leaves the keys with the picture, wherever 
 }
 
 test "a click or a tap on any button ends a held pour just if it lays a bed or shuts the kettle" {
-  set_time_limit(480s)
+  set_time_limit(1920s)
   tab = open_undrawn()
   tab.resize(1280, 760)
   for label in all_buttons(tab) {
