@@ -4,7 +4,7 @@ A kettle over a cutaway cone of coffee grounds, written in Stet and drawn by Web
 
 - **Press and hold to pour.** The higher you hold the kettle, the harder it pours. A hard pour digs craters and channels, and washes dust down to clog the paper. Dust in a cell that a crater has emptied stays there until water comes. When the picture has the focus, the arrow keys, Space, C and B work too, and a note says so, except on a touch screen.
 - **The kettle waits while any wave is near the rim.** The hint says so until the water has been clear of the rim for three seconds, unless the kettle is emptied or shut, or there's a new bed.
-- **Mix clicks and keys.** A click or a tap on any button or view, or elsewhere in their panels, leaves the focus with the picture, so Space never presses what you last clicked. A held pour goes on through it, unless it lays a new bed, when it takes a new press to pour again. A control that you reach with Tab works by its keys, and keeps the focus.
+- **Mix clicks and keys.** A click or a tap on any button or view, or elsewhere in their panels, leaves the focus with the picture, so Space never presses what you last clicked. A held pour goes on through a change of view. A new bed ends it, and it then takes a new press to pour. A control that you reach with Tab works by its keys, and keeps the focus.
 - **Choose a grind,** and try for a cup that's "Sweet and balanced". Each fresh bed has its clumps in new places, and your last three cups stay on the counter. Pressing the grind that you already have changes nothing, unless a recipe is lit, when it lays a fresh bed and hands you the kettle. Another grind, a recipe and "Fresh bed" start over without asking. Nothing is saved across a reload.
 - **Pour by the scale.** The bed counts as 16 g of coffee. Poured is the whole grams that have left the kettle, and Left is the rest of 250. Ratio is Poured over 16, and Extracted is the flavor in all of this brew's cups as a percentage of 16 g. Both are rounded down to a tenth.
 - **"Enough water"** shuts the kettle for the rest of the brew, which drains and finishes as usual. It's available from the first water until the kettle is empty or shut. A recipe's light goes out, and the brew is your own.
@@ -75,7 +75,7 @@ These are **only tested**, on particular pours:
 - How water seeps, pools, wells up and drains, and how fast each flavor dissolves. A fine grind is slow and bitter, and a coarse one is quick and sour. A pour in one spot washes one side bare and leaves the other dry.
 - A hard pour digs a channel and clogs the filter, and a gentle one moves no grounds. The hint says which it is.
 - The flows that the map's rivers are traced from are just the water that seeped.
-- The kettle pours for as long as anything is held, and of several fingers the first one steers. Every button and view leaves the focus and a held pour as set out above, by mouse, finger or key. A pour goes on through a swap or a trade by a second finger too. Each tap, click or press of a key trades just once, and a swipe presses none of the three buttons. Keys with Alt, Ctrl or Meta are left to the browser.
+- Until there's a new bed, the kettle pours for as long as anything is held, and of several fingers the first one steers. Every button and view leaves the focus and a held pour as set out above, by mouse, finger or key. A pour goes on through a swap or a trade by a second finger too. Each tap, click or press of a key trades just once, and a swipe presses none of the three buttons. Keys with Alt, Ctrl or Meta are left to the browser.
 - The kettle stays below the top of the picture at any height or tilt, in any window. In a narrow one it may leave by the side.
 - Coffee that stands at a mark weighs what its number says. The numbers keep beside their marks, and clear of each other and the drips.
 - The figures for the time and the clogging.
@@ -84,7 +84,7 @@ These are **only tested**, on particular pours:
 - No change of hint or verdict moves the three buttons, in windows from 240 to 1920 pixels wide.
 - The cone doesn't overflow, since the kettle waits when it's full and waves stop short of the paper's edge.
 - Every brew finishes by itself once its kettle is empty or shut, wherever the last of its water lies, and with no puddle left on the bed. One that's trapped on dry grounds soaks in once the rest has drained.
-- Each verdict has the right headline and remark, each stage of a brew the right hint (with the rim's up for just as long as it should be), and each view the right legend and key. The page shows the verdicts and figures that it's given, with each tag under its own cup and clear of the others.
+- Each verdict has the right headline and remark, each stage of a brew the right hint, and each view the right legend and key. The hint about the rim stays up for its three seconds, and no longer. The page shows the verdicts and figures that it's given, with each tag under its own cup and clear of the others.
 - The picture matches the ledger. The tests look for the grounds, water, kettle, stream, drips, dust, steam, foam, cups and map, on a GPU that runs in software. It hasn't been tried on a real one.
 
 It's a toy and not a brewing guide. Its numbers were chosen so that a brew takes about a minute, or two if the filter clogs, and a real cup wouldn't stay in layers. Its allowances are two grams for the loose water that a brew may end with, and an eighth for how far a cell may be overfilled. Steam and splashes are only for show, and take nothing from the ledger.
