@@ -1,9 +1,17 @@
-import test_tabs { BoundingBox, BrowserTab, becomes_true, css, in_row, open_tab, wait }
-import ./looking {
-  color_around, color_at, colors_across, figure, grams_of, is_clear_water, open_undrawn, open_world,
-  pour_at, skip_ahead, wait_for_grams, world_x,
-}
+import test_tabs { BoundingBox, BrowserTab, css, in_row, open_tab, wait }
 import ./shelf
+import ./testing/measuring { are_apart, cup_labels, is_within, on_screen, pixels_per_unit, windows }
+import ./testing/opening {
+  draw_again, open_undrawn, open_world, skip_ahead, stop_drawing, wait_for_panels, wait_for_picture,
+}
+import ./testing/panels {
+  figure, grams_of, is_pouring_gently, is_shut, keys_note, lit_recipes, on_the_counter,
+  wait_for_grams,
+}
+import ./testing/picture {
+  color_around, color_at, colors_across, is_clear_water, is_filled_to, pour_at,
+}
+import ./testing/pressing { open_with_three_cups, press_at }
 
 with test_tabs
 
@@ -78,7 +86,7 @@ test "choosing a grind lays a dry bed, and the keys can pour on it" {
   tab.key_down("space")
   skip_ahead(tab, 1s)
   expect colors_across(tab, -17, -13, 6).any(is_clear_water)
-  expect tab.has_text(css("#hint"), "A gentle pour.")
+  expect is_pouring_gently(tab)
 
   for _ in 0..5 { tab.press("up") }
   skip_ahead(tab, 500ms)
@@ -87,13 +95,11 @@ test "choosing a grind lays a dry bed, and the keys can pour on it" {
 
 test "the lit grind takes the kettle from the tour, and then leaves a person's brew alone" {
   set_time_limit(480s)
-  tab = open_world()
-  tab.set_gpu_drawing(false)
-  tab.set_frame_rate(10)
+  tab = open_undrawn()
   wait(5s)
   tab.click("Medium")
   wait(500ms)
-  expect tab.count(css(".recipes [aria-pressed=true]")) == 0
+  expect lit_recipes(tab).is_empty()
   expect figure(tab, "Time") == "0:00" and figure(tab, "Still dry") == "100%"
 
   pour_at(tab, 0, 20)
@@ -177,13 +183,6 @@ test "the panel tells of an untouched bed, and then of the cup and the bed that 
   expect color_at(tab, -31, 81.5).b > 180 and color_at(tab, -6, 80).r < 110
 }
 
-// Whether there's coffee at that height, in the cup that stands above a tag.
-fn is_filled_to(tab: BrowserTab, tag: Str, grams: F64) -> Bool {
-  label = tab.bounding_box(css(".tags strong", text: tag))
-  color = color_at(tab, world_x(label.x + label.width / 2), 87.4 - grams * 0.0313)
-  max(color.r, color.b) > 170
-}
-
 test "three cups each get their own verdict, and keep it on the counter" {
   set_time_limit(1920s)
   tab = open_world()
@@ -225,11 +224,11 @@ test "a swapped cup stands on the counter with its coffee, and an empty one is u
   set_time_limit(480s)
   tab = open_undrawn()
   wait_for_grams(tab, "In the cup", 80)
-  skip_ahead(tab, 0ms)
+  draw_again(tab)
   expect color_at(tab, -6, 82).r > 180
 
   tab.click("Swap the cup")
-  skip_ahead(tab, 0ms)
+  wait_for_picture()
   expect color_at(tab, -6, 82).r < 110
   expect is_filled_to(tab, "sour", 55) and not is_filled_to(tab, "sour", 110)
 }
@@ -237,14 +236,11 @@ test "a swapped cup stands on the counter with its coffee, and an empty one is u
 test "a cup that's brought back has its yellow layers, and then violet ones on top of them" {
   set_time_limit(480s)
   tab = open_undrawn()
-  for (grams, button) in [(50, "Swap the cup"), (110, "Bring it back")] {
-    wait_for_grams(tab, "In the cup", grams)
-    tab.click(button)
-    wait(200ms)
-  }
+  press_at(tab, 50, :click("Swap the cup"))
+  press_at(tab, 110, :click("Bring it back"))
 
   // This is about 80 grams up.
-  skip_ahead(tab, 0ms)
+  draw_again(tab)
   expect color_at(tab, -6, 77).r < 110 and color_at(tab, -6, 77).b < 110
   expect is_filled_to(tab, "balanced", 80)
 
@@ -310,9 +306,9 @@ test "at its highest, upright or pouring, the kettle is below the top of the pic
   tab = open_world()
   tab.click("Fresh bed")
   for (width, height) in [(1280, 760), (390, 800), (800, 390)] {
-    tab.set_gpu_drawing(false)
+    stop_drawing(tab)
     tab.resize(width, height)
-    wait(200ms)
+    wait_for_picture()
     picture = tab.bounding_box(css("canvas"))
     (middle, tall) = (picture.width / 2, picture.height)
     tab.point_at(css("canvas"), middle, 2.0)
@@ -327,22 +323,9 @@ test "at its highest, upright or pouring, the kettle is below the top of the pic
   }
 }
 
-// Phones both ways up, a tablet, each side of the change of layout, and a large screen.
-const windows = [
-  (320, 568), (390, 800), (667, 330), (844, 390), (768, 1024), (799, 480), (800, 480), (1920, 1080),
-]
-
-fn is_within(inner: BoundingBox, outer: BoundingBox) -> Bool {
-  outer.x <= inner.x <= outer.x + outer.width - inner.width
-    and outer.y <= inner.y <= outer.y + outer.height - inner.height
-}
-
-const keys_note = "Arrow keys steer. Hold Space to pour. C swaps cups. B brings one back."
-
 test "someone who tabs to the picture sees that they're there, and which keys to use" {
   set_time_limit(480s)
-  tab = open_world()
-  tab.set_gpu_drawing(false)
+  tab = open_undrawn()
   for (width, height) in windows {
     tab.resize(width, height)
     tab.focus("Water")
@@ -358,9 +341,7 @@ test "someone who tabs to the picture sees that they're there, and which keys to
 
 test "in any window, each tag is whole, clear of the others and under its cup" {
   set_time_limit(480s)
-  tab = open_world()
-  tab.set_gpu_drawing(false)
-  tab.set_frame_rate(10)
+  tab = open_undrawn()
   for _ in 0..3 {
     tab.click("One spot")
     wait(35s)
@@ -368,50 +349,19 @@ test "in any window, each tag is whole, clear of the others and under its cup" {
 
   // No verdict has a longer name.
   tab.click("Fresh bed")
-  wait(200ms)
+  wait_for_panels()
   expect tab.texts(css(".tags strong")) == List.filled(3, "balanced")
   for (width, height) in windows {
     tab.resize(width, height)
-    wait(300ms)
+    wait_for_picture()
     (tags, stage) = (tab.bounding_boxes(css(".tags li")), tab.bounding_box(css("#stage")))
-
-    // The stage just fits 110 by 138 of the world's units.
-    unit = min(stage.width / 110, stage.height / 138)
+    unit = pixels_per_unit(stage)
+    expect are_apart(tags)
     for place, tag in tags {
       expect is_within(tag, tab.bounding_box(css("main")))
-      expect tags.count(other => other.overlaps(tag)) == 1
       cup_x = F64(width) / 2 + F64(shelf.places[place]) * unit
       expect (tag.x + tag.width / 2 - cup_x).abs() < tag.width / 4
     }
-  }
-}
-
-// Opens the page, and swaps the tour's cup three times.
-fn open_with_three_cups() -> BrowserTab {
-  tab = open_undrawn()
-  for _ in 0..3 {
-    wait_for_grams(tab, "In the cup", 20)
-    tab.press("c")
-    wait(200ms)
-  }
-
-  tab
-}
-
-const labels = ".tags li, .cup-numbers li, .under-cone strong"
-
-fn are_apart(boxes: [BoundingBox]) -> Bool {
-  boxes.all(box => boxes.count(other => other.overlaps(box)) == 1)
-}
-
-// Where a rectangle of the world is in the window.
-fn on_screen(stage: BoundingBox, left: F64, top: F64, right: F64, bottom: F64) -> BoundingBox {
-  unit = min(stage.width / 110, stage.height / 138)
-  BoundingBox {
-    x: stage.x + stage.width / 2 + left * unit,
-    y: stage.y + stage.height / 2 + (top - 25) * unit,
-    width: (right - left) * unit,
-    height: (bottom - top) * unit,
   }
 }
 
@@ -420,7 +370,7 @@ test "the scale, all three buttons and the whole picture fit together, with the 
   tab = open_with_three_cups()
   for (width, height) in [(1280, 760), (390, 800)] {
     tab.resize(width, height)
-    wait(300ms)
+    wait_for_picture()
     window = BoundingBox { x: 0, y: 0, width: F64(width), height: F64(height) }
     expect is_within(tab.bounding_box(css("canvas")), window)
     panel = tab.bounding_boxes(css(".scale .figure, .mid-pour button"))
@@ -438,7 +388,7 @@ test "the scale, all three buttons and the whole picture fit together, with the 
 
     expect tab.is_visible(keys_note)
     panels = "hgroup, .weighing, .controls, .judgment, .tasting"
-    for cover in tab.bounding_boxes(css("{panels}, #keys, {labels}")) {
+    for cover in tab.bounding_boxes(css("{panels}, #keys, {cup_labels}")) {
       expect not kept_clear.any(part => part.overlaps(cover))
     }
   }
@@ -449,10 +399,10 @@ test "in any window, each cup's number is by it and clear of the others, and the
   tab = open_with_three_cups()
   for (width, height) in windows {
     tab.resize(width, height)
-    wait(300ms)
+    wait_for_picture()
     (numbers, stage) = (tab.bounding_boxes(css(".cup-numbers li")), tab.bounding_box(css("#stage")))
     expect numbers.size == 3 and tab.is_visible(keys_note)
-    expect are_apart(tab.bounding_boxes(css("#keys, {labels}")))
+    expect are_apart(tab.bounding_boxes(css("#keys, {cup_labels}")))
     for place, number in numbers {
       x = F64(shelf.places[place])
       expect is_within(number, on_screen(stage, x - 8.25, 70, x + 8.25, 78.2))
@@ -467,7 +417,7 @@ test "on a phone, one finger pours while another swaps the cup, and then says th
   set_time_limit(480s)
   tab = open_with_three_cups()
   tab.resize(390, 800)
-  wait(200ms)
+  wait_for_picture()
   (swap, enough) = (tab.bounding_box("Swap the cup"), tab.bounding_box("Enough water"))
   tab.finger_down(css("canvas"), 195.0, 250.0, finger: 1)
   wait_for_grams(tab, "In the cup", 20)
@@ -476,21 +426,21 @@ test "on a phone, one finger pours while another swaps the cup, and then says th
   tab.finger_down("Swap the cup", 20.0, 20.0, finger: 2)
   tab.finger_move("Swap the cup", 20.0, 90.0, finger: 2)
   tab.finger_up(finger: 2)
-  wait(200ms)
-  expect tab.texts(css(".cup-numbers li")) == ["cup 3", "cup 2", "cup 1"]
+  wait_for_panels()
+  expect on_the_counter(tab) == ["cup 3", "cup 2", "cup 1"]
 
   poured = grams_of(tab, "Poured")
   tab.finger_down("Swap the cup", 20.0, 20.0, finger: 2)
   tab.finger_up(finger: 2)
   wait(2s)
-  expect tab.texts(css(".cup-numbers li")) == ["cup 4", "cup 3", "cup 2"]
-  expect tab.has_text(css("#hint"), "A gentle pour.") and grams_of(tab, "Poured") >= poured + 10
+  expect on_the_counter(tab) == ["cup 4", "cup 3", "cup 2"]
+  expect is_pouring_gently(tab) and grams_of(tab, "Poured") >= poured + 10
   expect are_apart(tab.bounding_boxes(css(".tags li, .cup-numbers li")))
 
   tab.finger_down("Enough water", 20.0, 20.0, finger: 2)
   tab.finger_up(finger: 2)
-  wait(200ms)
-  expect tab.has_text(css("#hint"), "enough water")
+  wait_for_panels()
+  expect is_shut(tab)
 
   // Nothing has scrolled, and the buttons are in their places, though neither is available.
   expect tab.is_disabled("Swap the cup") and tab.bounding_box("Swap the cup") == swap
@@ -499,24 +449,20 @@ test "on a phone, one finger pours while another swaps the cup, and then says th
 
 const cup_numbers: List<Text> = ["50 g", "100", "150", "200", "250"]
 
-fn in_the_cup(tab: BrowserTab) -> Int { grams_of(tab, "In the cup") }
-
 fn level_of(number: BoundingBox) -> F64 { number.y + number.height / 2 }
 
 test "coffee that stands at a number weighs what that number says" {
   set_time_limit(480s)
   tab = open_world()
   tab.click("Slow circles")
-  tab.set_frame_rate(10)
   for place, grams in [50, 100, 150, 200] {
-    tab.set_gpu_drawing(false)
-    while in_the_cup(tab) < grams - 1 {
-      wait(if in_the_cup(tab) < grams - 12 { 1s } else { 100ms })
+    stop_drawing(tab)
+    while grams_of(tab, "In the cup") < grams - 1 {
+      wait(if grams_of(tab, "In the cup") < grams - 12 { 1s } else { 100ms })
     }
 
-    tab.set_gpu_drawing(true)
-    wait(200ms)
-    expect (in_the_cup(tab) - grams).abs() <= 1
+    draw_again(tab)
+    expect (grams_of(tab, "In the cup") - grams).abs() <= 1
 
     // A pixel is a little over two grams deep. This is left of the drips and their ripples.
     level = level_of(tab.bounding_box(css(".marks li", text: cup_numbers[place])))
@@ -530,16 +476,16 @@ test "in any window, each number on the cup is beside its mark, and clear of the
   tab = open_world()
   tab.click("Fresh bed")
   tab.set_frame_rate(10)
-  for (width, height) in windows[..] + [(1280, 760)] {
+  for (width, height) in windows {
     tab.resize(width, height)
-    wait(200ms)
+    wait_for_picture()
     expect tab.texts(css(".marks li")) == cup_numbers
     (numbers, picture) = (tab.bounding_boxes(css(".marks li")), tab.bounding_box(css("canvas")))
     stage = tab.bounding_box(css("#stage"))
-    unit = min(stage.width / 110, stage.height / 138)
+    unit = pixels_per_unit(stage)
+    expect are_apart(numbers)
     for number in numbers {
       expect is_within(number, stage)
-      expect numbers.count(other => other.overlaps(number)) == 1
 
       // An upright phone has type of 11 pixels, and even the smallest on its side has nearly 9.
       expect number.height / 0.9 > if height < 480 { 8.7 } else { 11.0 }
@@ -558,8 +504,7 @@ test "in any window, each number on the cup is beside its mark, and clear of the
 
 test "the Water view has a key to its water as well as its grounds, and the others keep their legends" {
   set_time_limit(480s)
-  tab = open_world()
-  tab.set_gpu_drawing(false)
+  tab = open_undrawn()
   expect tab.texts(css(".legend small")) == ["Dry grounds", "Soaked", "Washed bare"]
   expect tab.texts(css(".key li")) == ["Plain", "Sour", "Sweet", "Bitter"]
 
@@ -578,12 +523,12 @@ test "the Water view has a key to its water as well as its grounds, and the othe
   }
 
   tab.click("Flavor")
-  wait(200ms)
+  wait_for_panels()
   expect tab.texts(css(".legend small")) == ["All left", "Only bitter left", "None"]
   expect tab.count(css(".key")) == 0
 
   tab.click("Map")
-  wait(200ms)
+  wait_for_panels()
   expect tab.texts(css(".legend small")) == ["Stayed dry", "Fair share", "Flooded"]
   expect tab.count(css(".key")) == 0
 }

@@ -1,7 +1,8 @@
 // Brews whose last water falls hard on dry grounds. Their timing is exact, since most such splashes
 // soak in easily.
 import test_tabs { BrowserTab, becomes_true, css, wait }
-import ./looking { figure, open_undrawn }
+import ./testing/opening { open_undrawn, wait_for_panels }
+import ./testing/panels { figure }
 
 with test_tabs
 
@@ -21,7 +22,7 @@ test "a brew finishes after one hard splash on dry grounds and enough water" {
   set_time_limit(480s)
   tab = open_undrawn()
   tab.click("Fine")
-  wait(200ms)
+  wait_for_panels()
   tab.point_at(css("canvas"), 400.0, 50.0)
   wait(1s)
   hold_for(tab, 400ms)

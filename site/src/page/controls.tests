@@ -1,10 +1,11 @@
 import random
 import shading { vec2 }
 import test_tabs { css, wait }
-import ../looking { grams_of, open_undrawn }
 import ../physics/kettle { Hand }
 import ../physics/pool
 import ../reading { Reading }
+import ../testing/opening { open_undrawn }
+import ../testing/panels { grams_of }
 import ../world { Request, World }
 
 test "the hints follow a brew from the tour, through a flood, to its last drip" {

@@ -1,9 +1,11 @@
 import random
 import test_tabs { BrowserTab, css, wait }
-import ../looking {
-  colors_across, grams_of, is_clear_water, lit_recipes, open_undrawn, open_world, pour_at,
-  skip_ahead, touch_at, wait_for_grams,
+import ../testing/opening { open_undrawn, open_world, skip_ahead, wait_for_panels }
+import ../testing/panels {
+  goes_on_pouring, grams_of, is_pouring_gently, lit_recipes, under_the_cone, wait_for_grams,
 }
+import ../testing/picture { colors_across, is_clear_water, pour_at, touch_at }
+import ../testing/pressing { open_slow_circles, press_at, press_button }
 
 with test_tabs
 
@@ -14,7 +16,7 @@ test "a second finger neither takes the kettle from the first nor stops its pour
   touch_at(tab, 30, 60, finger: 2)
   tab.finger_up(finger: 2)
   skip_ahead(tab, 1s)
-  expect tab.has_text(css("#hint"), "A gentle pour.")
+  expect is_pouring_gently(tab)
   expect colors_across(tab, -23, -17, 6).any(is_clear_water)
 }
 
@@ -40,9 +42,7 @@ fn release(tab: BrowserTab, holder: Holder) {
 
 test "the kettle pours just while something is held, in whatever order they come and go" {
   set_time_limit(480s)
-  tab = open_world()
-  tab.set_gpu_drawing(false)
-  tab.set_frame_rate(10)
+  tab = open_undrawn()
 
   var dice = random.new(1), held = List<Holder>()
   for _ in 0..4 {
@@ -67,13 +67,11 @@ test "the kettle pours just while something is held, in whatever order they come
 
 test "a pour stops when its touch is canceled, or the focus leaves before its key is let go" {
   set_time_limit(480s)
-  tab = open_world()
-  tab.set_gpu_drawing(false)
-  tab.set_frame_rate(10)
+  tab = open_undrawn()
   for holder in [Holder.finger, :key] {
     press(tab, holder)
     wait(500ms)
-    expect tab.has_text(css("#hint"), "A gentle pour.")
+    expect is_pouring_gently(tab)
 
     if holder == :finger { tab.cancel_touch() } else { tab.press("tab") }
     wait(500ms)
@@ -83,14 +81,12 @@ test "a pour stops when its touch is canceled, or the focus leaves before its ke
 
 test "a pour goes on through a press of the chosen grind, and stops when its key is let go" {
   set_time_limit(480s)
-  tab = open_world()
-  tab.set_gpu_drawing(false)
-  tab.set_frame_rate(10)
+  tab = open_undrawn()
   press(tab, :key)
   wait(500ms)
   tab.click("Medium")
   wait(500ms)
-  expect tab.has_text(css("#hint"), "A gentle pour.")
+  expect is_pouring_gently(tab)
 
   release(tab, :key)
   wait(500ms)
@@ -119,44 +115,28 @@ test "a key with Alt, Ctrl or Meta is left to the browser" {
   }
 
   skip_ahead(tab, 1s)
-  expect tab.has_text(css("#hint"), "A gentle pour.")
+  expect is_pouring_gently(tab)
   expect colors_across(tab, -2, 2, 6).any(is_clear_water)
-}
-
-// Whether more water leaves the kettle in the next second. A kettle takes a moment to tip back.
-fn goes_on_pouring(tab: BrowserTab) -> Bool {
-  wait(300ms)
-  before = grams_of(tab, "Poured")
-  wait(1s)
-  grams_of(tab, "Poured") > before
 }
 
 test "after clicks on a recipe and on Swap the cup, B brings the cup back and Space takes the kettle" {
   set_time_limit(480s)
-  tab = open_undrawn()
-  tab.click("Slow circles")
-  wait(200ms)
-  wait_for_grams(tab, "In the cup", 30)
-  tab.click("Swap the cup")
-  wait(200ms)
-  wait_for_grams(tab, "In the cup", 30)
-  tab.press("b")
-  wait(200ms)
-  expect tab.texts(css(".under-cone")) == ["cup 1"]
+  tab = open_slow_circles()
+  press_at(tab, 30, :click("Swap the cup"))
+  press_at(tab, 30, :key("b"))
+  expect under_the_cone(tab) == ["cup 1"]
 
   poured = grams_of(tab, "Poured")
   tab.key_down("space")
   expect 120 <= poured <= 130 and goes_on_pouring(tab)
   tab.key_up("space")
-  wait(200ms)
+  wait_for_panels()
   expect lit_recipes(tab).is_empty() and grams_of(tab, "Poured") >= poured + 5
 }
 
 test "after clicks on a recipe and on Enough water, Space leaves the brew to finish" {
   set_time_limit(480s)
-  tab = open_undrawn()
-  tab.click("Slow circles")
-  wait(200ms)
+  tab = open_slow_circles()
   wait_for_grams(tab, "Poured", 49)
   tab.click("Enough water")
   tab.press("space")
@@ -177,7 +157,7 @@ test "a held Space pours through a change of view, but not onto a new bed" {
 
   tab.click("Fresh bed")
   for _ in 0..10 {
-    wait(200ms)
+    wait_for_panels()
     tab.key_repeat("space")
   }
 
@@ -190,20 +170,8 @@ test "a held Space pours through a change of view, but not onto a new bed" {
   // It comes after the three buttons by the scale and the three grinds.
   for _ in 0..7 { tab.press("tab") }
   tab.press("space")
-  wait(200ms)
+  wait_for_panels()
   expect grams_of(tab, "Poured") == 0 and tab.is_focused("Fresh bed")
-}
-
-// Unlike a test's `click` and `tap`, this also presses a button that's unavailable.
-fn press_button(tab: BrowserTab, label: Str, by_finger: Bool) {
-  if by_finger {
-    tab.finger_down(label, 10.0, 10.0)
-    tab.finger_up()
-  } else {
-    tab.point_at(label, 10.0, 10.0)
-    tab.pointer_down()
-    tab.pointer_up()
-  }
 }
 
 // These two take their buttons from the page, so they cover any that's added later.
@@ -221,7 +189,7 @@ test "a click or a tap on any button leaves the keys with the picture, wherever 
     for by_finger in [false, true] {
       for focused in [label[..], "One spot"] {
         tab.focus(focused)
-        press_button(tab, label, by_finger)
+        press_button(tab, label, by_finger: by_finger)
         wait(100ms)
         expect tab.is_focused(css("canvas"))
       }
@@ -242,12 +210,12 @@ test "a click or a tap on any button ends a held pour just if it lays a bed or s
       poured = grams_of(tab, "Poured")
       expect poured >= 2
 
-      press_button(tab, label, by_finger)
+      press_button(tab, label, by_finger: by_finger)
       wait(100ms)
       is_over = grams_of(tab, "Poured") < poured or label == "Enough water"
       tab.key_repeat("space")
       wait(500ms)
-      expect tab.has_text(css("#hint"), "A gentle pour.") == not is_over
+      expect is_pouring_gently(tab) == not is_over
       tab.key_up("space")
     }
   }
@@ -278,7 +246,7 @@ test "on a phone, a tap on a view that's far below the picture doesn't scroll th
   expect tab.bounding_box(css("canvas")).y < -100
 
   tab.tap("Map")
-  wait(200ms)
+  wait_for_panels()
   expect tab.attribute("Map", "aria-selected") == "true" and tab.is_focused(css("canvas"))
   expect tab.bounding_box("Map") == view
 }

@@ -1,10 +1,15 @@
 // The three buttons by the scale keep still, whatever the words around them say.
 import test_tabs { BoundingBox, BrowserTab, css, wait }
-import ../looking { figure, open_undrawn }
 import ../reading { Stage }
 import ../rules/verdict { Verdict }
+import ../testing/measuring { windows }
+import ../testing/opening { open_undrawn }
+import ../testing/panels { figure, under_the_cone }
 
 with test_tabs
+
+// Those at the start of the wide layout have the least room, and a zoomed phone wraps the most.
+const all_windows = windows + [(800, 600), (1040, 552), (240, 520)]
 
 fn buttons(tab: BrowserTab) -> List<BoundingBox> { tab.bounding_boxes(css(".mid-pour button")) }
 
@@ -31,21 +36,15 @@ test "in a low window, Bring it back stays under the pointer through three trade
 
     wait(1s)
     expect buttons(tab) == at_first
-    if is_trading { cups.extend(tab.texts(css(".under-cone"))) }
+    if is_trading { cups.extend(under_the_cone(tab)) }
   }
 
   expect cups == ["cup 1", "cup 2", "cup 1"]
 }
 
-// Those at the start of the wide layout have the least room, and a zoomed phone wraps the most.
-const windows = [
-  (800, 480), (800, 600), (1040, 552), (1280, 760), (1920, 1080), (240, 520), (320, 568),
-  (390, 800), (667, 330),
-]
-
 fn buttons_in_every_window(tab: BrowserTab) -> List<List<BoundingBox>> {
   var places = List<List<BoundingBox>>()
-  for (width, height) in windows {
+  for (width, height) in all_windows {
     tab.resize(width, height)
     places.push(buttons(tab))
   }
@@ -69,7 +68,7 @@ fn Watch.keep(edit self, tab: BrowserTab, seconds: Int) {
     @hints.add(hint)
     @verdicts.add(headline)
     for k, places in buttons_in_every_window(tab) {
-      expect (windows[k], places) == (windows[k], @places[k])
+      expect (all_windows[k], places) == (all_windows[k], @places[k])
     }
   }
 }

@@ -1,7 +1,9 @@
 // How the three buttons by the scale tell a tap from a swipe.
 import random
 import test_tabs { BrowserTab, css, wait }
-import ../looking { lit_recipes, open_undrawn, wait_for_grams }
+import ../testing/opening { open_undrawn, wait_for_panels }
+import ../testing/panels { is_shut, lit_recipes, under_the_cone, wait_for_grams }
+import ../testing/pressing { press_at }
 
 with test_tabs
 
@@ -13,10 +15,8 @@ fn touch(tab: BrowserTab, button: Str, at: (F64, F64), path: [(F64, F64)], finge
   }
 
   tab.finger_up(finger: finger)
-  wait(200ms)
+  wait_for_panels()
 }
-
-fn is_shut(tab: BrowserTab) -> Bool { tab.has_text(css("#hint"), "enough water") }
 
 test "a swipe up Enough water leaves the tour going, and a tap that drifts shuts the kettle" {
   set_time_limit(480s)
@@ -38,14 +38,10 @@ const buttons: List<Text> = ["Enough water", "Swap the cup", "Bring it back"]
 // Opens the page, and waits until all three buttons are available.
 fn open_with_two_cups() -> BrowserTab {
   tab = open_undrawn(on_a_phone: true)
-  wait_for_grams(tab, "In the cup", 20)
-  tab.tap("Swap the cup")
-  wait(200ms)
+  press_at(tab, 20, :tap("Swap the cup"))
   wait_for_grams(tab, "In the cup", 20)
   tab
 }
-
-fn cup_under_the_cone(tab: BrowserTab) -> Text { tab.texts(css(".under-cone"))[0] }
 
 // Offsets of 5, 15, 15, just over 15, 16 and 35 pixels.
 const strays = [(3.0, 4.0), (15.0, 0.0), (9.0, 12.0), (11.0, 11.0), (16.0, 0.0), (35.0, 0.0)]
@@ -74,9 +70,9 @@ test "a finger presses a button once, unless it has ever been over 15 pixels fro
 
     // Only a trade can be made again and again, so that's the button that gets the taps.
     is_tap = path.all(((right, down)) => right * right + down * down <= 225)
-    before = cup_under_the_cone(tab)
+    before = under_the_cone(tab)
     touch(tab, buttons[if is_tap { 2 } else { dice.below(3) }], at, path, finger: finger)
-    expect (cup_under_the_cone(tab) != before) == is_tap
+    expect (under_the_cone(tab) != before) == is_tap
     expect buttons.all(button => tab.is_enabled(button))
     if is_tap { taps += 1 }
   }
@@ -84,7 +80,7 @@ test "a finger presses a button once, unless it has ever been over 15 pixels fro
   expect 10 < taps < 30
   touch(tab, "Swap the cup", (25.0, 4.0), [(0.0, -15.0)], finger: finger)
   touch(tab, "Enough water", (25.0, 4.0), [(0.0, -15.0)], finger: finger)
-  expect cup_under_the_cone(tab) == "cup 3" and is_shut(tab)
+  expect under_the_cone(tab) == ["cup 3"] and is_shut(tab)
 }
 
 test "a finger that's resting on a button doesn't turn another's swipe into a tap" {
@@ -95,11 +91,11 @@ test "a finger that's resting on a button doesn't turn another's swipe into a ta
   tab.finger_move("Enough water", 25.0, 5.0, finger: 1)
   tab.finger_down("Enough water", 30.0, 8.0, finger: 2)
   tab.finger_up(finger: 1)
-  wait(200ms)
+  wait_for_panels()
   expect not is_shut(tab)
 
   tab.finger_up(finger: 2)
-  wait(200ms)
+  wait_for_panels()
   expect is_shut(tab)
 }
 
@@ -112,7 +108,7 @@ test "a mouse may drag any distance within a button, but doesn't press it by let
     tab.pointer_down()
     tab.point_at("Enough water", 25.0, y)
     tab.pointer_up()
-    wait(200ms)
+    wait_for_panels()
     expect is_shut(tab) == is_inside
   }
 }

@@ -1,5 +1,11 @@
 import test_tabs { BrowserTab, css, wait }
-import ../looking { figure, grams_of, lit_recipes, open_undrawn, pour_at, wait_for_grams }
+import ../testing/opening { open_undrawn, wait_for_panels }
+import ../testing/panels {
+  counter_list, figure, grams_of, is_pouring_gently, lit_recipes, on_the_counter, under_the_cone,
+  wait_for_grams,
+}
+import ../testing/picture { pour_at }
+import ../testing/pressing { open_slow_circles, press_at, press_unavailable }
 
 with test_tabs
 
@@ -9,7 +15,7 @@ test "the scale follows a whole brew, from a fresh bed to the last drip" {
   set_time_limit(480s)
   tab = open_undrawn()
   tab.click("Fresh bed")
-  wait(200ms)
+  wait_for_panels()
   expect tab.texts(css(".scale dt")) == ["Poured", "Left", "Ratio", "Extracted"]
   expect scale_of(tab) == ["0 g", "250 g", "1:0.0", "0.0%"]
   expect tab.is_disabled("Enough water") and tab.is_disabled("Swap the cup")
@@ -27,7 +33,7 @@ test "the scale follows a whole brew, from a fresh bed to the last drip" {
   tab.press_in(css("canvas"), "x")
   finished = tab.screen()
   tab.press("c")
-  wait(200ms)
+  wait_for_panels()
   expect tab.screen() == finished
 }
 
@@ -36,12 +42,12 @@ test "enough water takes a brew from its recipe, and the kettle won't pour until
   tab = open_undrawn()
   tab.click("Fine")
   tab.click("Slow circles")
-  wait(200ms)
+  wait_for_panels()
   wait_for_grams(tab, "Poured", 200)
   expect lit_recipes(tab) == ["Slow circles"] and tab.is_enabled("Enough water")
 
   tab.click("Enough water")
-  wait(200ms)
+  wait_for_panels()
   expect lit_recipes(tab).is_empty() and tab.is_disabled("Enough water")
   expect scale_of(tab)[..3] == ["200 g", "50 g", "1:12.5"]
 
@@ -57,11 +63,11 @@ test "enough water takes a brew from its recipe, and the kettle won't pour until
 
   finished = tab.screen()
   tab.click("Fine")
-  wait(200ms)
+  wait_for_panels()
   expect tab.screen() == finished
 
   tab.click("Fresh bed")
-  wait(200ms)
+  wait_for_panels()
   expect figure(tab, "Left") == "250 g"
   pour_at(tab, 0, 20)
   wait_for_grams(tab, "Poured", 5)
@@ -73,7 +79,7 @@ test "a brew that ends with nothing in its cup says so, and leaves no cup on the
   tab.click("Fresh bed")
   tab.focus(css("canvas"))
   tab.key_down("space")
-  wait(200ms)
+  wait_for_panels()
   wait_for_grams(tab, "Poured", 2)
   expect tab.texts(css("#verdict")) == ["Nothing yet"]
 
@@ -85,45 +91,34 @@ test "a brew that ends with nothing in its cup says so, and leaves no cup on the
   expect (figure(tab, "Still dry").replace("%", "").to_int() else 0) > 80
 
   tab.click("Fresh bed")
-  wait(200ms)
+  wait_for_panels()
   expect tab.count(css(".tags li")) == 0
 }
-
-fn is_pouring(tab: BrowserTab) -> Bool { tab.has_text(css("#hint"), "A gentle pour.") }
 
 test "no button takes the focus from a pour that's held with Space, available or not" {
   set_time_limit(480s)
   tab = open_undrawn()
   tab.click("Fresh bed")
   tab.focus(css("canvas"))
-  wait(200ms)
-  click_anyway(tab, "Enough water")
+  wait_for_panels()
+  press_unavailable(tab, "Enough water")
   tab.key_down("space")
   wait(1s)
-  click_anyway(tab, "Swap the cup")
+  press_unavailable(tab, "Swap the cup")
   wait_for_grams(tab, "In the cup", 20)
   expect tab.count(css(".tags li")) == 0
 
   tab.click("Swap the cup")
   wait(1s)
-  expect tab.count(css(".tags li")) == 1 and is_pouring(tab)
+  expect tab.count(css(".tags li")) == 1 and is_pouring_gently(tab)
 
-  click_anyway(tab, "Bring it back")
-  click_at(tab, 20, "Bring it back")
+  press_unavailable(tab, "Bring it back")
+  press_at(tab, 20, :click("Bring it back"))
   wait(1s)
-  expect under_the_cone(tab) == ["cup 1"] and is_pouring(tab)
+  expect under_the_cone(tab) == ["cup 1"] and is_pouring_gently(tab)
 
   tab.click("Enough water")
   expect tab.is_focused(css("canvas"))
-}
-
-// A test's `click` refuses a button that's unavailable, but a person can still press one.
-fn click_anyway(tab: BrowserTab, button: Str) {
-  expect tab.is_disabled(button)
-  tab.point_at(button, 10.0, 10.0)
-  tab.pointer_down()
-  tab.pointer_up()
-  tab.point_at(css("canvas"), 520.0, 300.0)
 }
 
 test "an unavailable button or key leaves the tour going" {
@@ -131,10 +126,10 @@ test "an unavailable button or key leaves the tour going" {
   tab = open_undrawn()
   tab.press("c")
   tab.press("b")
-  click_anyway(tab, "Swap the cup")
+  press_unavailable(tab, "Swap the cup")
   wait(52s)
-  click_anyway(tab, "Enough water")
-  click_anyway(tab, "Bring it back")
+  press_unavailable(tab, "Enough water")
+  press_unavailable(tab, "Bring it back")
   wait(23s)
   expect lit_recipes(tab) == ["One spot"]
 }
@@ -142,8 +137,7 @@ test "an unavailable button or key leaves the tour going" {
 test "a swap ends the tour, but its recipe pours to the end" {
   set_time_limit(480s)
   tab = open_undrawn()
-  wait_for_grams(tab, "In the cup", 30)
-  tab.click("Swap the cup")
+  press_at(tab, 30, :click("Swap the cup"))
   wait(45s)
   expect tab.is_visible("The verdict") and figure(tab, "Poured") == "250 g"
 
@@ -162,17 +156,13 @@ test "C swaps in either case, but not by repeating, with a modifier, or away fro
   tab.key_up("c")
   for modifier in ["alt", "ctrl", "meta"] { tab.press("{modifier}+c") }
   tab.press_in("Fresh bed", "c")
-  wait(200ms)
+  wait_for_panels()
   expect tab.count(css(".tags li")) == 0
 
   tab.press_in(css("canvas"), "shift+c")
-  wait(200ms)
+  wait_for_panels()
   expect tab.count(css(".tags li")) == 1 and grams_of(tab, "In the cup") < 2
 }
-
-fn counter(tab: BrowserTab) -> List<Text> { tab.texts(css(".counter li > *")) }
-
-fn under_the_cone(tab: BrowserTab) -> List<Text> { tab.texts(css(".under-cone")) }
 
 test "the cup under the cone has a number from a brew's first swap until the next bed" {
   set_time_limit(480s)
@@ -181,12 +171,12 @@ test "the cup under the cone has a number from a brew's first swap until the nex
   expect under_the_cone(tab).is_empty()
 
   tab.click("Swap the cup")
-  wait(200ms)
+  wait_for_panels()
   expect under_the_cone(tab) == ["cup 2"]
 
   tab.click("Fresh bed")
-  wait(200ms)
-  expect under_the_cone(tab).is_empty() and tab.texts(css(".cup-numbers li")) == ["cup 1"]
+  wait_for_panels()
+  expect under_the_cone(tab).is_empty() and on_the_counter(tab) == ["cup 1"]
 }
 
 fn cup_shares(tab: BrowserTab) -> List<Int> {
@@ -212,13 +202,11 @@ test "two swaps part a brew into three cups, each with its own verdict, and leav
 
   // After a reload, the same presses lay the same bed.
   tab.reload()
-  wait(200ms)
+  wait_for_panels()
   tab.click("Slow circles")
-  wait(200ms)
+  wait_for_panels()
   for grams in [60, 80] {
-    wait_for_grams(tab, "In the cup", grams)
-    tab.click("Swap the cup")
-    wait(200ms)
+    press_at(tab, grams, :click("Swap the cup"))
     expect lit_recipes(tab) == ["Slow circles"]
   }
 
@@ -231,12 +219,12 @@ test "two swaps part a brew into three cups, each with its own verdict, and leav
     "cup 1 · Sharp and sour", "Medium · 60 g · 2.12%",
   ]
 
-  expect counter(tab) == swapped
+  expect counter_list(tab) == swapped
 
   tab.click("Fresh bed")
-  wait(200ms)
-  expect counter(tab)[..2] == ["cup 3 · Hollow and harsh", "Medium · 80 g · 0.98%"]
-  expect counter(tab)[2..] == swapped
+  wait_for_panels()
+  expect counter_list(tab)[..2] == ["cup 3 · Hollow and harsh", "Medium · 80 g · 0.98%"]
+  expect counter_list(tab)[2..] == swapped
   expect figure(tab, "Extracted") == "0.0%" and cup_shares(tab) == [0, 0, 0]
 }
 
@@ -251,8 +239,8 @@ test "five swaps by key never break the stream, and cups that are pushed off sti
     wait_for_grams(tab, "In the cup", 20)
     before = cup_shares(tab)
     tab.press("c")
-    wait(200ms)
-    expect is_pouring(tab) and grams_of(tab, "In the cup") < 2
+    wait_for_panels()
+    expect is_pouring_gently(tab) and grams_of(tab, "In the cup") < 2
     for flavor, share in cup_shares(tab) { expect share >= before[flavor] > 0 }
   }
 
@@ -260,36 +248,18 @@ test "five swaps by key never break the stream, and cups that are pushed off sti
   seconds = figure(tab, "Time").replace("0:", "").to_int() else panic("it's under a minute")
   expect grams_of(tab, "Poured") >= seconds * 11 / 2 - 1
 
-  wait_for_grams(tab, "In the cup", 19)
-  tab.press("c")
-  wait(200ms)
+  press_at(tab, 19, :key("c"))
   expect grams_of(tab, "In the cup") >= 19
   expect under_the_cone(tab) == ["cup 6"]
-  expect tab.texts(css(".cup-numbers li")) == ["cup 5", "cup 4", "cup 3"]
+  expect on_the_counter(tab) == ["cup 5", "cup 4", "cup 3"]
   expect tab.texts(css(".counter strong")).map(line => line[..5]) == ["cup 5", "cup 4", "cup 3"]
 }
 
-// Opens the page, and watches "Slow circles" on Medium until its first cup has been swapped.
-fn open_and_swap_at(grams: Int) -> BrowserTab {
-  tab = open_undrawn()
-  tab.click("Slow circles")
-  wait(200ms)
-  click_at(tab, grams, "Swap the cup")
-  tab
-}
-
-fn click_at(tab: BrowserTab, grams: Int, button: Str) {
-  wait_for_grams(tab, "In the cup", grams)
-  tab.click(button)
-  wait(200ms)
-}
-
-fn on_the_counter(tab: BrowserTab) -> List<Text> { tab.texts(css(".cup-numbers li")) }
-
 test "the first cup comes back for the tail of a brew, and both cups end up balanced" {
   set_time_limit(480s)
-  tab = open_and_swap_at(50)
-  click_at(tab, 110, "Bring it back")
+  tab = open_slow_circles()
+  press_at(tab, 50, :click("Swap the cup"))
+  press_at(tab, 110, :click("Bring it back"))
   expect under_the_cone(tab) == ["cup 1"] and 50 <= grams_of(tab, "In the cup") <= 51
   expect tab.texts(css("#verdict")) == ["Sharp and sour"] and lit_recipes(tab) == ["Slow circles"]
 
@@ -297,28 +267,29 @@ test "the first cup comes back for the tail of a brew, and both cups end up bala
   expect tab.is_visible("The verdict") and tab.texts(css("#verdict")) == ["Sweet and balanced"]
   expect tab.texts(css(".figures dd"))[1..3] == ["111 g", "1.51%"]
   second: List<Text> = ["cup 2 · Sweet and balanced", "Medium · 110 g · 1.36%"]
-  expect counter(tab) == second and tab.is_disabled("Bring it back")
+  expect counter_list(tab) == second and tab.is_disabled("Bring it back")
 
   tab.press_in(css("canvas"), "x")
   finished = tab.screen()
   tab.press("b")
-  wait(200ms)
+  wait_for_panels()
   expect tab.screen() == finished
 
   tab.click("Fresh bed")
-  wait(200ms)
-  expect counter(tab)[..2] == ["cup 1 · Sweet and balanced", "Medium · 111 g · 1.51%"]
-  expect counter(tab)[2..] == second
+  wait_for_panels()
+  expect counter_list(tab)[..2] == ["cup 1 · Sweet and balanced", "Medium · 111 g · 1.51%"]
+  expect counter_list(tab)[2..] == second
 }
 
 test "a cup keeps its number wherever it stands, and a new one gets the next that's unused" {
   set_time_limit(480s)
-  tab = open_and_swap_at(30)
-  click_at(tab, 40, "Swap the cup")
-  click_at(tab, 50, "Bring it back")
+  tab = open_slow_circles()
+  press_at(tab, 30, :click("Swap the cup"))
+  press_at(tab, 40, :click("Swap the cup"))
+  press_at(tab, 50, :click("Bring it back"))
   expect on_the_counter(tab) == ["cup 3", "cup 1"] and under_the_cone(tab) == ["cup 2"]
 
-  click_at(tab, 60, "Swap the cup")
+  press_at(tab, 60, :click("Swap the cup"))
   expect on_the_counter(tab) == ["cup 2", "cup 3", "cup 1"] and under_the_cone(tab) == ["cup 4"]
 
   wait(30s)
@@ -332,42 +303,42 @@ test "a cup keeps its number wherever it stands, and a new one gets the next tha
 
 test "a cup can only be brought back after a swap in this brew, and with 20 grams under the cone" {
   set_time_limit(480s)
-  tab = open_undrawn()
-  tab.click("Slow circles")
-  wait(200ms)
+  tab = open_slow_circles()
   wait_for_grams(tab, "In the cup", 30)
   expect tab.is_disabled("Bring it back")
 
-  click_at(tab, 30, "Swap the cup")
+  press_at(tab, 30, :click("Swap the cup"))
   wait_for_grams(tab, "In the cup", 19)
-  click_anyway(tab, "Bring it back")
+  press_unavailable(tab, "Bring it back")
   tab.press_in(css("canvas"), "b")
   wait_for_grams(tab, "In the cup", 20)
   expect under_the_cone(tab) == ["cup 2"] and tab.is_enabled("Bring it back")
 
   tab.click("Slow circles")
-  wait(200ms)
+  wait_for_panels()
   wait_for_grams(tab, "In the cup", 20)
   expect on_the_counter(tab) == ["cup 2", "cup 1"] and tab.is_disabled("Bring it back")
 }
 
 test "a cup that's brought back after enough water catches the rest" {
   set_time_limit(480s)
-  tab = open_and_swap_at(50)
+  tab = open_slow_circles()
+  press_at(tab, 50, :click("Swap the cup"))
   wait_for_grams(tab, "Poured", 160)
   tab.click("Enough water")
   tab.click("Bring it back")
-  wait(200ms)
-  second = counter(tab)
+  wait_for_panels()
+  second = counter_list(tab)
   wait(30s)
   expect tab.is_visible("The verdict") and tab.attribute("Map", "aria-selected") == "true"
   expect under_the_cone(tab) == ["cup 1"] and figure(tab, "In the cup") == "85 g"
-  expect figure(tab, "Poured") == "160 g" and counter(tab) == second
+  expect figure(tab, "Poured") == "160 g" and counter_list(tab) == second
 }
 
 test "the cups trade places once for each press of the button, however it's pressed" {
   set_time_limit(480s)
-  tab = open_and_swap_at(30)
+  tab = open_slow_circles()
+  press_at(tab, 30, :click("Swap the cup"))
   tab.resize(390, 800)
   wait_for_grams(tab, "In the cup", 30)
   button = tab.bounding_box("Bring it back")
@@ -382,7 +353,7 @@ test "the cups trade places once for each press of the button, however it's pres
   tab.finger_up(finger: 2)
   wait(2s)
   expect under_the_cone(tab) == ["cup 2"] and on_the_counter(tab) == ["cup 1"]
-  expect is_pouring(tab) and grams_of(tab, "Poured") >= poured + 12
+  expect is_pouring_gently(tab) and grams_of(tab, "Poured") >= poured + 12
   expect tab.bounding_box("Bring it back") == button
   tab.finger_up(finger: 1)
 
@@ -391,11 +362,11 @@ test "the cups trade places once for each press of the button, however it's pres
   tab.key_down("enter")
   tab.key_repeat("enter")
   tab.key_up("enter")
-  wait(200ms)
+  wait_for_panels()
   expect under_the_cone(tab) == ["cup 1"]
 
   tab.click("Bring it back")
-  wait(200ms)
+  wait_for_panels()
   expect under_the_cone(tab) == ["cup 2"]
 }
 
@@ -406,24 +377,20 @@ test "B trades once for each press, in either case, and never breaks the stream"
   tab.focus(css("canvas"))
   tab.key_down("space")
   wait(500ms)
-  for (grams, key) in [(30, "c"), (20, "b")] {
-    wait_for_grams(tab, "In the cup", grams)
-    tab.press(key)
-    wait(200ms)
-  }
-
-  expect under_the_cone(tab) == ["cup 1"] and is_pouring(tab)
+  press_at(tab, 30, :key("c"))
+  press_at(tab, 20, :key("b"))
+  expect under_the_cone(tab) == ["cup 1"] and is_pouring_gently(tab)
 
   tab.key_down("b")
   for _ in 0..10 {
-    wait(200ms)
-    expect under_the_cone(tab) == ["cup 2"] and is_pouring(tab)
+    wait_for_panels()
+    expect under_the_cone(tab) == ["cup 2"] and is_pouring_gently(tab)
     tab.key_repeat("b")
   }
 
   tab.key_up("b")
   tab.press("shift+b")
-  wait(200ms)
+  wait_for_panels()
   expect under_the_cone(tab) == ["cup 1"]
 
   // A gentle pour is 5.5 grams a second, and the clock is rounded down.
@@ -432,9 +399,9 @@ test "B trades once for each press, in either case, and never breaks the stream"
 
   // With a modifier, or away from the picture, it does nothing.
   for modifier in ["alt", "ctrl", "meta"] { tab.press("{modifier}+b") }
-  wait(200ms)
+  wait_for_panels()
   expect under_the_cone(tab) == ["cup 1"]
   tab.press_in("Fresh bed", "b")
-  wait(200ms)
+  wait_for_panels()
   expect under_the_cone(tab) == ["cup 1"]
 }
