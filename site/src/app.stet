@@ -1,6 +1,7 @@
 // The page: the picture, with panels on either side of it.
 import browser
-import ./page/controls { Controls, Heading }
+import ./page/controls { Controls }
+import ./page/hints { Heading }
 import ./page/marks { Marks }
 import ./page/session
 import ./page/steering

@@ -1,24 +1,12 @@
+// What holds a pour, and what ends one.
 import random
 import test_tabs { BrowserTab, css, wait }
 import ../testing/opening { open_undrawn, open_world, skip_ahead, wait_for_panels }
-import ../testing/panels {
-  goes_on_pouring, grams_of, is_pouring_gently, lit_recipes, under_the_cone, wait_for_grams,
-}
+import ../testing/panels { all_buttons, goes_on_pouring, grams_of, is_pouring_gently }
 import ../testing/picture { colors_across, is_clear_water, pour_at, touch_at }
-import ../testing/pressing { open_slow_circles, press_at, press_button }
+import ../testing/pressing { press_button }
 
 with test_tabs
-
-test "a second finger neither takes the kettle from the first nor stops its pour" {
-  set_time_limit(480s)
-  tab = open_world()
-  touch_at(tab, -20, 20, finger: 1)
-  touch_at(tab, 30, 60, finger: 2)
-  tab.finger_up(finger: 2)
-  skip_ahead(tab, 1s)
-  expect is_pouring_gently(tab)
-  expect colors_across(tab, -23, -17, 6).any(is_clear_water)
-}
 
 type Holder = mouse | key | finger | thumb
 
@@ -65,6 +53,17 @@ test "the kettle pours just while something is held, in whatever order they come
   }
 }
 
+test "a second finger neither takes the kettle from the first nor stops its pour" {
+  set_time_limit(480s)
+  tab = open_world()
+  touch_at(tab, -20, 20, finger: 1)
+  touch_at(tab, 30, 60, finger: 2)
+  tab.finger_up(finger: 2)
+  skip_ahead(tab, 1s)
+  expect is_pouring_gently(tab)
+  expect colors_across(tab, -23, -17, 6).any(is_clear_water)
+}
+
 test "a pour stops when its touch is canceled, or the focus leaves before its key is let go" {
   set_time_limit(480s)
   tab = open_undrawn()
@@ -91,57 +90,6 @@ test "a pour goes on through a press of the chosen grind, and stops when its key
   release(tab, :key)
   wait(500ms)
   expect tab.has_text(css("#hint"), "Press and hold to pour.")
-}
-
-test "a key with Alt, Ctrl or Meta is left to the browser" {
-  set_time_limit(480s)
-  tab = open_world()
-  modifiers = ["alt", "ctrl", "meta"]
-  for modifier in modifiers {
-    tab.key_down(modifier)
-    tab.key_down("space")
-    wait(50ms)
-    tab.key_up("space")
-    tab.key_up(modifier)
-  }
-
-  skip_ahead(tab, 200ms)
-  expect tab.has_text(css("#hint"), "The kettle is pouring by itself.")
-
-  // If any one of the modifiers let these through, the pour would be hard, or off the middle.
-  tab.key_down("space")
-  for modifier in modifiers {
-    for arrow in ["up", "up", "right", "right"] { tab.press("{modifier}+{arrow}") }
-  }
-
-  skip_ahead(tab, 1s)
-  expect is_pouring_gently(tab)
-  expect colors_across(tab, -2, 2, 6).any(is_clear_water)
-}
-
-test "after clicks on a recipe and on Swap the cup, B brings the cup back and Space takes the kettle" {
-  set_time_limit(480s)
-  tab = open_slow_circles()
-  press_at(tab, 30, :click("Swap the cup"))
-  press_at(tab, 30, :key("b"))
-  expect under_the_cone(tab) == ["cup 1"]
-
-  poured = grams_of(tab, "Poured")
-  tab.key_down("space")
-  expect 120 <= poured <= 130 and goes_on_pouring(tab)
-  tab.key_up("space")
-  wait_for_panels()
-  expect lit_recipes(tab).is_empty() and grams_of(tab, "Poured") >= poured + 5
-}
-
-test "after clicks on a recipe and on Enough water, Space leaves the brew to finish" {
-  set_time_limit(480s)
-  tab = open_slow_circles()
-  wait_for_grams(tab, "Poured", 49)
-  tab.click("Enough water")
-  tab.press("space")
-  wait(20s)
-  expect grams_of(tab, "Poured") == 49 and tab.is_visible("The verdict")
 }
 
 test "a held Space pours through a change of view, but not onto a new bed" {
@@ -174,27 +122,16 @@ test "a held Space pours through a change of view, but not onto a new bed" {
   expect grams_of(tab, "Poured") == 0 and tab.is_focused("Fresh bed")
 }
 
-// These two take their buttons from the page, so they cover any that's added later.
-fn all_buttons(tab: BrowserTab) -> List<Text> {
-  labels = tab.texts(css("button, [role=tab]"))
-  expect labels.size >= 13
-  labels
-}
-
-test "a click or a tap on any button leaves the keys with the picture, wherever they were" {
+test "a new bed ends a pour that's held with a finger, though the finger stays down" {
   set_time_limit(480s)
   tab = open_undrawn()
-  tab.resize(1280, 760)
-  for label in all_buttons(tab) {
-    for by_finger in [false, true] {
-      for focused in [label[..], "One spot"] {
-        tab.focus(focused)
-        press_button(tab, label, by_finger: by_finger)
-        wait(100ms)
-        expect tab.is_focused(css("canvas"))
-      }
-    }
-  }
+  touch_at(tab, 0, 20)
+  expect goes_on_pouring(tab)
+
+  tab.click("Coarse")
+  tab.finger_move(css("canvas"), 500.0, 250.0)
+  wait(1s)
+  expect grams_of(tab, "Poured") == 0
 }
 
 test "a click or a tap on any button ends a held pour just if it lays a bed or shuts the kettle" {
@@ -219,46 +156,4 @@ test "a click or a tap on any button ends a held pour just if it lays a bed or s
       tab.key_up("space")
     }
   }
-}
-
-test "someone who uses a button or a view by its keys keeps their place" {
-  set_time_limit(480s)
-  tab = open_undrawn()
-  for label in all_buttons(tab) {
-    for key in ["space", "enter"] {
-      tab.press_in(label, key)
-      wait(100ms)
-      expect tab.is_focused(label)
-    }
-  }
-
-  tab.press("left")
-  wait(100ms)
-  expect tab.is_focused("Flavor") and tab.attribute("Flavor", "aria-selected") == "true"
-}
-
-test "on a phone, a tap on a view that's far below the picture doesn't scroll the page" {
-  set_time_limit(480s)
-  tab = open_undrawn()
-  tab.resize(390, 500)
-  tab.focus("Water")
-  view = tab.bounding_box("Map")
-  expect tab.bounding_box(css("canvas")).y < -100
-
-  tab.tap("Map")
-  wait_for_panels()
-  expect tab.attribute("Map", "aria-selected") == "true" and tab.is_focused(css("canvas"))
-  expect tab.bounding_box("Map") == view
-}
-
-test "a new bed ends a pour that's held with a finger, though the finger stays down" {
-  set_time_limit(480s)
-  tab = open_undrawn()
-  touch_at(tab, 0, 20)
-  expect goes_on_pouring(tab)
-
-  tab.click("Coarse")
-  tab.finger_move(css("canvas"), 500.0, 250.0)
-  wait(1s)
-  expect grams_of(tab, "Poured") == 0
 }

@@ -47,3 +47,10 @@ pub fn on_the_counter(tab: BrowserTab) -> List<Text> { tab.texts(css(".cup-numbe
 
 // The panel's list of the cups on the counter, with two lines for each.
 pub fn counter_list(tab: BrowserTab) -> List<Text> { tab.texts(css(".counter li > *")) }
+
+// These are taken from the page, so a test of them all covers any that's added later.
+pub fn all_buttons(tab: BrowserTab) -> List<Text> {
+  labels = tab.texts(css("button, [role=tab]"))
+  expect labels.size >= 13
+  labels
+}

@@ -1,8 +1,8 @@
 // Brews whose last water falls hard on dry grounds. Their timing is exact, since most such splashes
 // soak in easily.
 import test_tabs { BrowserTab, becomes_true, css, wait }
-import ./testing/opening { open_undrawn, wait_for_panels }
-import ./testing/panels { figure }
+import ../testing/opening { open_undrawn, wait_for_panels }
+import ../testing/panels { figure }
 
 with test_tabs
 

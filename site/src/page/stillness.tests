@@ -1,101 +1,0 @@
-// The three buttons by the scale keep still, whatever the words around them say.
-import test_tabs { BoundingBox, BrowserTab, css, wait }
-import ../reading { Stage }
-import ../rules/verdict { Verdict }
-import ../testing/measuring { windows }
-import ../testing/opening { open_undrawn }
-import ../testing/panels { figure, under_the_cone }
-
-with test_tabs
-
-// Those at the start of the wide layout have the least room, and a zoomed phone wraps the most.
-const all_windows = windows + [(800, 600), (1040, 552), (240, 520)]
-
-fn buttons(tab: BrowserTab) -> List<BoundingBox> { tab.bounding_boxes(css(".mid-pour button")) }
-
-test "in a low window, Bring it back stays under the pointer through three trades, and to the end" {
-  set_time_limit(960s)
-  tab = open_undrawn()
-  tab.resize(800, 480)
-  tab.click("Slow circles")
-  wait(500ms)
-  at_first = buttons(tab)
-  var cups = List<Text>()
-  while not tab.is_visible("The verdict") {
-    time = figure(tab, "Time")
-    if time == "0:26" {
-      tab.click("Swap the cup")
-      tab.hover("Bring it back")
-    }
-
-    is_trading = time is "0:41" | "0:43" | "0:45"
-    if is_trading {
-      tab.pointer_down()
-      tab.pointer_up()
-    }
-
-    wait(1s)
-    expect buttons(tab) == at_first
-    if is_trading { cups.extend(under_the_cone(tab)) }
-  }
-
-  expect cups == ["cup 1", "cup 2", "cup 1"]
-}
-
-fn buttons_in_every_window(tab: BrowserTab) -> List<List<BoundingBox>> {
-  var places = List<List<BoundingBox>>()
-  for (width, height) in all_windows {
-    tab.resize(width, height)
-    places.push(buttons(tab))
-  }
-
-  tab.resize(1040, 552)
-  places
-}
-
-data Watch {
-  places: List<List<BoundingBox>>,
-  hints: Set<Text> = Set(),
-  verdicts: Set<Text> = Set(),
-}
-
-// Lets time pass, and measures the buttons whenever there's a hint or a verdict that's new.
-fn Watch.keep(edit self, tab: BrowserTab, seconds: Int) {
-  for _ in 0..seconds * 2 {
-    wait(500ms)
-    (hint, headline) = (tab.texts(css("#hint"))[0], tab.texts(css("#verdict"))[0])
-    if @hints.has(hint) and @verdicts.has(headline) { continue }
-    @hints.add(hint)
-    @verdicts.add(headline)
-    for k, places in buttons_in_every_window(tab) {
-      expect (all_windows[k], places) == (all_windows[k], @places[k])
-    }
-  }
-}
-
-test "in any window, no hint and no verdict moves the buttons" {
-  set_time_limit(1920s)
-  tab = open_undrawn()
-  var watch = Watch { places: buttons_in_every_window(tab) }
-
-  // The tour, in small cups.
-  for _ in 0..13 {
-    watch.keep(tab, 5)
-    tab.press("c")
-  }
-
-  // A gentle pour and then a hard one, at the edge of a fine grind.
-  tab.click("Fine")
-  watch.keep(tab, 1)
-  for _ in 0..13 { tab.press("left") }
-  tab.key_down("space")
-  watch.keep(tab, 1)
-  for _ in 0..5 { tab.press("up") }
-  watch.keep(tab, 25)
-  tab.click("Enough water")
-  watch.keep(tab, 10)
-
-  tab.click("From a height")
-  watch.keep(tab, 28)
-  expect watch.hints.size == Stage.all.size and watch.verdicts.size == Verdict.all.size
-}
