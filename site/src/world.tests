@@ -1,3 +1,4 @@
+// What each request and each step does to the world, without the page.
 import random
 import ./physics/cone
 import ./physics/spots
@@ -9,13 +10,46 @@ import ./tally { Tally }
 const resting = Hand { at: vec2(0, 0), is_pouring: false }
 const pouring = Hand { at: vec2(0, 0), is_pouring: true }
 
-fn finish(edit world: World) {
-  while not world.brew.is_finished { world.step(resting) }
-}
+type Move = ask(Request) | pours | rests
+type Moves = List<Move> where it.size <= 8
 
 fn rest(edit world: World, seconds: Int) {
   for _ in 0..seconds * steps_per_second { world.step(resting) }
 }
+
+fn pour(edit world: World, seconds: Int) {
+  for _ in 0..seconds * steps_per_second { world.step(pouring) }
+}
+
+fn finish(edit world: World) {
+  while not world.brew.is_finished { world.step(resting) }
+}
+
+fn fill_cup(edit world: World, grams: Int, hand: Hand = resting) {
+  while world.brew.cup.contents.bulk < grams * gram { world.step(hand) }
+}
+
+fn swap_at(edit world: World, grams: Int) {
+  fill_cup(edit world, grams)
+  world.obey(:swap_cup)
+}
+
+fn stopped_at(size: Grind, way: Recipe, grams: Int) -> World {
+  var world = World()
+  world.obey(:grind(size))
+  world.obey(:watch(way))
+  while poured(world) < grams * gram { world.step(resting) }
+  world.obey(:enough_water)
+  world
+}
+
+fn poured(world: World) -> Int { world.brew.ledger.full_kettle - world.brew.ledger.kettle }
+
+fn clumps(world: World) -> List<F32> { world.brew.seepage.pores.map(pore => pore.clump) }
+
+fn numbers(world: World) -> List<Int?> { world.shelf.cups.map(kept => kept.number) }
+
+// The tour.
 
 test "left alone, the kettle goes on to the next recipe" {
   var world = World()
@@ -44,21 +78,7 @@ test "pouring takes the kettle from the tour, and gets a fresh bed only if it wa
   expect late.recipe is none and not late.brew.has_begun()
 }
 
-test "the three latest cups are kept, but not one that's nearly empty" {
-  var world = World()
-  for size in [Grind.medium, :fine, :coarse, :medium] {
-    world.obey(:grind(size))
-    while world.brew.cup.layers.size < 12 { world.step(pouring) }
-  }
-
-  world.obey(:grind(:fine))
-  world.obey(:fresh_bed)
-  expect world.shelf.cups.map(kept => kept.grind) == [:medium, :coarse, :fine]
-}
-
-fn pour(edit world: World, seconds: Int) {
-  for _ in 0..seconds * steps_per_second { world.step(pouring) }
-}
+// Choosing a grind.
 
 test "pressing the chosen grind in the middle of a brew makes no difference to its cup" {
   set_time_limit(120s)
@@ -98,8 +118,6 @@ test "a person's finished brew outlasts a press of its own grind, but not of ano
   expect world.shelf.cups == [shelf.KeptCup { cup: finished.brew.cup, grind: :coarse }]
 }
 
-fn clumps(world: World) -> List<F32> { world.brew.seepage.pores.map(pore => pore.clump) }
-
 test "an untouched bed keeps its clumps when its grind is pressed, and only a fresh one has others" {
   var world = World()
   world.obey(:fresh_bed)
@@ -133,16 +151,26 @@ test "a brew that was taken from the tour outlasts a press of its grind" {
   expect world.brew.ledger.spots[..cone.cell_count].any(spot => spot.water.bulk > 0)
 }
 
-fn poured(world: World) -> Int { world.brew.ledger.full_kettle - world.brew.ledger.kettle }
-
-fn stopped_at(size: Grind, way: Recipe, grams: Int) -> World {
+test "however a person came by the kettle, pressing what's lit changes nothing" (moves: Moves) {
+  set_time_limit(480s)
   var world = World()
-  world.obey(:grind(size))
-  world.obey(:watch(way))
-  while poured(world) < grams * gram { world.step(resting) }
-  world.obey(:enough_water)
-  world
+  for move in moves {
+    match move {
+      :ask(request) => world.obey(request)
+      :pours => pour(edit world, 1)
+      :rests => rest(edit world, 1)
+    }
+
+    if world.recipe is not none { continue }
+    for lit in [Request.grind(world.brew.grind), :look(world.lens)] {
+      var pressed = copy world
+      pressed.obey(lit)
+      expect pressed == world
+    }
+  }
 }
+
+// "Enough water".
 
 test "a tilted kettle gives not one more drop after enough water, and the brew still finishes" {
   set_time_limit(120s)
@@ -206,11 +234,19 @@ test "however little was poured, and wherever, a brew finishes once it has had e
   expect world.brew.stream.drops.is_empty() and Tally(world.brew.ledger).dry > 40
 }
 
-fn fill_cup(edit world: World, grams: Int, hand: Hand = resting) {
-  while world.brew.cup.contents.bulk < grams * gram { world.step(hand) }
-}
+// The cups on the counter, and "Swap the cup".
 
-fn numbers(world: World) -> List<Int?> { world.shelf.cups.map(kept => kept.number) }
+test "the three latest cups are kept, but not one that's nearly empty" {
+  var world = World()
+  for size in [Grind.medium, :fine, :coarse, :medium] {
+    world.obey(:grind(size))
+    while world.brew.cup.layers.size < 12 { world.step(pouring) }
+  }
+
+  world.obey(:grind(:fine))
+  world.obey(:fresh_bed)
+  expect world.shelf.cups.map(kept => kept.grind) == [:medium, :coarse, :fine]
+}
 
 test "swapped cups add up to the one cup of the same pour, and the cone is none the wiser" {
   set_time_limit(120s)
@@ -282,10 +318,7 @@ test "a cup can be swapped while the cone drains after enough water" {
   expect poured(world) / gram == 100
 }
 
-fn swap_at(edit world: World, grams: Int) {
-  fill_cup(edit world, grams)
-  world.obey(:swap_cup)
-}
+// "Bring it back".
 
 test "a cup comes back just as it was, and new drips land on top of it" {
   set_time_limit(120s)
@@ -381,26 +414,4 @@ test "cups that are swapped and traded keep their numbers, and hold just what dr
 
   // Some cups were pushed off the counter, and some came back.
   expect pile.size > 3 and pile != pile.sorted().reversed()
-}
-
-type Move = ask(Request) | pours | rests
-type Moves = List<Move> where it.size <= 8
-
-test "however a person came by the kettle, pressing what's lit changes nothing" (moves: Moves) {
-  set_time_limit(480s)
-  var world = World()
-  for move in moves {
-    match move {
-      :ask(request) => world.obey(request)
-      :pours => pour(edit world, 1)
-      :rests => rest(edit world, 1)
-    }
-
-    if world.recipe is not none { continue }
-    for lit in [Request.grind(world.brew.grind), :look(world.lens)] {
-      var pressed = copy world
-      pressed.obey(lit)
-      expect pressed == world
-    }
-  }
 }
