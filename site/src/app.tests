@@ -1,6 +1,7 @@
 // Whole brews, as the picture and the panels show them together.
-import test_tabs { css }
-import ./testing/opening { open_world, skip_ahead }
+import test_tabs { css, wait }
+import ./testing/opening { open_undrawn, open_world, skip_ahead, wait_for_panels }
+import ./testing/panels { figure }
 import ./testing/picture { color_around, color_at, colors_across, is_filled_to }
 
 with test_tabs
@@ -101,4 +102,30 @@ test "three cups each get their own verdict, and keep it on the counter" {
   expect is_filled_to(tab, "sour", 15) and not is_filled_to(tab, "sour", 55)
   expect is_filled_to(tab, "bitter", 55) and not is_filled_to(tab, "bitter", 110)
   expect is_filled_to(tab, "balanced", 110) and not is_filled_to(tab, "balanced", 160)
+}
+
+test "a fine brew ends bitter and a coarse one thin, and the view that's then chosen stays" {
+  set_time_limit(1920s)
+  tab = open_undrawn()
+  tab.click("Fine")
+  tab.click("Slow circles")
+  wait(78s)
+  expect tab.is_visible("The verdict") and tab.texts(css("#verdict")) == ["Bitter"]
+  expect tab.texts(css(".figures dd"))[..3] == ["1:16", "220 g", "1.74%"]
+  expect figure(tab, "Extracted") == "24.0%"
+
+  tab.click("Coarse")
+  tab.click("One spot")
+  wait(55s)
+  expect tab.is_visible("The verdict") and tab.texts(css("#verdict")) == ["Thin"]
+  expect tab.texts(css(".figures dd"))[..4] == ["0:53", "234 g", "0.64%", "47%"]
+  expect tab.attribute("Map", "aria-selected") == "true"
+
+  tab.click("Flavor")
+  wait(15s)
+  expect tab.attribute("Flavor", "aria-selected") == "true"
+
+  tab.click("Fresh bed")
+  wait_for_panels()
+  expect tab.attribute("Water", "aria-selected") == "true"
 }

@@ -85,3 +85,18 @@ test "a key with Alt, Ctrl or Meta is left to the browser" {
   expect is_pouring_gently(tab)
   expect colors_across(tab, -2, 2, 6).any(is_clear_water)
 }
+
+test "Up goes no higher than the kettle can, so four Downs always make a pour gentle again" {
+  set_time_limit(480s)
+  tab = open_undrawn()
+  tab.click("Fresh bed")
+  tab.key_down("space")
+  for count, key in List.filled(10, "up") + List.filled(4, "down") {
+    tab.press(key)
+    wait(500ms)
+    expect tab.has_text(
+      css("#hint"),
+      if count is 0 | 13 { "A gentle pour." } else { "A hard pour!" },
+    )
+  }
+}

@@ -4,7 +4,8 @@ import test_tabs { BrowserTab, css, wait }
 import ../testing/measuring { are_apart }
 import ../testing/opening { open_undrawn, wait_for_panels, wait_for_picture }
 import ../testing/panels {
-  grams_of, is_pouring_gently, is_shut, lit_recipes, on_the_counter, under_the_cone, wait_for_grams,
+  goes_on_pouring, grams_of, is_pouring_gently, is_shut, lit_recipes, on_the_counter,
+  under_the_cone, wait_for_grams,
 }
 import ../testing/pressing { open_slow_circles, open_with_three_cups, press_at }
 
@@ -183,4 +184,20 @@ test "the cups trade places once for each press of the button, however it's pres
   tab.click("Bring it back")
   wait_for_panels()
   expect under_the_cone(tab) == ["cup 2"]
+}
+
+test "a touch that's canceled presses nothing, and a finger that rests presses as it lifts" {
+  set_time_limit(480s)
+  tab = open_undrawn(on_a_phone: true)
+  wait(5s)
+  tab.finger_down("Enough water", 20.0, 20.0)
+  tab.cancel_touch()
+  expect goes_on_pouring(tab) and not is_shut(tab) and lit_recipes(tab) == ["Slow circles"]
+
+  tab.finger_down("Enough water", 20.0, 20.0)
+  wait(700ms)
+  expect goes_on_pouring(tab) and not is_shut(tab)
+
+  tab.finger_up()
+  expect not goes_on_pouring(tab) and is_shut(tab)
 }
