@@ -4,6 +4,7 @@ import ./physics/brew { steps_per_second }
 import ./physics/grind { Grind }
 import ./physics/kettle
 import ./physics/recipe { Recipe }
+import ./physics/silting
 import ./rules/portion { Portion }
 import ./rules/verdict { Verdict }
 import ./scale { Scale }
@@ -80,7 +81,7 @@ pub fn Reading.new(world: World, is_held: Bool = false) -> Reading {
     can_swap_cup: brew.can_swap_cup(),
     can_bring_back: brew.can_bring_back(),
     seconds: brew.seconds().to_int_clamped(),
-    clogged: (brew.clogging() * 100).round().to_int_clamped(0, 100),
+    clogged: (silting.clogging(brew.ledger.dust) * 100).round().to_int_clamped(0, 100),
     tags: world.shelf.cups.map(kept => Tag {
       verdict: verdict.judge(kept.cup),
       grind: kept.grind,

@@ -1,29 +1,20 @@
 // One brew, from a dry bed to the last drip.
 import ./bed
-import ./cone
-import ./digging
+import ./cone_step { step_cone }
 import ./drain
 import ./grind { Grind }
 import ./kettle { Hand, Kettle }
 import ./pool { Pool }
-import ./seepage { Pore, Seepage }
+import ./seepage { Seepage }
 import ./spots
-import ./silting
-import ./steeping
-import ./stream { Drop, Stream }
+import ./stream { Stream }
 import ./welling
 import ../rules/cup { Cup, gram }
-import ../rules/ledger { Ledger, leads_to, only_moves }
+import ../rules/ledger { Ledger, leads_to }
 import ../rules/portion { Flavor, Portion }
 
 pub const steps_per_second = 60
 pub const kettle_grams = 250
-
-// A bed drips ever more slowly, so a brew doesn't wait for this last bit of its water.
-const dregs = 2 * gram
-
-// A puddle that can't seep loses this much in a step, so that it's gone in a few seconds.
-const soaking_bulk = 5
 
 // What a brew remembers of a cup that has left the cone, even once it's off the counter.
 pub data SwappedCup { number: Int, contents: Portion }
@@ -188,24 +179,11 @@ spec fn is_same_but_for_cups(first: Brew, second: Brew) -> Bool {
 // The time from the first water to the end of the brew, or to now.
 pub fn Brew.seconds(self) -> F32 { F32(@steps) / steps_per_second }
 
+fn Brew.is_brimming(self) -> Bool { @brimmed_at == @steps }
+
 // Whether water is near the rim now, or was at most that many steps ago.
 pub fn Brew.has_brimmed_within(self, steps: Int) -> Bool {
   @brimmed_at is some(step) and @steps - step <= steps
-}
-
-// The ease of the filter under each column.
-fn ease_of_paper(ledger: Ledger) -> List<F32> {
-  List.filled_by(
-    cone.columns,
-    column => drain.paper_ease(column) * silting.openness(ledger.dust, column),
-  )
-}
-
-// How much of the filter's ease has been lost to dust, from 0 to 1.
-pub fn Brew.clogging(self) -> F32 {
-  1
-    - ease_of_paper(@ledger).sum()
-      / List.filled_by(cone.columns, column => drain.paper_ease(column)).sum()
 }
 
 pub fn Brew.step(edit self, hand: Hand) {
@@ -220,7 +198,7 @@ pub fn Brew.step(edit self, hand: Hand) {
   @steps += 1
   @move_water()
   if pool.is_brimming(@ledger) { @brimmed_at = @steps }
-  @is_finished = @has_drained()
+  @is_finished = @stream.drops.is_empty() and drain.has_drained(@ledger)
 }
 
 // Two brews that differ only in their cups still do after a step of the same pour. A swap or a
@@ -245,77 +223,9 @@ fn Brew.move_water(edit self) {
   if drip.bulk > 0 { @cup.receive(drip) }
 }
 
-// Returns the drip that leaves the cone. It isn't given the cups, so they can't change what it
-// does.
-fn step_cone(
-  edit ledger: Ledger,
-  edit falling: Stream,
-  edit standing: Pool,
-  edit seeping: Seepage,
-  grind: Grind,
-  luck: Int,
-) -> Portion {
-  claim leads_to(old ledger, ledger) and ledger.is_kettle_shut == old ledger.is_kettle_shut
-  claim drain.has_caught(old ledger, old ledger.dripped, ledger.dripped)
-  claim drain.has_caught(old ledger, Portion {}, result)
-  claim welling.has_no_crowded_cell(ledger)
-
-  tops = bed.top_rows(ledger)
-  paper = ease_of_paper(ledger)
-  drip = drain.fall(edit ledger)
-  spec after_drip = ledger
-  landed = falling.fall(edit ledger, tops)
-  standing.step(edit ledger, tops)
-  seeping.step(edit ledger, tops, paper)
-  soak_in_last_puddles(edit ledger, seeping.pores, tops)
-  steeping.step(edit ledger, seeping.pores, grind)
-  silting.step(edit ledger, seeping.pores, tops)
-  drain.step(edit ledger, tops, paper)
-  for drop in landed {
-    invariant only_moves(after_drip, ledger)
-
-    strike(edit ledger, seeping.pores, drop, luck)
-  }
-
-  welling.step(edit ledger)
-  drip
-}
-
-// A tight clump that's dry takes in under half a unit of a shallow puddle in a step, which rounds
-// to nothing. The end of a brew waits for its puddles, so once the rest has drained, they soak in
-// anyway.
-fn soak_in_last_puddles(edit ledger: Ledger, pores: [Pore], tops: [Int]) {
-  claim only_moves(old ledger, ledger)
-
-  if ledger.pourable() > 0 { return }
-  for column, top in tops {
-    if top == cone.depths[column] or not pool.has_puddle(ledger, column) { continue }
-    is_stuck = pores[cone.cell_at(column, top - 1)].flow.y == 0
-    if is_stuck and drain.water_to_come(ledger) < dregs {
-      ledger.flow(spots.pool(column), cone.cell_at(column, top), soaking_bulk)
-    }
-  }
-}
-
 fn Brew.pour(edit self, hand: Hand) {
-  can_pour = @ledger.pourable() > 0 and not @has_brimmed_within(0)
+  can_pour = @ledger.pourable() > 0 and not @is_brimming()
   @kettle.follow(Hand { ..hand, is_pouring: hand.is_pouring and can_pour })
   bulk = (@kettle.grams_a_second() * gram / steps_per_second).to_int_clamped(0, gram)
   @stream.add(edit @ledger, @kettle, bulk)
-}
-
-fn strike(edit ledger: Ledger, pores: [Pore], drop: Drop, luck: Int) {
-  claim only_moves(old ledger, ledger)
-
-  blow = digging.blow_from(drop, ledger, luck) else return
-  blow.dig(edit ledger, pores)
-  silting.shake(edit ledger, pores, blow)
-}
-
-fn Brew.has_drained(self) -> Bool {
-  @ledger.pourable() == 0
-    and @stream.drops.is_empty()
-    and pool.is_gone(@ledger)
-    and not drain.is_dripping(@ledger)
-    and drain.water_to_come(@ledger) < dregs
 }

@@ -1,6 +1,8 @@
 import random
 import shading { vec2 }
+import ./cone
 import ./recipe { Recipe }
+import ./silting
 import ../rules/verdict { Verdict, judge, share, strength }
 
 fn pour_at(edit brew: Brew, x: F32, seconds: Int, height: F32 = kettle.lowest) {
@@ -123,8 +125,8 @@ test "a hard pour digs a crater with a rim, and a channel that takes more than i
 
 test "a hard pour clogs the filter, and a gentle one hardly does" {
   set_time_limit(120s)
-  expect finished_brew(:medium, :circles).clogging() < 0.1
-  expect finished_brew(:medium, :high).clogging() > 0.6
+  expect silting.clogging(finished_brew(:medium, :circles).ledger.dust) < 0.1
+  expect silting.clogging(finished_brew(:medium, :high).ledger.dust) > 0.6
 }
 
 test "a hard pour's dust stays out of the cells that water has never reached" {

@@ -4,11 +4,15 @@ import ./bed
 import ./cone { columns }
 import ./pool
 import ./spots
+import ../rules/cup { gram }
 import ../rules/ledger { Ledger, Spot, leads_to, only_moves }
 import ../rules/portion { Portion }
 
 // A drop hangs from the tip until it has grown to this many cells.
 const drop_size: F32 = 1.6
+
+// A bed drips ever more slowly, so a brew doesn't wait for this last bit of its water.
+const dregs = 2 * gram
 
 // The ease of clean paper under a column. Higher up it clings to the glass, and lets less through.
 pub fn paper_ease(column: Int) -> F32 {
@@ -16,8 +20,18 @@ pub fn paper_ease(column: Int) -> F32 {
   0.0012 + 0.004 * lowness * lowness
 }
 
+// Whether the kettle is empty or shut, and the cone has nothing more to give.
+pub fn has_drained(ledger: Ledger) -> Bool {
+  ledger.pourable() == 0
+    and pool.is_gone(ledger)
+    and not is_dripping(ledger)
+    and is_down_to_dregs(ledger)
+}
+
+pub fn is_down_to_dregs(ledger: Ledger) -> Bool { water_to_come(ledger) < dregs }
+
 // Whether a drop is on its way down from the tip.
-pub fn is_dripping(ledger: Ledger) -> Bool {
+fn is_dripping(ledger: Ledger) -> Bool {
   ledger.spots[spots.drip(1)..spots.drip(spots.drip_stages)].any(spot => spot.water.bulk > 0)
 }
 

@@ -3,6 +3,7 @@
 import shading { Vec2, mix, noise, saturate, smoothstep, vec2 }
 import ./bed
 import ./cone { columns }
+import ./drain
 import ./grind { Grind }
 import ./pool
 import ./spots
@@ -14,6 +15,9 @@ const overshoot: F32 = 1.6
 
 // The speed of water through a cell that has no grounds left.
 const open_ease: F32 = 0.45
+
+// A puddle that can't seep loses this much in a step, so that it's gone in a few seconds.
+const soaking_bulk = 5
 
 // The gaps in one cell. An ease is how much water a unit of pressure moves in a step.
 pub data Pore {
@@ -64,6 +68,9 @@ pub fn Seepage.step(edit self, edit ledger: Ledger, tops: [Int], paper: [F32]) {
 
   for column, top in tops { @sink(edit ledger, column, top) }
   for column, top in tops { @spread(edit ledger, column, top) }
+  if ledger.pourable() == 0 {
+    for column, top in tops { @soak_in(edit ledger, column, top) }
+  }
 }
 
 fn Seepage.measure(edit self, ledger: Ledger, column: Int, top: Int) {
@@ -155,6 +162,19 @@ fn Seepage.sink(edit self, edit ledger: Ledger, column: Int, top: Int) {
     upper = if row < top { spots.pool(column) } else { cell }
     lower = if row == bottom { spots.film(column) } else { cell + columns }
     pore.flow.y = spots.exchange(edit ledger, upper, lower, wanted)
+  }
+}
+
+// `sink` moves whole units, and a tight clump that's dry takes in under half a unit of a shallow
+// puddle, which rounds to nothing. A brew can't end with a puddle on its bed, so once the rest has
+// drained, that one soaks in anyway. It's too little to record as a flow.
+fn Seepage.soak_in(self, edit ledger: Ledger, column: Int, top: Int) {
+  claim only_moves(old ledger, ledger)
+
+  if top == cone.depths[column] or not pool.has_puddle(ledger, column) { return }
+  is_stuck = @pores[cone.cell_at(column, top - 1)].flow.y == 0
+  if is_stuck and drain.is_down_to_dregs(ledger) {
+    ledger.flow(spots.pool(column), cone.cell_at(column, top), soaking_bulk)
   }
 }
 

@@ -1,17 +1,16 @@
 import random
 import ./brew { Brew }
-import ./drain
 import ./kettle { Hand }
 
 fn units(cells: F32) -> Int { (cells * cone.cell_bulk).round().to_int_clamped() }
 
 // Takes a step of seepage alone, and squares what it records with what each cell has gained.
 fn expect_a_true_record(poured: Brew) {
-  var after = copy poured.ledger, seeping = copy poured.seepage
+  var after = copy poured.ledger, seepage = copy poured.seepage
   tops = bed.top_rows(after)
-  seeping.step(edit after, tops, List.filled_by(columns, column => drain.paper_ease(column)))
+  seepage.step(edit after, tops, List.filled_by(columns, column => drain.paper_ease(column)))
 
-  pores = seeping.pores
+  pores = seepage.pores
   gains = List.filled_by(
     spots.count,
     at => after.spots[at].water.bulk - poured.ledger.spots[at].water.bulk,

@@ -3,6 +3,7 @@
 import shading { saturate }
 import ./cone { columns }
 import ./digging { Blow }
+import ./drain
 import ./seepage { Pore }
 import ../rules/dust { Dust }
 import ../rules/ledger { Ledger, only_moves }
@@ -18,6 +19,16 @@ const halving_dust: F32 = 30_000
 // How much a column's paper still lets through, from 1 when it's clean down toward 0.
 pub fn openness(dust: Dust, column: Int) -> F32 {
   1 / (1 + F32(dust.caught[column]) / halving_dust)
+}
+
+// The ease of the filter under each column.
+pub fn ease_of_paper(dust: Dust) -> List<F32> {
+  List.filled_by(columns, column => drain.paper_ease(column) * openness(dust, column))
+}
+
+// How much of the filter's ease has been lost to dust, from 0 to 1.
+pub fn clogging(dust: Dust) -> F32 {
+  1 - ease_of_paper(dust).sum() / List.filled_by(columns, column => drain.paper_ease(column)).sum()
 }
 
 // A blow shakes the wet grounds for some way around and below it.
