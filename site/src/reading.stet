@@ -38,11 +38,12 @@ pub data Reading {
 
 // `is_held` is whether the person is holding anything down to pour.
 pub fn Reading.new(world: World, is_held: Bool = false) -> Reading {
-  claim result.verdict == verdict.judge(world.brew.cup) and result.grind == world.brew.grind
-  claim result.in_cup == world.brew.cup.contents
+  claim result.verdict == verdict.judge(world.brew.cups.under_cone)
+    and result.grind == world.brew.grind
+  claim result.in_cup == world.brew.cups.under_cone.contents
   claim match result.cup_number {
-    some(number) => world.brew.swapped_out.size > 0 and number == world.brew.cup_number
-    none => world.brew.swapped_out.is_empty()
+    some(number) => world.brew.cups.swapped_out.size > 0 and number == world.brew.cups.number
+    none => world.brew.cups.swapped_out.is_empty()
   }
 
   claim tally.tells_of(result.tally, world.brew.ledger)
@@ -72,9 +73,9 @@ pub fn Reading.new(world: World, is_held: Bool = false) -> Reading {
     grind: brew.grind,
     recipe: world.recipe,
     lens: world.lens,
-    verdict: verdict.judge(brew.cup),
-    in_cup: brew.cup.contents,
-    cup_number: if brew.has_had_a_swap() { brew.cup_number } else { none },
+    verdict: verdict.judge(brew.cups.under_cone),
+    in_cup: brew.cups.under_cone.contents,
+    cup_number: if brew.cups.has_had_a_swap() { brew.cups.number } else { none },
     tally: Tally(brew.ledger),
     scale: Scale(brew.ledger),
     can_shut_kettle: brew.can_shut_kettle(),

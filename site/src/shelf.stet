@@ -17,16 +17,16 @@ pub fn Shelf.new() -> Shelf { Shelf { cups: [] } }
 // Whether a brew's cup has gone first on the shelf if it has 20 grams, and been left off it if not.
 // The others move along unchanged, and only a fourth is lost.
 pub spec fn has_kept(before: Shelf, after: Shelf, brew: Brew, is_swap: Bool) -> Bool {
-  if brew.cup.contents.bulk < 20 * gram { return identical(after, before) }
+  if brew.cups.under_cone.contents.bulk < 20 * gram { return identical(after, before) }
   after.cups.size == min(before.cups.size + 1, 3)
     and is_cup_of(after.cups[0], brew, is_swap)
     and every place in 1..after.cups.size { identical(after.cups[place], before.cups[place - 1]) }
 }
 
 spec fn is_cup_of(kept: KeptCup, brew: Brew, is_swap: Bool) -> Bool {
-  identical(kept.cup, brew.cup) and kept.grind == brew.grind and match kept.number {
-    some(number) => (is_swap or brew.swapped_out.size > 0) and number == brew.cup_number
-    none => not is_swap and brew.swapped_out.is_empty()
+  identical(kept.cup, brew.cups.under_cone) and kept.grind == brew.grind and match kept.number {
+    some(number) => (is_swap or brew.cups.swapped_out.size > 0) and number == brew.cups.number
+    none => not is_swap and brew.cups.swapped_out.is_empty()
   }
 }
 
@@ -34,9 +34,9 @@ spec fn is_cup_of(kept: KeptCup, brew: Brew, is_swap: Bool) -> Bool {
 pub fn Shelf.keep(edit self, brew: Brew, is_swap: Bool = false) {
   claim has_kept(old self, self, brew, is_swap)
 
-  if not brew.cup.is_worth_keeping() { return }
-  number: Int? = if is_swap or brew.has_had_a_swap() { brew.cup_number } else { none }
-  @cups.insert(0, KeptCup { cup: brew.cup, grind: brew.grind, number })
+  if not brew.cups.under_cone.is_worth_keeping() { return }
+  number: Int? = if is_swap or brew.cups.has_had_a_swap() { brew.cups.number } else { none }
+  @cups.insert(0, KeptCup { cup: brew.cups.under_cone, grind: brew.grind, number })
   @cups.truncate(min(@cups.size, places.size))
 }
 
@@ -52,5 +52,9 @@ pub fn Shelf.trade(edit self, brew: Brew) -> Cup {
   proved require not @cups.is_empty()
   claim has_traded(old self, self, brew) and identical(result, (old @cups)[0].cup)
 
-  replace(edit @cups[0], KeptCup { cup: brew.cup, grind: brew.grind, number: brew.cup_number }).cup
+  replace(edit @cups[0], KeptCup {
+    cup: brew.cups.under_cone,
+    grind: brew.grind,
+    number: brew.cups.number,
+  }).cup
 }

@@ -2,6 +2,7 @@
 import shading { vec2 }
 import ./lens { Fades, Lens }
 import ./physics/brew { Brew, steps_per_second }
+import ./physics/cups
 import ./physics/drain
 import ./physics/grind { Grind }
 import ./physics/kettle { Hand }
@@ -46,16 +47,16 @@ pub type World {
   claim every method { old @is_touring or not @is_touring }
   claim if @is_touring { @recipe is not none }
   claim if @brew.ledger.is_kettle_shut { @recipe is none }
-  claim if @is_touring { @brew.swapped_out.is_empty() }
+  claim if @is_touring { @brew.cups.swapped_out.is_empty() }
   claim has_the_brews_cups_first(@shelf, @brew)
 
 // The first cups on the shelf are the last to have left this brew's cone, with the numbers and the
 // contents that the brew counts them as having.
 spec fn has_the_brews_cups_first(counter: Shelf, brewing: Brew) -> Bool {
-  count = brewing.swapped_out.size
+  count = brewing.cups.swapped_out.size
   counter.cups.size >= min(count, 3) and every place in 0..min(count, 3) {
-    counter.cups[place].number == brewing.swapped_out[count - 1 - place].number
-      and counter.cups[place].cup.contents == brewing.swapped_out[count - 1 - place].contents
+    counter.cups[place].number == brewing.cups.swapped_out[count - 1 - place].number
+      and counter.cups[place].cup.contents == brewing.cups.swapped_out[count - 1 - place].contents
       and counter.cups[place].grind == brewing.grind
   }
 }
@@ -69,7 +70,8 @@ spec fn goes_on(before: World, after: World) -> Bool {
 
 // The cup has gone to the shelf as it was, and the tour is over. Nothing else has changed.
 spec fn swaps_cup(before: World, after: World) -> Bool {
-  brew.has_swapped_cup(before.brew, after.brew)
+  brew.is_same_but_for_cups(before.brew, after.brew)
+    and cups.has_swapped(before.brew.cups, after.brew.cups)
     and shelf.has_kept(before.shelf, after.shelf, before.brew, true)
     and identical(after, World {
       ..before,
@@ -83,8 +85,9 @@ spec fn swaps_cup(before: World, after: World) -> Bool {
 // with its own number. Nothing else has changed.
 spec fn trades_cups(before: World, after: World) -> Bool {
   shelf.has_traded(before.shelf, after.shelf, before.brew)
-    and brew.has_brought_back(before.brew, after.brew, before.shelf.cups[0].cup)
-    and before.shelf.cups[0].number == after.brew.cup_number
+    and brew.is_same_but_for_cups(before.brew, after.brew)
+    and cups.has_brought_back(before.brew.cups, after.brew.cups, before.shelf.cups[0].cup)
+    and before.shelf.cups[0].number == after.brew.cups.number
     and identical(after, World { ..before, brew: after.brew, shelf: after.shelf })
 }
 
@@ -92,7 +95,7 @@ spec fn trades_cups(before: World, after: World) -> Bool {
 spec fn starts_over(before: World, after: World) -> Bool {
   after.beds_laid == before.beds_laid + 1
     and shelf.has_kept(before.shelf, after.shelf, before.brew, false)
-    and after.brew.cup.contents == Portion {}
+    and after.brew.cups.under_cone.contents == Portion {}
 }
 
 // Only the tour ever clears a brew away unasked, and not before its kettle is empty.
@@ -206,7 +209,11 @@ pub fn World.step(edit self, hand: Hand) {
   claim if not old @is_touring and (old @recipe) is none { @recipe is none }
 
   claim if @beds_laid == old @beds_laid and not old @brew.is_finished {
-    drain.has_caught(old @brew.ledger, old @brew.cup.contents, @brew.cup.contents)
+    drain.has_caught(
+      old @brew.ledger,
+      old @brew.cups.under_cone.contents,
+      @brew.cups.under_cone.contents,
+    )
   }
 
   @steps += 1

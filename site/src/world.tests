@@ -26,7 +26,7 @@ fn finish(edit world: World) {
 }
 
 fn fill_cup(edit world: World, grams: Int, hand: Hand = resting) {
-  while world.brew.cup.contents.bulk < grams * gram { world.step(hand) }
+  while world.brew.cups.under_cone.contents.bulk < grams * gram { world.step(hand) }
 }
 
 fn swap_at(edit world: World, grams: Int) {
@@ -99,7 +99,7 @@ test "pressing the chosen grind in the middle of a brew makes no difference to i
     unpressed.step(pouring)
   }
 
-  expect world.brew.is_finished and world.brew.cup == unpressed.brew.cup
+  expect world.brew.is_finished and world.brew.cups.under_cone == unpressed.brew.cups.under_cone
 }
 
 test "a person's finished brew outlasts a press of its own grind, but not of another" {
@@ -115,7 +115,7 @@ test "a person's finished brew outlasts a press of its own grind, but not of ano
 
   world.obey(:grind(:fine))
   expect world.brew.grind == :fine and not world.brew.has_begun()
-  expect world.shelf.cups == [shelf.KeptCup { cup: finished.brew.cup, grind: :coarse }]
+  expect world.shelf.cups == [shelf.KeptCup { cup: finished.brew.cups.under_cone, grind: :coarse }]
 }
 
 test "an untouched bed keeps its clumps when its grind is pressed, and only a fresh one has others" {
@@ -182,15 +182,15 @@ test "a tilted kettle gives not one more drop after enough water, and the brew s
     expect poured(world) == at_the_press
   }
 
-  expect world.lens == :map and verdict.judge(world.brew.cup) == :heavy
+  expect world.lens == :map and verdict.judge(world.brew.cups.under_cone) == :heavy
 }
 
 test "one spot is sweet and balanced if it's stopped at 160 grams" {
   set_time_limit(120s)
   var world = stopped_at(:medium, :one_spot, 160)
   finish(edit world)
-  expect verdict.judge(world.brew.cup) == :balanced
-  expect (world.brew.cup.contents.bulk / gram - 138).abs() <= 2
+  expect verdict.judge(world.brew.cups.under_cone) == :balanced
+  expect (world.brew.cups.under_cone.contents.bulk / gram - 138).abs() <= 2
 }
 
 test "enough water ends the tour for good" {
@@ -240,7 +240,7 @@ test "the three latest cups are kept, but not one that's nearly empty" {
   var world = World()
   for size in [Grind.medium, :fine, :coarse, :medium] {
     world.obey(:grind(size))
-    while world.brew.cup.layers.size < 12 { world.step(pouring) }
+    while world.brew.cups.under_cone.layers.size < 12 { world.step(pouring) }
   }
 
   world.obey(:grind(:fine))
@@ -267,21 +267,21 @@ test "swapped cups add up to the one cup of the same pour, and the cone is none 
   expect world.shelf.cups.map(kept => verdict.judge(kept.cup)) == [:hollow, :balanced, :sour]
   var all = Portion {}
   for kept in world.shelf.cups { all = all.with_added(kept.cup.contents) }
-  expect all == unswapped.brew.cup.contents
+  expect all == unswapped.brew.cups.under_cone.contents
 }
 
 test "a cup can't be swapped a drip before it holds 20 grams, and then it can" {
   var world = World()
-  while world.brew.cup.contents.bulk < 20 * gram {
+  while world.brew.cups.under_cone.contents.bulk < 20 * gram {
     world.obey(:swap_cup)
     expect world.is_touring and world.shelf.cups.is_empty()
     world.step(resting)
   }
 
-  full = copy world.brew.cup
+  full = copy world.brew.cups.under_cone
   for _ in 0..2 { world.obey(:swap_cup) }
   expect world.shelf.cups == [shelf.KeptCup { cup: full, grind: :medium, number: 1 }]
-  expect world.brew.cup == cup.Cup() and not world.is_touring
+  expect world.brew.cups.under_cone == cup.Cup() and not world.is_touring
 }
 
 test "a finished brew's cup can't be swapped, and the tour goes on" {
@@ -314,7 +314,7 @@ test "a cup can be swapped while the cone drains after enough water" {
   var world = stopped_at(:medium, :one_spot, 100)
   world.obey(:swap_cup)
   finish(edit world)
-  expect numbers(world) == [1] and world.brew.cup.contents.bulk > 0
+  expect numbers(world) == [1] and world.brew.cups.under_cone.contents.bulk > 0
   expect poured(world) / gram == 100
 }
 
@@ -325,16 +325,17 @@ test "a cup comes back just as it was, and new drips land on top of it" {
   var world = World(), unswapped = World()
   swap_at(edit world, 50)
   fill_cup(edit world, 110)
-  (first, second) = (copy world.shelf.cups[0].cup, copy world.brew.cup)
+  (first, second) = (copy world.shelf.cups[0].cup, copy world.brew.cups.under_cone)
   world.obey(:bring_back)
-  expect world.brew.cup == first and world.brew.cup_number == 1
+  expect world.brew.cups.under_cone == first and world.brew.cups.number == 1
   expect world.shelf.cups == [shelf.KeptCup { cup: second, grind: :medium, number: 2 }]
 
   finish(edit world)
   finish(edit unswapped)
   covered = first.layers.size - 1
-  expect world.brew.cup.layers[..covered] == first.layers[..covered]
-  expect world.brew.cup.contents.with_added(second.contents) == unswapped.brew.cup.contents
+  expect world.brew.cups.under_cone.layers[..covered] == first.layers[..covered]
+  expect world.brew.cups.under_cone.contents.with_added(second.contents)
+    == unswapped.brew.cups.under_cone.contents
   expect world.recipe == :circles and world.brew.ledger == unswapped.brew.ledger
 
   finished = copy world
@@ -346,7 +347,7 @@ test "no cup comes back a drip before the one under the cone holds 20 grams, and
   set_time_limit(120s)
   var world = World()
   swap_at(edit world, 30)
-  while world.brew.cup.contents.bulk < 20 * gram {
+  while world.brew.cups.under_cone.contents.bulk < 20 * gram {
     world.obey(:bring_back)
     expect numbers(world) == [1]
     world.step(resting)
@@ -374,7 +375,7 @@ test "an earlier brew's cup stays on the counter, whether or not it has a number
   world.obey(:swap_cup)
   fill_cup(edit world, 20)
   world.obey(:bring_back)
-  expect world.brew.cup_number == 1 and world.shelf.cups[0].number == 2
+  expect world.brew.cups.number == 1 and world.shelf.cups[0].number == 2
   expect world.shelf.cups[1..] == before.shelf.cups
 }
 
@@ -405,7 +406,8 @@ test "cups that are swapped and traded keep their numbers, and hold just what dr
       }
     }
 
-    expect (world.brew.cup_number, world.brew.cup.contents) == (under, drinks[under - 1])
+    expect (world.brew.cups.number, world.brew.cups.under_cone.contents)
+      == (under, drinks[under - 1])
     expect world.shelf.cups.size == min(pile.size, 3)
     for place, kept in world.shelf.cups {
       expect kept.number == pile[place] and kept.cup.contents == drinks[pile[place] - 1]

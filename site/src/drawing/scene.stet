@@ -78,7 +78,7 @@ fn draw_shelf(edit pass: RenderPass, earlier: Shelf, time: F32, blur: F32) {
 }
 
 fn draw_cup(edit pass: RenderPass, brew: Brew, time: F32, blur: F32) {
-  falling = drips.falling(brew.ledger, brew.cup)
+  falling = drips.falling(brew.ledger, brew.cups.under_cone)
   drips.draw(edit pass, falling, blur)
-  Mug { ripple: saturate(F32(falling.size) / 8) }.draw(edit pass, brew.cup, time, blur)
+  Mug { ripple: saturate(F32(falling.size) / 8) }.draw(edit pass, brew.cups.under_cone, time, blur)
 }

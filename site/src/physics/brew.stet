@@ -1,6 +1,7 @@
 // One brew, from a dry bed to the last drip.
 import ./bed
 import ./cone_step { step_cone }
+import ./cups { Cups }
 import ./drain
 import ./grind { Grind }
 import ./kettle { Hand, Kettle }
@@ -11,22 +12,15 @@ import ./stream { Stream }
 import ./welling
 import ../rules/cup { Cup, gram }
 import ../rules/ledger { Ledger, leads_to }
-import ../rules/portion { Flavor, Portion }
+import ../rules/portion { Portion }
 
 pub const steps_per_second = 60
 pub const kettle_grams = 250
 
-// What a brew remembers of a cup that has left the cone, even once it's off the counter.
-pub data SwappedCup { number: Int, contents: Portion }
-
-// `cup` is the one under the cone. `swapped_out` has the brew's others, in the order that they
-// left.
 pub type Brew {
   pub readonly grind: Grind,
   pub readonly ledger: Ledger,
-  pub readonly cup: Cup = Cup(),
-  pub readonly cup_number: Int = 1,
-  pub readonly swapped_out: List<SwappedCup> = [],
+  pub readonly cups: Cups = Cups(),
   pub readonly kettle: Kettle = Kettle(),
   pub readonly stream: Stream = Stream(),
   pub readonly pool: Pool = Pool(),
@@ -36,19 +30,7 @@ pub type Brew {
   // The last step that left water near the rim.
   brimmed_at: Size? = none,
 }
-  // A brew's cups add up to all that has dripped, in water and in each flavor.
-  claim @swapped_out.sum(other => other.contents.bulk) + @cup.contents.bulk == @ledger.dripped.bulk
-  claim every flavor: Flavor {
-    @swapped_out.sum(other => other.contents.amount(flavor)) + @cup.contents.amount(flavor)
-      == @ledger.dripped.amount(flavor)
-  }
-  // No two of its cups have the same number, and no number is skipped.
-  claim every at, other in @swapped_out {
-    other.number != @cup_number
-      and every earlier in 0..at { @swapped_out[earlier].number != other.number }
-  }
-  claim 1 <= @cup_number <= @swapped_out.size + 1
-  claim every other in @swapped_out { 1 <= other.number <= @swapped_out.size + 1 }
+  claim cups.add_up_to(@cups, @ledger.dripped)
   claim @ledger.spots.size == spots.count
   claim welling.has_no_crowded_cell(@ledger)
   claim if @is_finished { @ledger.kettle == 0 or @ledger.is_kettle_shut }
@@ -64,9 +46,7 @@ pub type Brew {
 // it has finished, only its kettle moves.
 pub spec fn continues(before: Brew, after: Brew) -> Bool {
   leads_to(before.ledger, after.ledger)
-    and cup.has_only_filled(before.cup, after.cup)
-    and after.cup_number == before.cup_number
-    and after.swapped_out == before.swapped_out
+    and cups.have_only_filled(before.cups, after.cups)
     and after.grind == before.grind
     and (not before.is_finished or identical(after, Brew { ..before, kettle: after.kettle }))
 }
@@ -82,8 +62,8 @@ pub spec fn is_fresh(brew: Brew) -> Bool {
   not brew.is_finished
     and brew.ledger.kettle == kettle_grams * gram
     and not brew.ledger.is_kettle_shut
-    and brew.cup.contents == Portion {}
-    and brew.swapped_out.is_empty()
+    and brew.cups.under_cone.contents == Portion {}
+    and brew.cups.swapped_out.is_empty()
     and every spot in brew.ledger.spots { spot.water_seen == 0 }
 }
 
@@ -108,72 +88,41 @@ pub spec fn has_shut_kettle(before: Brew, after: Brew) -> Bool {
     and ledger.has_shut_kettle(before.ledger, after.ledger)
 }
 
-pub fn Brew.has_had_a_swap(self) -> Bool { not @swapped_out.is_empty() }
-
 pub fn Brew.can_swap_cup(self) -> Bool {
-  claim result == (not @is_finished and @cup.contents.bulk >= 20 * gram)
+  claim result == (not @is_finished and @cups.under_cone.contents.bulk >= 20 * gram)
 
-  not @is_finished and @cup.is_worth_keeping()
+  not @is_finished and @cups.under_cone.is_worth_keeping()
 }
 
 pub fn Brew.swap_cup(edit self) {
   proved require @can_swap_cup()
-  claim has_swapped_cup(old self, self)
+  claim is_same_but_for_cups(old self, self) and cups.has_swapped(old @cups, @cups)
 
-  @swapped_out.push(SwappedCup { number: @cup_number, contents: @cup.contents })
-  @cup = Cup()
-  @cup_number = @swapped_out.size + 1
-}
-
-pub spec fn has_swapped_cup(before: Brew, after: Brew) -> Bool {
-  is_same_but_for_cups(before, after)
-    and after.cup.contents == Portion {}
-    and after.cup.layers.is_empty()
-    and after.cup_number == before.swapped_out.size + 2
-    and after.swapped_out
-      == before.swapped_out
-        + [SwappedCup { number: before.cup_number, contents: before.cup.contents }]
+  @cups.swap()
 }
 
 // An earlier brew's cup can't come back, since this brew's cups would no longer add up to what has
 // dripped.
 pub fn Brew.can_bring_back(self) -> Bool {
-  claim result == (not @is_finished and @cup.contents.bulk >= 20 * gram and @swapped_out.size > 0)
+  claim result
+    == (not @is_finished
+      and @cups.under_cone.contents.bulk >= 20 * gram
+      and @cups.swapped_out.size > 0)
 
-  @can_swap_cup() and @has_had_a_swap()
+  @can_swap_cup() and @cups.has_had_a_swap()
 }
 
 // `returned` is the last cup to have left the cone, which trades places with the one that's there.
 pub fn Brew.bring_back(edit self, take returned: Cup) {
   proved require @can_bring_back()
-  proved require returned.contents == @swapped_out[@swapped_out.size - 1].contents
-  claim has_brought_back(old self, self, returned)
+  proved require returned.contents == @cups.swapped_out[@cups.swapped_out.size - 1].contents
+  claim is_same_but_for_cups(old self, self) and cups.has_brought_back(old @cups, @cups, returned)
 
-  last = @swapped_out.size - 1
-  leaving = SwappedCup { number: @cup_number, contents: @cup.contents }
-  @cup_number = replace(edit @swapped_out[last], leaving).number
-  @cup = returned
+  @cups.bring_back(returned)
 }
 
-pub spec fn has_brought_back(before: Brew, after: Brew, returned: Cup) -> Bool {
-  last = before.swapped_out.size - 1
-  is_same_but_for_cups(before, after)
-    and last >= 0
-    and identical(after.cup, returned)
-    and after.cup_number == before.swapped_out[last].number
-    and after.swapped_out.size == before.swapped_out.size
-    and after.swapped_out[last]
-      == SwappedCup { number: before.cup_number, contents: before.cup.contents }
-    and every at in 0..last { after.swapped_out[at] == before.swapped_out[at] }
-}
-
-spec fn is_same_but_for_cups(first: Brew, second: Brew) -> Bool {
-  identical(second, Brew {
-    ..first,
-    cup: second.cup,
-    cup_number: second.cup_number,
-    swapped_out: second.swapped_out,
-  })
+pub spec fn is_same_but_for_cups(first: Brew, second: Brew) -> Bool {
+  identical(second, Brew { ..first, cups: second.cups })
 }
 
 // The time from the first water to the end of the brew, or to now.
@@ -188,8 +137,9 @@ pub fn Brew.has_brimmed_within(self, steps: Int) -> Bool {
 
 pub fn Brew.step(edit self, hand: Hand) {
   // The cup gains only the drip that was about to land in it.
-  claim old @is_finished or drain.has_caught(old @ledger, old @cup.contents, @cup.contents)
-  claim if is_fresh(old self) { @cup.contents == Portion {} }
+  claim old @is_finished
+    or drain.has_caught(old @ledger, old @cups.under_cone.contents, @cups.under_cone.contents)
+  claim if is_fresh(old self) { @cups.under_cone.contents == Portion {} }
 
   @pour(hand)
 
@@ -217,10 +167,10 @@ fn stepped(take brew: Brew, hand: Hand) -> Brew {
 }
 
 fn Brew.move_water(edit self) {
-  claim drain.has_caught(old @ledger, old @cup.contents, @cup.contents)
+  claim drain.has_caught(old @ledger, old @cups.under_cone.contents, @cups.under_cone.contents)
 
   drip = step_cone(edit @ledger, edit @stream, edit @pool, edit @seepage, @grind, @steps)
-  if drip.bulk > 0 { @cup.receive(drip) }
+  if drip.bulk > 0 { @cups.receive(drip) }
 }
 
 fn Brew.pour(edit self, hand: Hand) {

@@ -26,7 +26,7 @@ test "water gets through a coarser grind sooner" {
   in_cup = Grind.all.map(size => {
     var brew = Brew(size, 1)
     pour_at(edit brew, 0, 15)
-    brew.cup.contents.bulk
+    brew.cups.under_cone.contents.bulk
   })
 
   expect in_cup[0] < in_cup[1] < in_cup[2]
@@ -61,7 +61,7 @@ test "a hard pour never overfills a cell by more than an eighth" {
 test "the first drips are strong and sour, and later ones are weaker and more bitter" {
   var brew = Brew(:medium, 1)
   pour_at(edit brew, 0, 40)
-  layers = brew.cup.layers
+  layers = brew.cups.under_cone.layers
   (first, late) = (layers[0], layers[layers.size - 2])
   expect first.sour > first.sweet > first.bitter
   expect late.sweet > late.sour
@@ -79,7 +79,7 @@ test "every recipe ends, with most of the water in the cup and none standing on 
   set_time_limit(120s)
   brew = finished_brew(each(Grind.all), each(Recipe.all))
   expect brew.is_finished
-  expect brew.cup.contents.bulk > 200 * gram
+  expect brew.cups.under_cone.contents.bulk > 200 * gram
   expect brew.ledger.spots[spots.stream].water.bulk == 0
   for column in 0..cone.columns { expect pool.depth(brew.ledger, column) < 0.1 }
 }
@@ -94,7 +94,7 @@ table recorded_cup(way: Recipe) -> Portion {
 test "a whole kettle into one cup makes the cup that it always has" {
   set_time_limit(120s)
   way = each(Recipe.all)
-  expect finished_brew(:medium, way).cup.contents == recorded_cup(way)
+  expect finished_brew(:medium, way).cups.under_cone.contents == recorded_cup(way)
 }
 
 test "a kettle that's only carried about pours nothing" {
@@ -145,7 +145,7 @@ test "a clogged filter slows the drips, and the water backs up over the bed" {
   var brew = Brew(:medium, 1), in_cup = List<Int>()
   for _ in 0..6 {
     pour_at(edit brew, 0, 5, height: kettle.highest)
-    in_cup.push(brew.cup.contents.bulk)
+    in_cup.push(brew.cups.under_cone.contents.bulk)
   }
 
   // The kettle is pouring 40 grams in each five seconds.
@@ -154,7 +154,7 @@ test "a clogged filter slows the drips, and the water backs up over the bed" {
 }
 
 fn verdict_on(size: Grind, way: Recipe, seed: Int = 1) -> Verdict {
-  judge(finished_brew(size, way, seed).cup)
+  judge(finished_brew(size, way, seed).cups.under_cone)
 }
 
 test "slow circles over a medium grind make a good cup, wherever the clumps are" {
@@ -172,7 +172,7 @@ test "a pour in one spot washes that side bare, leaves the other dry, and tastes
   brew = finished_brew(:medium, :one_spot)
   expect spot_at(brew, -22, 17).grounds.all_flavor() < bed.packed.all_flavor() / 10
   expect spot_at(brew, 25, 18).grounds == bed.packed
-  expect judge(brew.cup) == :hollow
+  expect judge(brew.cups.under_cone) == :hollow
 }
 
 test "the last of the kettle reaches the cup, even after a long pause" {
@@ -181,9 +181,9 @@ test "the last of the kettle reaches the cup, even after a long pause" {
   while brew.ledger.kettle > 5 * gram { brew.step(hand) }
   for _ in 0..30 * steps_per_second { brew.step(Hand { ..hand, is_pouring: false }) }
 
-  at_the_pause = brew.cup.contents.bulk
+  at_the_pause = brew.cups.under_cone.contents.bulk
   while not brew.is_finished { brew.step(hand) }
-  expect brew.cup.contents.bulk - at_the_pause > 2 * gram
+  expect brew.cups.under_cone.contents.bulk - at_the_pause > 2 * gram
 }
 
 test "a finished brew no longer changes" {
@@ -215,12 +215,12 @@ fn expect_a_tidy_end(size: Grind, moves: [Move]) {
     }
   }
 
-  judged = brew.cup.contents.bulk
+  judged = brew.cups.under_cone.contents.bulk
   expect judged > 190 * gram
 
   // Had it been left to drip, it would have had next to nothing more to give.
   for _ in 0..20 * steps_per_second { brew.move_water() }
-  expect brew.cup.contents.bulk - judged < 2 * gram
+  expect brew.cups.under_cone.contents.bulk - judged < 2 * gram
 }
 
 test "the cone doesn't overflow, even when a fine grind is clogged from side to side" {

@@ -6,7 +6,7 @@ test "there's a river for each share of the water, and they all rise near the po
 
   while not poured.is_finished { poured.step(Hand { at: vec2(12, 0), is_pouring: true }) }
   rivers = trace_all(poured)
-  shares = cone.to_cells(poured.cup.contents.bulk) / water_per_river
+  shares = cone.to_cells(poured.cups.under_cone.contents.bulk) / water_per_river
   expect (F32(rivers.size) - shares).abs() < 1
 
   // The pour makes a puddle about 18 cells wide, which spreads farther over a clump.
