@@ -1,6 +1,7 @@
 // The figures that the page shows beside the picture.
 import ./lens { Lens }
 import ./physics/brew { steps_per_second }
+import ./physics/cups { KeptCup }
 import ./physics/grind { Grind }
 import ./physics/kettle
 import ./physics/recipe { Recipe }
@@ -15,8 +16,6 @@ import ./world { World }
 const rim_hint_steps = 3 * steps_per_second
 
 pub type Stage = watching | waiting | gentle | hard | brimming | draining | shut | finished
-
-pub data Tag { verdict: Verdict, grind: Grind, number: Int?, contents: Portion }
 
 pub data Reading {
   stage: Stage = :watching,
@@ -33,7 +32,7 @@ pub data Reading {
   can_bring_back: Bool = false,
   seconds: Int = 0,
   clogged: Int = 0,
-  tags: List<Tag> = [],
+  on_counter: List<KeptCup> = [],
 }
 
 // `is_held` is whether the person is holding anything down to pour.
@@ -41,11 +40,7 @@ pub fn Reading.new(world: World, is_held: Bool = false) -> Reading {
   claim result.verdict == verdict.judge(world.brew.cups.under_cone)
     and result.grind == world.brew.grind
   claim result.in_cup == world.brew.cups.under_cone.contents
-  claim match result.cup_number {
-    some(number) => world.brew.cups.swapped_out.size > 0 and number == world.brew.cups.number
-    none => world.brew.cups.swapped_out.is_empty()
-  }
-
+  claim result.cup_number == world.brew.cups.number
   claim tally.tells_of(result.tally, world.brew.ledger)
   claim scale.weighs(result.scale, world.brew.ledger)
   claim result.can_shut_kettle == world.brew.can_shut_kettle()
@@ -58,14 +53,9 @@ pub fn Reading.new(world: World, is_held: Bool = false) -> Reading {
   // Nobody is told to press and hold while they're doing so.
   claim if is_held { result.stage != :waiting }
 
-  // Each cup on the counter has its own tag.
-  claim result.tags.size == world.shelf.cups.size
-  claim every place, kept in world.shelf.cups {
-    result.tags[place].verdict == verdict.judge(kept.cup)
-      and result.tags[place].grind == kept.grind
-      and result.tags[place].number == kept.number
-      and result.tags[place].contents == kept.cup.contents
-  }
+  // The page is given each cup on the counter just as it is, and so with its own verdict.
+  claim identical(result.on_counter, world.shelf.cups)
+  claim every kept in result.on_counter { kept.verdict() == verdict.judge(kept.cup) }
 
   brew = world.brew
   Reading {
@@ -75,7 +65,7 @@ pub fn Reading.new(world: World, is_held: Bool = false) -> Reading {
     lens: world.lens,
     verdict: verdict.judge(brew.cups.under_cone),
     in_cup: brew.cups.under_cone.contents,
-    cup_number: if brew.cups.has_had_a_swap() { brew.cups.number } else { none },
+    cup_number: brew.cups.number,
     tally: Tally(brew.ledger),
     scale: Scale(brew.ledger),
     can_shut_kettle: brew.can_shut_kettle(),
@@ -83,12 +73,7 @@ pub fn Reading.new(world: World, is_held: Bool = false) -> Reading {
     can_bring_back: brew.can_bring_back(),
     seconds: brew.seconds().to_int_clamped(),
     clogged: (silting.clogging(brew.ledger.dust) * 100).round().to_int_clamped(0, 100),
-    tags: world.shelf.cups.map(kept => Tag {
-      verdict: verdict.judge(kept.cup),
-      grind: kept.grind,
-      number: kept.number,
-      contents: kept.cup.contents,
-    }),
+    on_counter: world.shelf.cups,
   }
 }
 

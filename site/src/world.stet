@@ -2,7 +2,7 @@
 import shading { vec2 }
 import ./lens { Fades, Lens }
 import ./physics/brew { Brew, steps_per_second }
-import ./physics/cups
+import ./physics/cups { KeptCup }
 import ./physics/drain
 import ./physics/grind { Grind }
 import ./physics/kettle { Hand }
@@ -68,11 +68,17 @@ spec fn goes_on(before: World, after: World) -> Bool {
     and brew.continues(before.brew, after.brew)
 }
 
+// The cup that's under a brew's cone, just as it is, with that number.
+spec fn cup_of(brewing: Brew, number: Int?) -> KeptCup {
+  KeptCup { cup: brewing.cups.under_cone, grind: brewing.grind, number }
+}
+
 // The cup has gone to the shelf as it was, and the tour is over. Nothing else has changed.
 spec fn swaps_cup(before: World, after: World) -> Bool {
+  number = before.brew.cups.number else 1
   brew.is_same_but_for_cups(before.brew, after.brew)
     and cups.has_swapped(before.brew.cups, after.brew.cups)
-    and shelf.has_kept(before.shelf, after.shelf, before.brew, true)
+    and shelf.has_kept(before.shelf, after.shelf, cup_of(before.brew, number))
     and identical(after, World {
       ..before,
       brew: after.brew,
@@ -84,7 +90,7 @@ spec fn swaps_cup(before: World, after: World) -> Bool {
 // The first cup on the shelf and the one under the cone have traded places, each just as it was and
 // with its own number. Nothing else has changed.
 spec fn trades_cups(before: World, after: World) -> Bool {
-  shelf.has_traded(before.shelf, after.shelf, before.brew)
+  shelf.has_traded(before.shelf, after.shelf, cup_of(before.brew, before.brew.cups.number))
     and brew.is_same_but_for_cups(before.brew, after.brew)
     and cups.has_brought_back(before.brew.cups, after.brew.cups, before.shelf.cups[0].cup)
     and before.shelf.cups[0].number == after.brew.cups.number
@@ -94,7 +100,7 @@ spec fn trades_cups(before: World, after: World) -> Bool {
 // There's a new bed and an empty cup, and the last cup has gone to the shelf as it was.
 spec fn starts_over(before: World, after: World) -> Bool {
   after.beds_laid == before.beds_laid + 1
-    and shelf.has_kept(before.shelf, after.shelf, before.brew, false)
+    and shelf.has_kept(before.shelf, after.shelf, cup_of(before.brew, before.brew.cups.number))
     and after.brew.cups.under_cone.contents == Portion {}
 }
 
@@ -165,11 +171,10 @@ pub fn World.obey(edit self, request: Request) {
     }
     :swap_cup => if @brew.can_swap_cup() {
       @is_touring = false
-      @shelf.keep(@brew, is_swap: true)
-      @brew.swap_cup()
+      @shelf.keep(@brew.swap_cup())
     }
     :bring_back => if @brew.can_bring_back() {
-      returned = @shelf.trade(@brew)
+      returned = @shelf.trade(@brew.cup_to_keep())
       @brew.bring_back(returned)
     }
   }
@@ -179,7 +184,7 @@ fn World.start_over(edit self, size: Grind, way: Recipe?) {
   proved require way is not none or not @is_touring
   claim starts_over(old self, self) and brew.is_fresh(@brew)
 
-  @shelf.keep(@brew)
+  @shelf.keep(@brew.cup_to_keep())
   @beds_laid += 1
   @brew = Brew(size, @beds_laid)
   @recipe = way

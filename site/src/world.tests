@@ -115,7 +115,7 @@ test "a person's finished brew outlasts a press of its own grind, but not of ano
 
   world.obey(:grind(:fine))
   expect world.brew.grind == :fine and not world.brew.has_begun()
-  expect world.shelf.cups == [shelf.KeptCup { cup: finished.brew.cups.under_cone, grind: :coarse }]
+  expect world.shelf.cups == [KeptCup { cup: finished.brew.cups.under_cone, grind: :coarse }]
 }
 
 test "an untouched bed keeps its clumps when its grind is pressed, and only a fresh one has others" {
@@ -280,7 +280,7 @@ test "a cup can't be swapped a drip before it holds 20 grams, and then it can" {
 
   full = copy world.brew.cups.under_cone
   for _ in 0..2 { world.obey(:swap_cup) }
-  expect world.shelf.cups == [shelf.KeptCup { cup: full, grind: :medium, number: 1 }]
+  expect world.shelf.cups == [KeptCup { cup: full, grind: :medium, number: 1 }]
   expect world.brew.cups.under_cone == cup.Cup() and not world.is_touring
 }
 
@@ -328,7 +328,7 @@ test "a cup comes back just as it was, and new drips land on top of it" {
   (first, second) = (copy world.shelf.cups[0].cup, copy world.brew.cups.under_cone)
   world.obey(:bring_back)
   expect world.brew.cups.under_cone == first and world.brew.cups.number == 1
-  expect world.shelf.cups == [shelf.KeptCup { cup: second, grind: :medium, number: 2 }]
+  expect world.shelf.cups == [KeptCup { cup: second, grind: :medium, number: 2 }]
 
   finish(edit world)
   finish(edit unswapped)
@@ -406,8 +406,8 @@ test "cups that are swapped and traded keep their numbers, and hold just what dr
       }
     }
 
-    expect (world.brew.cups.number, world.brew.cups.under_cone.contents)
-      == (under, drinks[under - 1])
+    expect world.brew.cups.under_cone.contents == drinks[under - 1]
+    expect world.brew.cups.number == if pile.is_empty() { none } else { some(under) }
     expect world.shelf.cups.size == min(pile.size, 3)
     for place, kept in world.shelf.cups {
       expect kept.number == pile[place] and kept.cup.contents == drinks[pile[place] - 1]

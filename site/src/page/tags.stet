@@ -10,18 +10,18 @@ pub view Tags() {
   live apart = (shelf.places[0] - shelf.places[1]) / session.shown.size.x * 100
 
   <ul class="tags" aria-label="Earlier cups" style.--apart="{@apart}vw">
-    for place, tag in session.latest.tags key place {
+    for place, kept in session.latest.on_counter key place {
       foot = vec2(shelf.places[place], kitchen.counter_y + 0.6)
       percent = (foot - session.shown.top_left) / session.shown.size * 100
       <li style.left="{percent.x}%" style.top="{percent.y}%">
-        <strong>{tag.verdict.name}</strong>
-        <small>{tag.grind.label}</small>
+        <strong>{kept.verdict().name}</strong>
+        <small>{kept.grind.label}</small>
       </li>
     }
   </ul>
   <ul class="cup-numbers" aria-hidden="true" style.--apart="{@apart}vw">
-    for place, tag in session.latest.tags key place {
-      number = tag.number else continue
+    for place, kept in session.latest.on_counter key place {
+      number = kept.number else continue
       rim = vec2(shelf.places[place], kitchen.counter_y - mug.kept_height - 0.6)
       percent = (rim - session.shown.top_left) / session.shown.size * 100
       <li style.left="{percent.x}%" style.top="{percent.y}%">"cup {number}"</li>

@@ -70,7 +70,7 @@ pub view Tasting() {
       }
     </div>
     <Figures/>
-    if not session.latest.tags.is_empty() { <Counter/> }
+    if not session.latest.on_counter.is_empty() { <Counter/> }
   </section>
 }
 
@@ -104,15 +104,14 @@ view Counter() {
   <div class="counter">
     <h2>"On the counter, latest first"</h2>
     <ol>
-      for place, tag in session.latest.tags key place {
+      for place, kept in session.latest.on_counter key place {
+        drink = kept.cup.contents
         <li>
           <strong>
-            if tag.number is some(number) { "cup {number} · " }
-            {headline(tag.verdict)}
+            if kept.number is some(number) { "cup {number} · " }
+            {headline(kept.verdict())}
           </strong>
-          <small>
-            "{tag.grind.label} · {weight_text(tag.contents)} · {strength_text(tag.contents)}"
-          </small>
+          <small>"{kept.grind.label} · {weight_text(drink)} · {strength_text(drink)}"</small>
         </li>
       }
     </ol>

@@ -1,7 +1,7 @@
 // One brew, from a dry bed to the last drip.
 import ./bed
 import ./cone_step { step_cone }
-import ./cups { Cups }
+import ./cups { Cups, KeptCup }
 import ./drain
 import ./grind { Grind }
 import ./kettle { Hand, Kettle }
@@ -88,17 +88,23 @@ pub spec fn has_shut_kettle(before: Brew, after: Brew) -> Bool {
     and ledger.has_shut_kettle(before.ledger, after.ledger)
 }
 
+// The cup that's under the cone, as the counter would keep it.
+pub fn Brew.cup_to_keep(self) -> KeptCup {
+  KeptCup { cup: @cups.under_cone, grind: @grind, number: @cups.number }
+}
+
 pub fn Brew.can_swap_cup(self) -> Bool {
   claim result == (not @is_finished and @cups.under_cone.contents.bulk >= 20 * gram)
 
   not @is_finished and @cups.under_cone.is_worth_keeping()
 }
 
-pub fn Brew.swap_cup(edit self) {
+// Returns the cup that was under the cone.
+pub fn Brew.swap_cup(edit self) -> KeptCup {
   proved require @can_swap_cup()
   claim is_same_but_for_cups(old self, self) and cups.has_swapped(old @cups, @cups)
 
-  @cups.swap()
+  @cups.swap(@grind)
 }
 
 // An earlier brew's cup can't come back, since this brew's cups would no longer add up to what has
