@@ -149,13 +149,8 @@ pub fn World.obey(edit self, request: Request) {
     identical(self, old self)
   }
 
-  // Unless they ask for a fresh bed, less water or another cup, a person who ends up with the grind
-  // and the kettle that they had has lost nothing, not even their view.
-  claim if (old @recipe) is none and @recipe is none and @brew.grind == old @brew.grind {
-    request is :fresh_bed | :look(_) | :enough_water | :swap_cup | :bring_back
-      or identical(self, old self)
-  }
-
+  // Asking for a recipe lights it, and a fresh bed or a grind leaves the kettle with the person.
+  claim if request is :watch(way) { @recipe == way }
   claim if request is :fresh_bed | :grind(_) { @recipe is none }
   claim @brew.grind == if request is :grind(size) { size } else { old @brew.grind }
 
