@@ -2,6 +2,7 @@
 import browser
 import ./page/controls { Controls }
 import ./page/hints { Heading }
+import ./page/keys
 import ./page/marks { Marks }
 import ./page/session
 import ./page/steering
@@ -49,8 +50,8 @@ view Picture() {
     on.pointermove={steering.point(event, session.shown)}
     on.pointerup={steering.let_go(:pointer(event.id))}
     on.pointercancel={steering.let_go(:pointer(event.id))}
-    on.keydown={steering.press_key(event)}
-    on.keyup={if event.key == " " { steering.let_go(:space) }}
+    on.keydown={keys.press(event)}
+    on.keyup={keys.release(event)}
     on.blur={steering.let_go_of_all()}
   ></canvas>
 }

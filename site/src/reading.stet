@@ -10,7 +10,7 @@ import ./rules/portion { Portion }
 import ./rules/verdict { Verdict }
 import ./scale { Scale }
 import ./tally { Tally }
-import ./world { World }
+import ./world { Request, World }
 
 // Waves come and go at the rim, so its hint outlasts each by this long, or it would flicker.
 const rim_hint_steps = 3 * steps_per_second
@@ -74,6 +74,16 @@ pub fn Reading.new(world: World, is_held: Bool = false) -> Reading {
     seconds: brew.seconds().to_int_clamped(),
     clogged: (silting.clogging(brew.ledger.dust) * 100).round().to_int_clamped(0, 100),
     on_counter: world.shelf.cups,
+  }
+}
+
+// Whether the page shows a request as available.
+pub fn Reading.offers(self, request: Request) -> Bool {
+  match request {
+    :enough_water => @can_shut_kettle
+    :swap_cup => @can_swap_cup
+    :bring_back => @can_bring_back
+    :fresh_bed | :grind(_) | :watch(_) | :look(_) => true
   }
 }
 

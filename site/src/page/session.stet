@@ -23,18 +23,11 @@ pub var shown = camera.framing(1, 1)
 // Losses are counted, since a hidden tab may lose a GPU and find another between two frames.
 var gpus_lost = 0
 
-// Each waits for the next frame, with the number of the latest press to pour that came before it.
-var requests: List<(Request, Int)> = []
-
-pub fn ask(request: Request) { @requests.push((request, steering.presses)) }
-
-// A new bed ends a pour that was held when it was asked for, but not one that has begun since.
-fn obey_requests(edit world: World) {
-  for (request, press) in replace(edit @requests, []) {
-    beds_before = world.beds_laid
-    world.obey(request)
-    if world.beds_laid > beds_before { steering.let_go_up_to(press) }
-  }
+// The panels are a little behind the world, so a request has to pass both. Here, a press does
+// nothing if its button looks unavailable, even if it's about to light up. `World.obey` checks
+// again, since the brew may have moved on, or an earlier press may have swapped the cup already.
+pub fn ask(request: Request) {
+  if @latest.offers(request) { steering.queue(request) }
 }
 
 // A browser may take its GPU away, as after a long sleep, and then have none for a while.
@@ -69,7 +62,7 @@ fn play_on_this_gpu(edit world: World, canvas: HTMLCanvasElement) {
   loop {
     now = await Window.next_frame()
     if @gpus_lost > lost_before { return }
-    obey_requests(edit world)
+    steering.deliver_requests(edit world)
 
     // Steps are all the same length. A hidden tab gets no frames, so the gap is limited.
     unspent = min(unspent + (now - last_frame) / 1000.0, 6.25 * step_seconds)

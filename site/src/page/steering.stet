@@ -1,18 +1,24 @@
-// The brewer's hand, which the pointer or the keys move.
+// The brewer's hand: where it aims, what it holds down, and what it has asked for since the last
+// frame.
 import shading { Camera2d, Vec2, vec2 }
-import ./session
 import ../physics/kettle { Hand }
+import ../world { Request, World }
 
 // Something that's being held down to pour.
 pub type Grip = space | pointer(id: Int)
 
+// A request that waits for the next frame. `last_press` is the latest press to pour before it.
+data Asked { request: Request, last_press: Int }
+
 var aim = vec2(0, kettle.lowest)
 
 // How many presses to pour there have been.
-pub var presses = 0
+var presses = 0
 
 // Each has the number of its press, and the oldest is first.
 var grips = Map<Grip, Int>()
+
+var waiting: List<Asked> = []
 
 pub live hand = Hand { at: @aim, is_pouring: not @grips.is_empty() }
 
@@ -29,7 +35,7 @@ pub fn press_pointer(event: PointerEvent, camera: Camera2d) {
   if event.button == 0 { hold(:pointer(event.id)) }
 }
 
-fn hold(grip: Grip) {
+pub fn hold(grip: Grip) {
   if @grips.has(grip) { return }
   @presses += 1
   @grips[grip] = @presses
@@ -37,26 +43,19 @@ fn hold(grip: Grip) {
 
 pub fn let_go(grip: Grip) { @grips.retain((other, _) => other != grip) }
 
-pub fn let_go_up_to(last_press: Int) { @grips.retain((_, press) => press > last_press) }
-
 // Once the picture has lost the focus, it may never hear of a release.
 pub fn let_go_of_all() { @grips.clear() }
 
-pub fn press_key(event: KeyEvent) {
-  // These are the browser's shortcuts, such as Back.
-  if event.alt or event.ctrl or event.meta { return }
-  match event.key {
-    " " => if not event.repeat { hold(:space) }
-    "ArrowLeft" => nudge(vec2(-3, 0))
-    "ArrowRight" => nudge(vec2(3, 0))
-    "ArrowUp" => nudge(vec2(0, -3))
-    "ArrowDown" => nudge(vec2(0, 3))
-    "c" | "C" => if session.latest.can_swap_cup and not event.repeat { session.ask(:swap_cup) }
-    "b" | "B" => if session.latest.can_bring_back and not event.repeat { session.ask(:bring_back) }
-    else => return
+pub fn nudge(by: Vec2) { @aim = kettle.within_reach(@aim) + by }
+
+pub fn queue(request: Request) { @waiting.push(Asked { request, last_press: @presses }) }
+
+// Has the world obey the requests that are waiting. A new bed ends a pour that was held when it was
+// asked for, but not one that has begun since.
+pub fn deliver_requests(edit world: World) {
+  for asked in replace(edit @waiting, []) {
+    beds_before = world.beds_laid
+    world.obey(asked.request)
+    if world.beds_laid > beds_before { @grips.retain((_, press) => press > asked.last_press) }
   }
-
-  event.prevent_default()
 }
-
-fn nudge(by: Vec2) { @aim = kettle.within_reach(@aim) + by }

@@ -27,21 +27,12 @@ pub view Weighing() {
       on.pointermove={if not is_tapping(event) { forget_landing(event) }}
       on.pointercancel={forget_landing(event)}
     >
-      <MidPourButton
-        label="Enough water"
-        request={:enough_water}
-        is_available={session.latest.can_shut_kettle}
-      />
-      <MidPourButton
-        label="Swap the cup"
-        request={:swap_cup}
-        is_available={session.latest.can_swap_cup}
-      />
+      <MidPourButton label="Enough water" request={:enough_water}/>
+      <MidPourButton label="Swap the cup" request={:swap_cup}/>
       // An Enter that's held down would keep clicking, and the cups would flicker to and fro.
       <MidPourButton
         label="Bring it back"
         request={:bring_back}
-        is_available={session.latest.can_bring_back}
         on.keydown.enter={if event.repeat { event.prevent_default() }}
       />
     </div>
@@ -50,25 +41,21 @@ pub view Weighing() {
 
 // A button that can be pressed during a pour. It's never `disabled`, since no handler could then
 // keep a press from taking the picture's focus.
-view MidPourButton(label: Str, request: Request, is_available: Bool, ...button) {
+view MidPourButton(label: Str, request: Request, ...button) {
   var was_touched = false
-
-  fn press() {
-    if is_available { session.ask(request) }
-  }
 
   // A finger makes no click while another is down, so it presses as it lifts. If a click does
   // follow, it mustn't press too, or a trade would be undone. A key's click has a count of 0.
   <button
     ...
-    aria-disabled={not is_available}
+    aria-disabled={not session.latest.offers(request)}
     on.pointerdown={if event.touch { @landings[event.id] = (event.client_x, event.client_y) }}
     on.pointerup={
       @was_touched = event.touch
-      if is_tapping(event) { press() }
+      if is_tapping(event) { session.ask(request) }
       forget_landing(event)
     }
-    on.click={if not @was_touched or event.click_count == 0 { press() }}
+    on.click={if not @was_touched or event.click_count == 0 { session.ask(request) }}
   >
     {label}
   </button>
