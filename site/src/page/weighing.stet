@@ -1,13 +1,8 @@
 // The panel that a person watches while they pour: the scale, and the buttons that go with it.
 import ./figure { Figure }
 import ./session
+import ./tapping { TapButton }
 import ../world { Request }
-
-// A finger that goes more pixels than this from where it landed is swiping.
-const tap_reach = 15.0
-
-// Where each finger that's on a button landed, by its id, for as long as it may be a tap.
-var landings = Map<Int, (F64, F64)>()
 
 fn tenths(count: Int) -> Text { "{count / 10}.{count % 10}" }
 
@@ -21,12 +16,7 @@ pub view Weighing() {
       <Figure label="Ratio" value="1:{tenths(@scale.ratio)}"/>
       <Figure label="Extracted" value="{tenths(@scale.extracted)}%"/>
     </dl>
-    // A button that heard its own moves would keep a mouse that had left it, and be clicked.
-    <div
-      class="mid-pour"
-      on.pointermove={if not is_tapping(event) { forget_landing(event) }}
-      on.pointercancel={forget_landing(event)}
-    >
+    <div class="mid-pour">
       <MidPourButton label="Enough water" request={:enough_water}/>
       <MidPourButton label="Swap the cup" request={:swap_cup}/>
       // An Enter that's held down would keep clicking, and the cups would flicker to and fro.
@@ -39,32 +29,11 @@ pub view Weighing() {
   </section>
 }
 
-// A button that can be pressed during a pour. It's never `disabled`, since no handler could then
-// keep a press from taking the picture's focus.
 view MidPourButton(label: Str, request: Request, ...button) {
-  var was_touched = false
-
-  // A finger makes no click while another is down, so it presses as it lifts. If a click does
-  // follow, it mustn't press too, or a trade would be undone. A key's click has a count of 0.
-  <button
+  <TapButton
     ...
-    aria-disabled={not session.latest.offers(request)}
-    on.pointerdown={if event.touch { @landings[event.id] = (event.client_x, event.client_y) }}
-    on.pointerup={
-      @was_touched = event.touch
-      if is_tapping(event) { session.ask(request) }
-      forget_landing(event)
-    }
-    on.click={if not @was_touched or event.click_count == 0 { session.ask(request) }}
-  >
-    {label}
-  </button>
+    label={label}
+    is_available={session.latest.offers(request)}
+    on.press={session.ask(request)}
+  />
 }
-
-fn is_tapping(event: PointerEvent) -> Bool {
-  (x, y) = @landings.get(event.id) else return false
-  (across, down) = (event.client_x - x, event.client_y - y)
-  across * across + down * down <= tap_reach * tap_reach
-}
-
-fn forget_landing(event: PointerEvent) { _ = @landings.swap_remove(event.id) }
