@@ -100,11 +100,9 @@ hgroup { grid-area: heading; padding: 0.6rem 1.25rem 0.3rem; }
 
 h1 { font-size: 1.6rem; font-weight: 500; line-height: 1.1; }
 
-/* Every hint lies unseen under the one that shows, so there's always room for the longest. */
+/* The hints share one cell, which is as tall as the longest of them. */
 .hints { display: grid; min-height: 3em; margin-top: 0.5rem; color: var(--faint-ink); }
 .hints p { grid-area: 1 / 1; margin: 0; }
-.hints [data-unseen] { visibility: hidden; }
-.hints [data-unseen]::before { content: attr(data-unseen); }
 
 h2 {
   margin: 0 0 0.4rem;

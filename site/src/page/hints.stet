@@ -16,9 +16,11 @@ table hint(stage: Stage) -> Str {
 pub view Heading() {
   <hgroup>
     <h1>"Pouring Over Coffee"</h1>
+    // All the hints lie in one place, and only the one that applies is seen. So there's always room
+    // for the longest, and a change of hint never moves the buttons below.
     <div class="hints">
       <p id="hint">{hint(session.latest.stage)}</p>
-      for stage in Stage.all { <p data-unseen={hint(stage)}></p> }
+      for stage in Stage.all { <p style.visibility="hidden">{hint(stage)}</p> }
     </div>
   </hgroup>
 }

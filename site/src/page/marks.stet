@@ -1,20 +1,17 @@
 // The numbers beside the marks on the cup that's under the cone, which lie over the picture.
-import ./session
+import ./overlay { Pinned }
 import ../drawing/mug
 
 pub view Marks() {
-  // The distance between two marks, as a percentage of the picture's height.
-  live apart =
-    (mug.mark_end(mug.marks[0]).y - mug.mark_end(mug.marks[1]).y) / session.shown.size.y * 100
+  // From one mark to the next.
+  live apart = overlay.percent_between(mug.mark_end(mug.marks[1]), mug.mark_end(mug.marks[0])).y
 
   <ul class="marks" aria-label="Marks on the cup" style.--apart="{@apart}cqh">
     for grams in mug.marks {
-      percent = (mug.mark_end(grams) - session.shown.top_left) / session.shown.size * 100
-
       // Only the shortest number has room for the unit.
-      <li style.left="{percent.x}%" style.top="{percent.y}%">
+      <Pinned at={mug.mark_end(grams)}>
         if grams == mug.marks[0] { "{grams} g" } else { "{grams}" }
-      </li>
+      </Pinned>
     }
   </ul>
 }
