@@ -1,64 +1,61 @@
 # Pouring Over Coffee
 
-A kettle over a cutaway cone of coffee grounds, written in Stet and drawn by WebGPU. Water seeps between the grains and takes up three flavors, which color it: sour yellow first, then sweet orange, then bitter violet. The cup fills in layers of whatever came through, and at the last drip the bed turns into a map of where the water went. Wet grounds go on steeping during a pause, as real ones do, and may become "washed bare" that way.
+This is a toy that shows home brewers what a pour does inside a cone of coffee. You steer a kettle over a cutaway bed of grounds, and see which parts are washed bare while others stay dry. The water takes up three flavors, which color it: sour yellow first, then sweet orange, then bitter violet. The cup fills in layers and gets a verdict, and at the last drip the bed turns into a map of where the water went.
 
-- **Press and hold to pour.** The higher you hold the kettle, the harder it pours. A hard pour digs craters and channels, and washes dust down to clog the paper. Dust in a cell that a crater has emptied stays there until water comes. When the picture has the focus, the arrow keys, Space, C and B work too, and a note says so, except on a touch screen.
-- **The kettle waits while any wave is near the rim.** The hint says so until the water has been clear of the rim for three seconds, unless the kettle is emptied or shut, or there's a new bed.
-- **Mix clicks and keys.** A click or a tap on any button or view, or elsewhere in their panels, leaves the focus with the picture, so Space never presses what you last clicked. A held pour goes on through a change of view. A new bed ends it, and it then takes a new press to pour. A control that you reach with Tab works by its keys, and keeps the focus.
-- **Choose a grind,** and try for a cup that's "Sweet and balanced". Each fresh bed has its clumps in new places, and your last three cups stay on the counter. Pressing the grind that you already have changes nothing, unless a recipe is lit, when it lays a fresh bed and hands you the kettle. Another grind, a recipe and "Fresh bed" start over without asking. Nothing is saved across a reload.
-- **Pour by the scale.** The bed counts as 16 g of coffee. Poured is the whole grams that have left the kettle, and Left is the rest of 250. Ratio is Poured over 16, and Extracted is the flavor in all of this brew's cups as a percentage of 16 g. Both are rounded down to a tenth.
-- **"Enough water"** shuts the kettle for the rest of the brew, which drains and finishes as usual. It's available from the first water until the kettle is empty or shut. A recipe's light goes out, and the brew is your own.
-- **"Swap the cup",** or C while the picture has the focus, puts the cup first on the counter and an empty one under the cone. It's available while the brew is unfinished and the cup holds 20 g. A recipe or a held pour goes on. Either of these two buttons ends the tour for good, unless it's unavailable, when pressing it changes nothing. Holding C down swaps only once.
-- **"Bring it back",** or B while the picture has the focus, makes the first cup on the counter and the cup under the cone trade places, each just as it is. New drips land on top of what the returned cup holds. It's available while the brew is unfinished, the cup under the cone holds 20 g, and the first cup on the counter is one of this brew's. Otherwise pressing it changes nothing. A recipe or a held pour goes on, and each press trades once, however long it's held.
-- **A swipe presses none of those three buttons.** A finger that has strayed over 15 pixels from where it landed is swiping, even if it comes back, and it doesn't scroll the page either. Any other finger presses once, as it lifts.
-- **Read the cup** by its marks, which are numbered every 50 g. "In the cup", Strength, the layers and the verdict are those of the cup under the cone, while the flavor bars count every cup of the brew. A list gives the verdict, grind, grams and strength of each cup on the counter, and the cups of a brew with a swap are numbered, including the one under the cone, whose number is below it. A cup keeps its number wherever it stands, and a swap's new cup gets the next unused one. A brew's last cup is poured away if it has under 20 g, even after a swap.
-- **Look inside** at the water, at the flavor that's left, or at the map. Each view has a legend, and the Water view also has a key to plain, sour, sweet and bitter water, in the picture's own colors.
-- **Or just watch.** Left alone, the kettle tours three ways to pour.
+It isn't a brewing guide. Its numbers were chosen so that a brew takes about a minute, or two if the filter clogs, and a real cup wouldn't stay in layers.
 
-To run it:
+## Brew a first cup
 
-    stet run      # serves it at http://127.0.0.1:8080
-    stet prove    # proves the claims
-    stet test     # runs the tests, some of them in Chromium
+You need Stet, and a browser that has WebGPU. Run this in the project's folder:
+
+    stet run
+
+1. Open http://127.0.0.1:8080. The kettle is already pouring, on a tour of three recipes.
+2. Click **Slow circles** within the first minute, or else reload first, since each new bed is a little different.
+3. Wait for the last drip. The verdict is **Sweet and balanced**, and the page shows these figures:
+
+| Time | Poured | Ratio | Extracted | In the cup | Strength |
+|-|-|-|-|-|-|
+| 1:02 | 250 g | 1:15.6 | 19.8% | 221 g | 1.43% |
+
+Now click **Fresh bed**, and press and hold over the cone to pour a cup of your own. The higher you hold the kettle, the harder it pours. You can also steer with the arrow keys, and hold Space to pour.
 
 ## The rules
 
-Grounds, water, flavor and dust are counted in whole units, in a ledger. The physics asks for things to be moved, but only the ledger can move them. These rules are **proved**, through every step of a brew. "A brew's cups" means all that it has filled, even those that have been pushed off the counter.
+A rule that's **proved** holds for every pour, and `stet prove` checks it. One that's **only tested** has been tried on particular pours by `stet test`, which needs Chromium and takes about half an hour.
 
-The coffee:
+The proofs cover the coffee's accounts, the cups, what each request does, and the figures that the page is given. They stop short of the page itself. It's only tested that each button and key asks for the right thing, that the page runs the brew, and that the words, the figures and the picture show it truly. The picture has only been tried on a GPU that runs in software. Nor is it proved that nothing panics, so indexes and sums are checked at run time.
 
-- **Each flavor is always in the grounds, the water or the brew's cups, and its total never changes** during a brew. Nor do the totals of water, grounds and dust. Flavor that has left the grounds always has water to carry it.
-- **Dry grounds give up nothing,** not even dust, and even if they were wet before. Nothing in a dry cell of the bed changes until water comes to it, and cells that water has never reached are exactly as they began.
-- **Water never overfills a cell by more than an eighth** at the end of a step.
-- **A brew doesn't finish until it has drained.** Its kettle is empty or shut, and under two grams of loose water are left, which is water that the grounds don't cling to. Measuring that water is only tested. That every brew does finish is only tested too.
-- **A finished brew never changes,** though its kettle can be moved.
+### The coffee
 
-The cups:
+Grounds, water, flavor and dust are counted in whole units in a ledger, and only the ledger can move them. "A brew's cups" are all that it has filled, even those that have been pushed off the counter.
 
-- **The verdict comes only from what dripped.** Each cup begins empty, and gains only the drips that land while it's under the cone. Two cups with the same contents get the same verdict.
-- **Each verdict has its band,** in the table below. A cup that's called sour has over a third of its flavor sour, and one is only called balanced if sweetness leads.
-- **A cup's layers add up to its contents,** and a layer never changes once it's covered.
-- **A brew's cups add up exactly to all that has dripped,** in water and in each flavor.
-- **Swapping and trading cups change nothing in the cone.** The same pour gives the same drips, whichever cups catch them. It's only tested that the pour itself goes on as before, from a recipe or by hand.
-- **Trading two cups spills nothing, and pours nothing from one into the other.** Each has exactly the layers and the number that it had, and the other cups stay put.
-- **An earlier brew's cup never comes back,** since it would bring in coffee that this bed never gave. "Bring it back" does nothing until this brew has had a swap.
-- **No two cups of a brew have the same number.** A swap's new cup gets the next unused one.
-- **A cup on the counter never changes.** A cup is kept if it holds 20 grams, and stays until it's brought back, or pushed off by three cups in front of it. It keeps its number if its brew had a swap, and otherwise has none.
+These are proved:
 
-The controls:
+- Each flavor is always in the grounds, the water or the brew's cups, and its total never changes. Nor do the totals of water, grounds and dust. Flavor that has left the grounds always has water to carry it.
+- Dry grounds give up nothing, even if they were wet before. Nothing in a dry cell changes until water comes, not even the dust in one that a crater has emptied.
+- No step ends with water overfilling a cell by more than an eighth.
+- A brew doesn't finish until its kettle is empty or shut, and under two grams of loose water are left. After that it never changes, though its kettle can be moved.
 
-- **"Enough water", "Swap the cup" and "Bring it back" each work just when they're available,** as set out above. Otherwise they change nothing at all.
-- **After "Enough water", the kettle gives that brew nothing more,** whatever is held. Nothing else shuts the kettle, and a fresh bed's is full and open.
-- **While no recipe is lit, only another grind, a recipe or "Fresh bed" clears your brew away,** and each of those always does. The grind that you already have changes nothing. While a recipe is lit, even after a swap or the last drip, that grind clears the brew away too.
-- **Only the tour clears a brew away unasked.** It does so once the brew has finished, or when you pour after its kettle is empty.
-- **The tour ends for good** when you pour, ask for a new bed, shut the kettle or swap a cup. A pour takes the kettle from any recipe.
+These are only tested:
 
-The figures:
+- Water seeps, pools, wells up and drains to sensible places, and the map's rivers follow the water that seeped. Steam and splashes are only for show.
+- A fine grind is slow and bitter, and a coarse one is quick and sour. A pour in one spot washes one side bare, and leaves the other dry. Wet grounds go on steeping during a pause, and may be washed bare that way.
+- A hard pour digs craters and channels, and washes dust down to clog the paper. A gentle one moves no grounds.
+- The cone doesn't overflow, since the kettle waits while any wave is near the rim.
+- Loose water is measured as all that the grounds don't cling to. Every brew finishes once its kettle is empty or shut, with no puddle left on the bed. One that's trapped on dry grounds soaks in once the rest has drained.
 
-- **The page is given each cup's own verdict and number.** The verdict is marked as final just when the brew has finished.
-- **The flavor bars, "Still dry" and "Washed bare" are right to the nearest percent,** except the water's part of a bar, which is within one. Grounds are still dry if water has never reached them, and bare if under a fifth of their flavor is left.
-- **The hint is never "Press and hold to pour" while a pour is held.** Knowing that one is held is only tested.
-- **The scale's four figures are right,** and rounded as set out above.
+### The cups
+
+These are proved:
+
+- Each cup begins empty, and gains only the drips that land while it's under the cone. Its layers add up to its contents, and a layer never changes once it's covered. A brew's cups add up to all that has dripped.
+- **Swap the cup** puts the cup first on the counter, and an empty one under the cone. It's available while the brew is unfinished and the cup holds 20 g.
+- **Bring it back** makes the cup under the cone and the first on the counter trade places, each just as it is. It's available when a swap is, once this brew has had one. So an earlier brew's cup never comes back.
+- Neither of those changes the cone or the recipe. The same pour gives the same drips, whichever cups catch them.
+- A new bed puts the last cup on the counter if it holds 20 g, and otherwise pours it away. A cup there never changes, and stays until it's brought back or pushed off by three in front of it.
+- A brew's cups have numbers just if it has had a swap. Each new cup gets the next unused one, and keeps it wherever it stands.
+- The verdict comes only from what's in the cup, by the table below. A cup that's called sour has over a third of its flavor sour, and one is only called balanced if sweetness leads.
 
 | The cup's flavor | Strength under 0.15% | From 0.15% | From 1.3% | From 1.81% |
 |-|-|-|-|-|
@@ -68,38 +65,56 @@ The figures:
 
 The table uses the words on the cups' tags, so "heavy" is the verdict "Rich and syrupy", and "water" is "Hot water".
 
-The proofs stop short of the page itself. It's only tested that each button and key asks for the right thing, that the page runs the brew, and that the words, the figures and the picture show it truly. Nor do the proofs say that the physics moves things to sensible places, or that nothing panics. Indexes and sums are **checked at run time**.
+### The controls
 
-These are **only tested**, on particular pours:
+These are proved:
 
-- How water seeps, pools, wells up and drains, and how fast each flavor dissolves. A fine grind is slow and bitter, and a coarse one is quick and sour. A pour in one spot washes one side bare and leaves the other dry.
-- A hard pour digs a channel and clogs the filter, and a gentle one moves no grounds. The hint says which it is.
-- The flows that the map's rivers are traced from are just the water that seeped.
-- Until there's a new bed, the kettle pours for as long as anything is held, and of several fingers the first one steers. Every button and view leaves the focus and a held pour as set out above, by mouse, finger or key. A pour goes on through a swap or a trade by a second finger too. Each tap, click or press of a key trades just once, and a swipe presses none of the three buttons. Keys with Alt, Ctrl or Meta are left to the browser.
-- The kettle stays below the top of the picture at any height or tilt, in any window. In a narrow one it may leave by the side.
-- Coffee that stands at a mark weighs what its number says. The numbers keep beside their marks, and clear of each other and the drips.
-- The figures for the time and the clogging.
-- With none of the three buttons used, the three recipes on Medium make exactly the cups that they made before there were buttons.
-- At 1280 by 760 and at 390 by 800, the scale, all three buttons and the whole picture are on the screen together, and nothing covers the cone or the cups.
-- No change of hint or verdict moves the three buttons, in windows from 240 to 1920 pixels wide.
-- The cone doesn't overflow, since the kettle waits when it's full and waves stop short of the paper's edge.
-- Every brew finishes by itself once its kettle is empty or shut, wherever the last of its water lies, and with no puddle left on the bed. One that's trapped on dry grounds soaks in once the rest has drained.
-- Each verdict has the right headline and remark, each stage of a brew the right hint, and each view the right legend and key. The hint about the rim stays up for its three seconds, and no longer. The page shows the verdicts and figures that it's given, with each tag under its own cup and clear of the others.
-- The picture matches the ledger. The tests look for the grounds, water, kettle, stream, drips, dust, steam, foam, cups and map, on a GPU that runs in software. It hasn't been tried on a real one.
+- **Enough water** shuts the kettle for the rest of the brew, whatever is held, and a recipe's light goes out. It's available from the first water until the kettle is empty or shut. Nothing else shuts a kettle.
+- That button and the two for the cups change nothing at all while they're unavailable.
+- **Fresh bed**, a recipe and another grind each start over without asking, with a dry bed and a full, open kettle. Asking for a recipe lights it, and a pour takes the kettle from it.
+- The grind that you already have changes nothing, unless a recipe is lit, even after a swap or the last drip. Then it lays a fresh bed, and hands you the kettle.
+- Only the tour clears a brew away unasked. It does so once the brew has finished, or when you pour after its kettle is empty. It ends for good when you pour, ask for a new bed, shut the kettle or swap a cup.
 
-It's a toy and not a brewing guide. Its numbers were chosen so that a brew takes about a minute, or two if the filter clogs, and a real cup wouldn't stay in layers. Its allowances are two grams for the loose water that a brew may end with, and an eighth for how far a cell may be overfilled. Steam and splashes are only for show, and take nothing from the ledger.
+These are only tested:
+
+- Left alone, the tour plays the three recipes in turn. Each new bed has its clumps in new places.
+- The kettle pours for as long as anything is held, and of several fingers the first one steers. A pour goes on through a swap, a trade or a change of view. A new bed ends it, and it then takes a new press to pour.
+- While the picture has the focus, the arrows and Space work, C swaps the cup and B brings one back. A note says so, except on a touch screen. Keys with Alt, Ctrl or Meta are left to the browser. Each press swaps or trades just once, however long C, B or "Bring it back" is held.
+- A click or a tap on a button, a view or elsewhere in their panels leaves the focus with the picture, so Space never presses what you last clicked. A control that you reach with Tab works by its keys, and keeps the focus.
+- A finger presses one of the three buttons by the scale as it lifts, even while another pours. One that's canceled, or has ever strayed over 15 pixels from where it landed, presses nothing and doesn't scroll the page.
+- The brew waits while the browser has no GPU. Nothing is saved across a reload.
+
+### What the page shows
+
+It's proved that the page is given these:
+
+- It gets each cup's own verdict and number, and the verdict is final just when the brew has finished. "In the cup", Strength and the main verdict are those of the cup under the cone.
+- On the scale, Poured is the whole grams that have left the kettle, and Left is the rest of 250. The bed counts as 16 g, so Ratio is Poured over 16, and Extracted is the flavor in all the brew's cups as a percentage of 16 g. Both are rounded down to a tenth.
+- The flavor bars count all the brew's cups. They, "Still dry" and "Washed bare" are right to the nearest percent, except the water's part of a bar, which is within one. Grounds are still dry if water has never reached them, and bare if under a fifth of their flavor is left.
+- The hint is never "Press and hold to pour" while a pour is held. Knowing that one is held is only tested.
+
+These are only tested:
+
+- Time and Clogged are right, and each verdict has its own headline and remark.
+- The hint tells each stage of a brew, and whether a pour is hard. The one about the rim stays until the water has been clear for three seconds, unless the kettle is emptied or shut, or there's a new bed.
+- The views show the water, the flavor that's left, and the map. Each has a legend, and Water also has a key to plain, sour, sweet and bitter water, in the picture's colors. The last drip turns the view to Map once, and a new bed turns it to Water.
+- The cup's marks are numbered every 50 g, and coffee that stands at one weighs what it says. The numbers keep beside their marks, and clear of each other and the drips.
+- A list gives the verdict, grind, grams and strength of each cup on the counter. Each tag is under its own cup and clear of the others, and the cup under the cone has its number below it.
+- The kettle stays below the top of the picture in any window, though in a narrow one it may leave by the side.
+- At 1280 by 760 and at 390 by 800, the scale, its three buttons and the whole picture are on the screen together, and nothing covers the cone or the cups. No hint or verdict moves those buttons, in windows from 240 to 1920 pixels wide.
 
 ## The code
 
-It's all in site/src.
+It's all in site/src. A file's tests are beside it, and the page's other tests are named for their subject, such as page/cups.tests and page/focus.tests.
 
 | Where | What |
 |-|-|
 | rules/ | The ledger, the cup, the dust and the verdict, with their claims. Start with ledger.stet. |
-| physics/ | What moves where, on the CPU. brew.stet calls the rest, and keeps the cups, which the rest never sees. |
+| physics/ | What moves where, on the CPU. brew.stet runs a brew. cups.stet keeps the books of its cups, and cone_step.stet calls the rest, which never sees them. |
 | drawing/ | The shaders. scene.stet calls the rest. There are no images or meshes. |
-| world.stet, shelf.stet | The brew, the tour and the earlier cups. |
+| world.stet, shelf.stet, lens.stet | The brew and the tour, the cups on the counter, and the views. |
 | reading.stet, tally.stet, scale.stet | The verdicts and figures that the page is given. |
-| app.stet, page/ | The frame loop, the input and the panels. |
+| app.stet, page/ | The page. session.stet has the frame loop, and steering.stet, keys.stet and tapping.stet have the input. The rest are the panels and the labels over the picture. |
+| testing/ | The helpers that the page's tests share. |
 
 The page uses Stet's look, icons and tabs. It leaves widgets/shortcuts, which runs a command at each press, because pouring needs to know how long a key is held, and C and B belong with those keys. It leaves extra/data_table too, since the counter's list is three short entries in a narrow panel, with nothing to sort or filter.

@@ -6,6 +6,18 @@ import ./testing/picture { color_around, color_at, colors_across, is_filled_to }
 
 with test_tabs
 
+test "the README's first cup comes out as shown, early or late in the first minute" {
+  set_time_limit(1920s)
+  tab = open_undrawn()
+  wait(each(1s, 60s))
+  tab.click("Slow circles")
+  wait(64s)
+  expect tab.is_visible("The verdict") and tab.texts(css("#verdict")) == ["Sweet and balanced"]
+  names = ["Time", "Poured", "Ratio", "Extracted", "In the cup", "Strength"]
+  expect names.map(name => figure(tab, name))
+    == ["1:02", "250 g", "1:15.6", "19.8%", "221 g", "1.43%"]
+}
+
 test "the panel tells of an untouched bed, and then of the cup and the bed that a brew leaves" {
   set_time_limit(1920s)
   tab = open_world()

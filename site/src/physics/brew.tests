@@ -186,6 +186,17 @@ test "the last of the kettle reaches the cup, even after a long pause" {
   expect brew.cups.under_cone.contents.bulk - at_the_pause > 2 * gram
 }
 
+test "wet grounds go on steeping during a pause" {
+  var brew = Brew(:medium, 1)
+  pour_at(edit brew, 0, 6)
+  left = List.filled_by(2, _ => {
+    for _ in 0..15 * steps_per_second { brew.step(Hand { at: vec2(0, 0), is_pouring: false }) }
+    spot_at(brew, 0, 20).grounds.all_flavor()
+  })
+
+  expect left[1] < left[0]
+}
+
 test "a finished brew no longer changes" {
   var brew = finished_brew(:coarse, :circles)
   at_the_end = copy brew.ledger
