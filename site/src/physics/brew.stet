@@ -30,6 +30,7 @@ pub type Brew {
   // The last step that left water near the rim.
   brimmed_at: Size? = none,
 }
+  // A brew's cups add up to all that has dripped.
   claim cups.add_up_to(@cups, @ledger.dripped)
   claim @ledger.spots.size == spots.count
   claim welling.has_no_crowded_cell(@ledger)
