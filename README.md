@@ -22,7 +22,7 @@ Now click **Fresh bed**, and press and hold over the cone to pour a cup of your 
 
 ## The rules
 
-A rule that's **proved** holds for every pour, and `stet prove` checks it. One that's **only tested** has been tried on particular pours by `stet test`, which needs Chromium and takes about half an hour.
+A rule that's **proved** holds for every pour, and `stet prove` checks it. One that's **only tested** has been tried on particular pours by `stet test`, which needs Chromium and can take over half an hour.
 
 The proofs cover the coffee's accounts, the cups, what each request does, and the figures that the page is given. They stop short of the page itself. It's only tested that each button and key asks for the right thing, that the page runs the brew, and that the words, the figures and the picture show it truly. The picture has only been tried on a GPU that runs in software. Nor is it proved that nothing panics, so indexes and sums are checked at run time.
 

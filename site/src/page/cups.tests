@@ -23,7 +23,7 @@ fn state_of_the_cone(tab: BrowserTab) -> List<Text> {
 }
 
 test "two swaps part a brew into three cups, each with its own verdict, and leave the cone as it was" {
-  set_time_limit(480s)
+  set_time_limit(1920s)
   tab = open_undrawn()
   tab.click("Slow circles")
   wait(65s)

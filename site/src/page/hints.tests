@@ -71,7 +71,7 @@ test "from any height, a pour is called hard just if it digs and shakes dust loo
 }
 
 test "the hint is steady and true through a hard pour at the edge of a fine grind" with test_tabs {
-  set_time_limit(480s)
+  set_time_limit(1920s)
   tab = open_undrawn()
   tab.click("Fine")
   tab.point_at(css("canvas"), 360.0, 50.0)

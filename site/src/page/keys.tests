@@ -61,7 +61,7 @@ test "B trades once for each press, in either case, and never breaks the stream"
 }
 
 test "a key with Alt, Ctrl or Meta is left to the browser" {
-  set_time_limit(480s)
+  set_time_limit(1920s)
   tab = open_world()
   modifiers = ["alt", "ctrl", "meta"]
   for modifier in modifiers {

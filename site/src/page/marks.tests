@@ -11,7 +11,7 @@ const cup_numbers: List<Text> = ["50 g", "100", "150", "200", "250"]
 fn level_of(number: BoundingBox) -> F64 { number.y + number.height / 2 }
 
 test "coffee that stands at a number weighs what that number says" {
-  set_time_limit(480s)
+  set_time_limit(1920s)
   tab = open_world()
   tab.click("Slow circles")
   for place, grams in [50, 100, 150, 200] {

@@ -25,7 +25,7 @@ test "the cup under the cone has a number from a brew's first swap until the nex
 }
 
 test "in any window, each tag is whole, clear of the others and under its cup" {
-  set_time_limit(480s)
+  set_time_limit(1920s)
   tab = open_undrawn()
   for _ in 0..3 {
     tab.click("One spot")

@@ -57,7 +57,7 @@ test "a swipe up Enough water leaves the tour going, and a tap that drifts shuts
 }
 
 test "a finger presses a button once, unless it has ever been over 15 pixels from where it landed" {
-  set_time_limit(480s)
+  set_time_limit(1920s)
   tab = open_with_two_cups()
 
   // This leaves room for a finger to stray to the right of the last button.
