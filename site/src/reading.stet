@@ -55,7 +55,9 @@ pub fn Reading.new(world: World, is_held: Bool = false) -> Reading {
 
   // The page is given each cup on the counter just as it is, and so with its own verdict.
   claim identical(result.on_counter, world.shelf.cups)
-  claim every kept in result.on_counter { kept.verdict() == verdict.judge(kept.cup) }
+  claim every place, kept in world.shelf.cups {
+    result.on_counter[place].verdict() == verdict.judge(kept.cup)
+  }
 
   brew = world.brew
   Reading {
